@@ -1,0 +1,161 @@
+// A trail from a nest to a plant, with its crew of ants and the seeds that are on their way.
+import ./ant { Ant, Footholds, hand_over, is_fair_handover, turn_ticks }
+import ./pace { Ground, Seed, can_lift, pace }
+
+// A trail is divided into equal stretches, each with its own ground.
+pub const stretch_count = 40
+
+pub type Stretch = Int where 0 <= it < stretch_count
+pub type Length = Int where it >= 1
+
+pub data Fallen { seed: Seed, at: Int }
+
+// `giver` and `taker` are places in the trail's list of ants.
+pub data Handover { giver: Size, taker: Size }
+
+// `ripe` is the seed that the plant offers next. `harvested` and `delivered` have a count for each
+// kind of seed.
+pub type Trail {
+  pub readonly length: Length,
+  pub readonly ants: List<Ant> = [],
+  pub readonly fallen: List<Fallen> = [],
+  pub readonly harvested: [Int; 4] = [0; 4],
+  pub readonly delivered: [Int; 4] = [0; 4],
+  pub ground: [Ground; stretch_count] = [:bare; stretch_count],
+  pub ripe: Seed,
+}
+  // Every harvested seed is carried, on the ground or delivered, and none changes its kind.
+  claim every kind: Seed {
+    @harvested[Int(kind)]
+      == @ants.count(worker => worker.load == kind)
+        + @fallen.count(lying => lying.seed == kind)
+        + @delivered[Int(kind)]
+  }
+  // No ant walks off either end.
+  claim every worker in @ants { 0 <= worker.at <= @length }
+
+pub fn Trail.new(length: Length, ripe: Seed) -> Trail { Trail { length, ripe } }
+
+pub fn Trail.ground_at(self, at: Int) -> Ground {
+  @ground[(at * stretch_count / @length).clamp(0, stretch_count - 1)]
+}
+
+pub fn Trail.footholds(self, giver: Ant, taker: Ant) -> Footholds {
+  Footholds { giver: @ground_at(giver.at), taker: @ground_at(taker.at) }
+}
+
+// ## Coming and going
+
+// Puts an ant on the trail. It has to be empty-handed, or its seed would come from nowhere.
+pub fn Trail.join(edit self, take worker: Ant, at: Int) {
+  require worker.load is none
+  claim @ants.size == old @ants.size + 1
+
+  worker.at = at.clamp(0, @length)
+  @ants.push(worker)
+}
+
+// Takes an ant off the trail. Its seed falls where it stood.
+pub fn Trail.pluck(edit self, index: Size) -> Ant {
+  require index < @ants.size
+  claim @ants.size == old @ants.size - 1 and result.load is none
+
+  @drop_load(index)
+  @ants.remove(index)
+}
+
+pub fn Trail.drop_load(edit self, index: Size) {
+  require index < @ants.size
+
+  seed = @ants[index].put_down() else return
+  @fallen.push(Fallen { seed, at: @ants[index].at })
+}
+
+// ## A tick
+
+// Each ant takes a step, and then a seed may change hands. If two pairs meet at once, the second
+// pair waits for the next tick.
+pub fn Trail.step(edit self) -> Handover? {
+  claim @ants.size == old @ants.size
+
+  for index in 0..@ants.size {
+    invariant @ants.size == old @ants.size
+
+    @take_turn(index)
+  }
+
+  @pass_seed()
+}
+
+// An ant's own turn never touches another ant, so `pass_seed` is the only way from jaws to jaws.
+fn Trail.take_turn(edit self, index: Size) {
+  require index < @ants.size
+  claim @ants.size == old @ants.size
+  claim every other in 0..@ants.size { other == index or @ants[other] == (old @ants)[other] }
+
+  // Seeds are only harvested at the plant, and only delivered at the nest.
+  claim @harvested == old @harvested or @ants[index].at == @length
+  claim @delivered == old @delivered or @ants[index].at == 0
+
+  if @ants[index].rest > 0 {
+    @ants[index].rest -= 1
+  } else if @ants[index].load is none {
+    @walk_out(index)
+  } else {
+    @walk_home(index)
+  }
+}
+
+fn Trail.stride_of(self, worker: Ant) -> Int {
+  pace(worker.caste, worker.load, @ground_at(worker.at))
+}
+
+fn Trail.walk_home(edit self, index: Size) {
+  require index < @ants.size
+
+  @ants[index].at = max(@ants[index].at - @stride_of(@ants[index]), 0)
+  if @ants[index].at == 0 and @ants[index].put_down() is some(seed) { @delivered[Int(seed)] += 1 }
+}
+
+// An ant that can't lift the ripe seed waits at the plant, in case the next one is lighter.
+fn Trail.walk_out(edit self, index: Size) {
+  require index < @ants.size
+
+  @ants[index].at = min(@ants[index].at + @stride_of(@ants[index]), @length)
+  if @fallen.find_where(lying => can_gather(@ants[index], lying)) is some(found) {
+    if @ants[index].pick_up(@fallen[found].seed) { _ = @fallen.remove(found) }
+  } else if @ants[index].at == @length and @ants[index].pick_up(@ripe) {
+    @harvested[Int(@ripe)] += 1
+  }
+}
+
+fn can_gather(worker: Ant, lying: Fallen) -> Bool {
+  (lying.at - worker.at).abs() <= worker.caste.reach and can_lift(worker.caste, lying.seed)
+}
+
+fn Trail.pass_seed(edit self) -> Handover? {
+  claim @ants.size == old @ants.size
+  claim match result {
+    none => @ants == old @ants
+    some(Handover { giver, taker }) => {
+      spec (from, to) = ((old @ants)[giver], (old @ants)[taker])
+      is_fair_handover(from, to, @ants[giver], @ants[taker], @footholds(from, to))
+        and (every other in 0..@ants.size {
+          other == giver or other == taker or @ants[other] == (old @ants)[other]
+        })
+    }
+  }
+
+  for giver in 0..@ants.size {
+    for taker in 0..@ants.size {
+      if not ant.are_meeting(@ants[giver], @ants[taker]) { continue }
+      var from = @ants[giver], to = @ants[taker]
+      if hand_over(edit from, edit to, @footholds(from, to)) {
+        (@ants[giver], @ants[taker]) = (from, to)
+        return Handover { giver, taker }
+      }
+    }
+  }
+
+  none
+}

@@ -1,0 +1,81 @@
+import ./pace { Caste }
+
+fn trail_with(crew: [(Caste, Int)], ripe: Seed = :millet) -> Trail {
+  var trail = Trail(280_000, ripe)
+  for (caste, at) in crew { trail.join(Ant(caste, 0), at) }
+  trail
+}
+
+// Runs the trail, and returns where each handover's taker stood, in millimeters from the nest.
+fn run_for(edit trail: Trail, seconds: Int) -> List<Int> {
+  var places = List<Int>()
+  for _ in 0..seconds * 60 {
+    if trail.step() is some(handover) { places.push(trail.ants[handover.taker].at / 1000) }
+  }
+
+  places
+}
+
+// The places of the handovers in the fourth to sixth minutes. A band is at most 5 mm wide, which is
+// less than the shortest ant.
+fn bands(edit trail: Trail) -> List<Int> {
+  _ = run_for(edit trail, 180)
+  var found = List<Int>()
+  for place in run_for(edit trail, 180).sorted() {
+    if place - (found.last() else -9) >= 5 { found.push(place) }
+  }
+
+  found
+}
+
+test "a lone ant takes as long as its two paces say" {
+  // It takes 280 ticks to go out, 24 to turn, and 410 to come home at 684 a tick.
+  var trail = trail_with([(:giant, 0)])
+  for _ in 0..713 { _ = trail.step() }
+  expect trail.harvested == [0, 1, 0, 0] and trail.delivered == [0, 0, 0, 0]
+  _ = trail.step()
+  expect trail.delivered == [0, 1, 0, 0]
+}
+
+test "from any start, five sizes sort themselves and settle on four bands" (starts: [u8; 5]) {
+  var trail = Trail(280_000, :millet)
+  for index, caste in Caste.all { trail.join(Ant(caste, 0), Int(starts[index]) * 1098) }
+  expect bands(edit trail).size == 4
+}
+
+test "gravel draws a band toward it, and straw breaks the bands up" {
+  crew: List<(Caste, Int)> = [(:tiny, 250_000), (:medium, 150_000), (:giant, 0)]
+  var bare = trail_with(crew), gravel = trail_with(crew), straw = trail_with(crew)
+  for stretch in 2..10 { gravel.ground[stretch] = :gravel }
+  for stretch in 16..36 { straw.ground[stretch] = :straw }
+
+  (on_bare, on_gravel) = (bands(edit bare), bands(edit gravel))
+  expect on_bare.size == 2 and on_gravel.size == 2
+  expect on_gravel[0] < on_bare[0] - 10
+  expect bands(edit straw).size > 4
+}
+
+test "an ant that can't lift the crop waits at the plant" {
+  var trail = trail_with([(:tiny, 0)], :sunflower)
+  _ = run_for(edit trail, 20)
+  expect trail.ants[0].at == trail.length and trail.harvested == [0, 0, 0, 0]
+
+  trail.ripe = :poppy
+  _ = trail.step()
+  expect trail.ants[0].load == some(:poppy)
+}
+
+test "a plucked carrier's seed lies there until an ant comes that can lift it" {
+  var trail = trail_with([(:giant, 280_000)], :sunflower)
+  _ = run_for(edit trail, 3)
+  stood_at = trail.ants[0].at
+  giant = trail.pluck(0)
+  trail.join(Ant(:tiny, 0), 0)
+  _ = run_for(edit trail, 20)
+  expect trail.fallen == [Fallen { seed: :sunflower, at: stood_at }]
+
+  trail.join(giant, 0)
+  _ = run_for(edit trail, 12)
+  expect trail.fallen.is_empty()
+  expect trail.harvested == [0, 0, 0, 1] and trail.delivered == [0, 0, 0, 1]
+}
