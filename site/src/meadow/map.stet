@@ -37,7 +37,7 @@ pub const clearings: List<Clearing> = [
   },
   Clearing {
     name: "Sunflower Nest",
-    center: vec2(-535, 262),
+    center: vec2(-545, 285),
     radius: 180,
     trail_count: 38,
     crew: [:medium, :large, :giant],
@@ -45,7 +45,7 @@ pub const clearings: List<Clearing> = [
   },
   Clearing {
     name: "Wheat Nest",
-    center: vec2(595, 205),
+    center: vec2(610, 215),
     radius: 215,
     trail_count: 46,
     crew: [:small, :medium, :large, :giant],

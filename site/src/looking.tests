@@ -1,0 +1,32 @@
+// Helpers for the tests that look at the picture.
+import shading { Vec2, vec2 }
+import test_tabs { BrowserTab, TestColor, css, open_blank_tab, wait }
+import ./draw/camera { Camera }
+
+// A window of this size shows two millimeters to a pixel.
+const window = vec2(860, 540)
+
+pub fn open_meadow() -> BrowserTab {
+  tab = open_blank_tab()
+  tab.add_gpu()
+  tab.resize(860, 540)
+  tab.visit("/")
+  wait(50ms)
+  tab
+}
+
+pub fn overview() -> Camera {
+  var camera = Camera()
+  camera.window = window
+  camera
+}
+
+// The color that's drawn at a place in the meadow.
+pub fn color_of(tab: BrowserTab, at: Vec2, camera: Camera = overview()) -> TestColor {
+  pixel = camera.to_window(at)
+  tab.color_at(css("canvas"), F64(pixel.x), F64(pixel.y))
+}
+
+pub fn is_sand(color: TestColor) -> Bool { color.r > color.g > color.b > 100 and color.r > 185 }
+pub fn is_green(color: TestColor) -> Bool { color.g > color.r and color.g > color.b }
+pub fn is_dark(color: TestColor) -> Bool { color.r + color.g + color.b < 150 }

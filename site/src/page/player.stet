@@ -1,0 +1,72 @@
+// Keeps the meadow running, and draws it on each frame.
+import browser
+import gpu
+import graphics
+import shading { vec2 }
+import ../draw/camera { Camera }
+import ../draw/scene { Scene }
+import ../meadow/meadow { Meadow }
+import ../rules/pace { ticks_per_second }
+
+// The ants have been at work for this long when the page opens.
+pub const head_start_seconds = 30
+
+pub var has_gpu: Bool? = none
+var screen: HTMLCanvasElement? = none
+var camera = Camera()
+
+pub fn show_on(canvas: HTMLCanvasElement) { @screen = canvas }
+
+pub fn opening_meadow() -> Meadow {
+  var meadow = Meadow(1)
+  meadow.run_for(head_start_seconds)
+  meadow
+}
+
+// A browser may take its GPU away, as after a long sleep, and then have none for a while.
+task find_gpu {
+  loop {
+    @has_gpu = await gpu.start()
+    if @has_gpu == true {
+      await gpu.lost()
+      @has_gpu = none
+    }
+
+    await sleep(2s)
+  }
+}
+
+// The meadow outlives the GPU, so losing that loses none of the viewer's work.
+task play {
+  run while @screen is some(canvas)
+
+  var meadow = opening_meadow(), scene: Scene? = none
+  var last_frame = await Window.next_frame(), ticks_due = 0.25
+  loop {
+    now = await Window.next_frame()
+
+    // A hidden tab gets no frames, so the gap is limited.
+    seconds = min(now - last_frame, 100.0) / 1000.0
+    last_frame = now
+    if @has_gpu != true {
+      scene = none
+      continue
+    }
+
+    ticks_due += seconds * ticks_per_second
+    while ticks_due >= 1.0 {
+      meadow.step()
+      ticks_due -= 1.0
+    }
+
+    fit_to_window(canvas)
+    if scene is none { scene = Scene(meadow) }
+    if scene is some(ready) { ready.draw(canvas, meadow, @camera) }
+  }
+}
+
+fn fit_to_window(canvas: HTMLCanvasElement) {
+  graphics.resize_to_display(canvas)
+  (width, height) = Window.size()
+  @camera.window = vec2(F32(max(width, 1)), F32(max(height, 1)))
+}
