@@ -1,7 +1,9 @@
-import shading { vec2 }
+import shading { direction, vec2 }
 import test_tabs { open_tab, role, wait }
 import ./looking { color_of, is_dark, is_green, is_sand, open_meadow }
 import ./meadow/map
+import ./meadow/pose { Pose }
+import ./page/player { opening_meadow }
 
 with test_tabs
 
@@ -10,10 +12,21 @@ test "each nest is a dark hole in a sandy clearing, with green all around" {
   tab = open_meadow()
   for clearing in map.clearings {
     expect is_dark(color_of(tab, clearing.center))
-    expect is_sand(color_of(tab, clearing.center + vec2(clearing.radius * 0.5, 0)))
+    around = List.filled_by(12, k => clearing.center + direction(F32(k)) * (clearing.radius * 0.6))
+    expect around.count(at => is_sand(color_of(tab, at))) >= 8
   }
 
   expect is_green(color_of(tab, vec2(0, 480)))
+}
+
+test "ants are drawn where the rules have them" {
+  set_time_limit(2m)
+  (tab, meadow) = (open_meadow(), opening_meadow())
+  for on in 0..meadow.paths.size by 10 {
+    trail = meadow.colony.trails[on]
+    pose = Pose.of(trail, meadow.paths[on], trail.ants.size - 1)
+    expect not is_sand(color_of(tab, pose.at - pose.forward * (pose.reach * 0.63)))
+  }
 }
 
 test "a browser without WebGPU is told so" {

@@ -4,12 +4,14 @@ import test_tabs { BrowserTab, TestColor, css, open_blank_tab, wait }
 import ./draw/camera { Camera }
 
 // A window of this size shows two millimeters to a pixel.
-const window = vec2(860, 540)
+const window = vec2(880, 550)
 
+// It asks for reduced motion, so that the meadow stands just as `opening_meadow` gives it.
 pub fn open_meadow() -> BrowserTab {
   tab = open_blank_tab()
   tab.add_gpu()
-  tab.resize(860, 540)
+  tab.resize(880, 550)
+  tab.set_reduced_motion(true)
   tab.visit("/")
   wait(50ms)
   tab

@@ -3,7 +3,7 @@ import shading { Camera2d, Vec2, vec2 }
 import ../meadow/map { meadow_size }
 
 // All five clearings fit in this, with room for the bars above and below.
-const overview = vec2(1720, 1080)
+const overview = vec2(1760, 1100)
 
 // `window` is in CSS pixels.
 pub type Camera { pub window: Vec2 = overview, center: Vec2 = vec2(0, 20) }

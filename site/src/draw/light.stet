@@ -1,5 +1,5 @@
 // The light that everything is seen in, and the small tools that the shaders share.
-import shading { Rgb, Vec2, Vec3, rgb, saturate, sqrt, vec2, vec3 }
+import shading { Rgb, Rgba, Vec2, Vec3, rgb, saturate, sqrt, vec2, vec3 }
 
 // What every shader needs to know. `pixel` is the width of one, in millimeters.
 pub data Look { time: F32, pixel: F32 }
@@ -36,3 +36,6 @@ pub fn distance_to_line(at: Vec2, start: Vec2, end: Vec2) -> F32 {
 pub fn relative_to(offset: Vec2, forward: Vec2) -> Vec2 {
   vec2(offset.dot(forward), offset.dot(forward.perpendicular()))
 }
+
+// Paints a color over a premultiplied one.
+pub fn over(under: Rgba, color: Rgb, coverage: F32) -> Rgba { under.mix(color.opaque(), coverage) }

@@ -4,6 +4,10 @@ import gpu
 import graphics as g
 import shading
 import ../meadow/meadow { Meadow }
+import ../meadow/pose { Pose }
+import ./ants { Figure }
+import ./palette
+import ./seeds { Grain }
 import ./camera { Camera }
 import ./light { Look }
 import ./soil
@@ -21,12 +25,56 @@ pub fn Scene.draw(self, canvas: HTMLCanvasElement, meadow: Meadow, camera: Camer
   look = Look { time: F32(meadow.seconds()), pixel: shown.size.y / F32(frame.height) }
   frame.render_to_screen(shading.black, (edit pass) => {
     pass.camera = shown
-    pass.fill(pixel => soil.color_at(pixel, @painted_soil, look))
-    pass.draw_quads(
-      @nests,
-      :alpha,
-      nest => nest.quad(),
-      (pixel, nest) => nest.color_at(pixel.position_2d()),
-    )
+    @draw_ground(edit pass, look)
+    draw_traffic(edit pass, traffic(meadow), look)
   })
+}
+
+fn Scene.draw_ground(self, edit pass: g.RenderPass, look: Look) {
+  pass.fill(pixel => soil.color_at(pixel, @painted_soil, look))
+  pass.draw_quads(
+    @nests,
+    :alpha,
+    nest => nest.quad(),
+    (pixel, nest) => nest.color_at(pixel.position_2d()),
+  )
+}
+
+// Everything that moves along the trails.
+data Traffic { figures: List<Figure> = [], grains: List<Grain> = [] }
+
+fn traffic(meadow: Meadow) -> Traffic {
+  var seen = Traffic {}
+  for on, trail in meadow.colony.trails {
+    path = meadow.paths[on]
+    for lying in trail.fallen {
+      lengthwise = shading.direction(F32(lying.at % 1000))
+      seen.grains.push(Grain { seed: lying.seed, at: path.spot_at(lying.at).at, lengthwise })
+    }
+
+    for index, worker in trail.ants {
+      pose = Pose.of(trail, path, index)
+      seen.figures.push(Figure { pose, color: palette.caste_color(worker.caste) })
+      seed = worker.load else continue
+      lengthwise = pose.forward.perpendicular()
+      seen.grains.push(Grain { seed, at: pose.jaws() + pose.forward, lengthwise, height: 1.6 })
+    }
+  }
+
+  seen
+}
+
+fn draw_traffic(edit pass: g.RenderPass, seen: Traffic, look: Look) {
+  pass.draw_quads(
+    gpu.Buffer.of(seen.figures),
+    :premultiplied,
+    figure => figure.quad(),
+    (pixel, figure) => figure.color_at(pixel.position_2d(), look),
+  )
+  pass.draw_quads(
+    gpu.Buffer.of(seen.grains),
+    :premultiplied,
+    grain => grain.quad(),
+    (pixel, grain) => grain.color_at(pixel.position_2d(), look),
+  )
 }

@@ -45,7 +45,7 @@ pub const clearings: List<Clearing> = [
   },
   Clearing {
     name: "Wheat Nest",
-    center: vec2(610, 215),
+    center: vec2(600, 220),
     radius: 215,
     trail_count: 46,
     crew: [:small, :medium, :large, :giant],

@@ -14,7 +14,7 @@ pub type Meadow {
   dice: random.Rng,
 }
 
-// The ants start anywhere and in any order, and have to sort themselves out.
+// The ants wake one by one, anywhere and in any order, and have to sort themselves out.
 pub fn Meadow.new(seed: Int) -> Meadow {
   var dice = random.new(seed)
   paths = map.all_paths()
@@ -23,7 +23,9 @@ pub fn Meadow.new(seed: Int) -> Meadow {
     clearing = map.clearings[path.nest]
     var trail = Trail(map.micrometers(path.length), clearing.crop)
     for caste in clearing.crew {
-      trail.join(Ant(caste, 0, fussiness: temperament(edit dice)), dice.below(trail.length))
+      var worker = Ant(caste, 0, fussiness: temperament(edit dice))
+      worker.rest = dice.below(10 * ticks_per_second)
+      trail.join(worker, dice.below(trail.length))
     }
 
     trails.push(trail)

@@ -14,6 +14,7 @@ pub const head_start_seconds = 30
 pub var has_gpu: Bool? = none
 var screen: HTMLCanvasElement? = none
 var camera = Camera()
+var is_paused = Window.matches_media("(prefers-reduced-motion: reduce)")
 
 pub fn show_on(canvas: HTMLCanvasElement) { @screen = canvas }
 
@@ -53,7 +54,7 @@ task play {
       continue
     }
 
-    ticks_due += seconds * ticks_per_second
+    if not @is_paused { ticks_due += seconds * ticks_per_second }
     while ticks_due >= 1.0 {
       meadow.step()
       ticks_due -= 1.0

@@ -11,8 +11,8 @@ test "a seed passes to a faster ant, and both stop to turn around" {
 
 test "ants meet when their jaws touch, until they've passed each other" {
   taker = Ant(:giant, 50_000)
-  expect not are_meeting(carrier(:tiny, :poppy, 63_501), taker)
-  expect are_meeting(carrier(:tiny, :poppy, 63_500), taker)
+  expect not are_meeting(carrier(:tiny, :poppy, 65_401), taker)
+  expect are_meeting(carrier(:tiny, :poppy, 65_400), taker)
   expect are_meeting(carrier(:tiny, :poppy, 50_001), taker)
   expect not are_meeting(carrier(:tiny, :poppy, 50_000), taker)
 }

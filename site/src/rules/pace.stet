@@ -6,11 +6,11 @@ pub const ticks_per_second = 60
 // `stride` is how far a worker goes in a tick, empty-handed on bare ground. `reach` is the distance
 // from its waist to its jaws.
 pub table Caste | strength: Int | stride: Int | reach: Int {
-  tiny          | 2             | 600         | 4500
-  small         | 3             | 700         | 5400
-  medium        | 5             | 800         | 6400
-  large         | 8             | 900         | 7600
-  giant         | 13            | 1000        | 9000
+  tiny          | 2             | 600         | 5400
+  small         | 3             | 700         | 6400
+  medium        | 5             | 800         | 7500
+  large         | 8             | 900         | 8700
+  giant         | 13            | 1000        | 10_000
 }
 
 pub table Seed | weight: Int {
