@@ -1,9 +1,10 @@
 import shading { direction, vec2 }
 import test_tabs { open_tab, role, wait }
-import ./looking { color_of, is_dark, is_green, is_sand, open_meadow }
+import ./looking { color_of, is_dark, is_green, is_sand, open_meadow, tint_of }
 import ./meadow/map
 import ./meadow/pose { Pose }
 import ./page/player { opening_meadow }
+import ./rules/pace { Caste }
 
 with test_tabs
 
@@ -26,6 +27,20 @@ test "ants are drawn where the rules have them" {
     trail = meadow.colony.trails[on]
     pose = Pose.of(trail, meadow.paths[on], trail.ants.size - 1)
     expect not is_sand(color_of(tab, pose.at - pose.forward * (pose.reach * 0.63)))
+  }
+}
+
+test "each band is in the color of the ants that take seeds there, with bare sand between" {
+  set_time_limit(2m)
+  (tab, meadow) = (open_meadow(), opening_meadow())
+
+  // On the Poppy Nest's trails, the bands settle at these shares of the way out.
+  bands: List<(F32, Caste?)> = [(0.34, :giant), (0.48, none), (0.625, :medium), (0.85, :small)]
+  for (out, taker) in bands {
+    places = meadow.paths
+      .filter(path => path.nest == 1)
+      .map(path => path.spot_at(map.micrometers(path.length * out)))
+    expect places.count(spot => tint_of(color_of(tab, spot.at + spot.across)) == taker) > 30
   }
 }
 

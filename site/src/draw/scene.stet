@@ -6,6 +6,7 @@ import shading
 import ../meadow/meadow { Meadow }
 import ../meadow/pose { Pose }
 import ./ants { Figure }
+import ./husks
 import ./palette
 import ./seeds { Grain }
 import ./camera { Camera }
@@ -22,10 +23,11 @@ pub fn Scene.new(meadow: Meadow) -> Scene {
 pub fn Scene.draw(self, canvas: HTMLCanvasElement, meadow: Meadow, camera: Camera) {
   frame = g.Frame.new(canvas)
   shown = camera.view()
-  look = Look { time: F32(meadow.seconds()), pixel: shown.size.y / F32(frame.height) }
+  look = Look { time: meadow.seconds(), pixel: shown.size.y / F32(frame.height) }
   frame.render_to_screen(shading.black, (edit pass) => {
     pass.camera = shown
     @draw_ground(edit pass, look)
+    draw_husks(edit pass, meadow, look)
     draw_traffic(edit pass, traffic(meadow), look)
   })
 }
@@ -40,11 +42,21 @@ fn Scene.draw_ground(self, edit pass: g.RenderPass, look: Look) {
   )
 }
 
+fn draw_husks(edit pass: g.RenderPass, meadow: Meadow, look: Look) {
+  pass.draw_quads(
+    gpu.Buffer.of(meadow.husks),
+    :premultiplied,
+    pinch => husks.quad(pinch),
+    (pixel, pinch) => husks.color_at(pinch, pixel.position_2d(), look),
+  )
+}
+
 // Everything that moves along the trails.
 data Traffic { figures: List<Figure> = [], grains: List<Grain> = [] }
 
 fn traffic(meadow: Meadow) -> Traffic {
   var seen = Traffic {}
+  for delivery in meadow.deliveries { seen.grains.push(Grain.rolling(delivery, meadow.seconds())) }
   for on, trail in meadow.colony.trails {
     path = meadow.paths[on]
     for lying in trail.fallen {

@@ -1,10 +1,28 @@
 // A seed, whether it's carried, lying on the ground or rolling into a nest.
-import shading { Quad, Rgb, Rgba, Vec2, abs, cos, smoothstep, srgb, vec2, white }
+import shading {
+  Quad, Rgb, Rgba, Vec2, abs, cos, direction, saturate, smoothstep, srgb, vec2, white,
+}
+import ../meadow/husk { Delivery }
+import ../meadow/map
 import ../rules/pace { Seed }
 import ./light { Look }
 
-// `lengthwise` has length 1.0. `height` is in millimeters, and only moves the shadow.
-pub data Grain { seed: Seed, at: Vec2, lengthwise: Vec2, height: F32 = 0.8 }
+// `lengthwise` has length 1.0. `height` is in millimeters, and only moves the shadow. `depth` goes
+// from 0.0 to 1.0 as the seed sinks out of sight.
+pub data Grain { seed: Seed, at: Vec2, lengthwise: Vec2, height: F32 = 0.8, depth: F32 = 0 }
+
+// A delivered seed spirals down the nest's funnel, faster as it goes.
+pub fn Grain.rolling(delivery: Delivery, now: F32) -> Grain {
+  progress = saturate((now - delivery.time) / husk.rolling_seconds)
+  center = map.clearings[delivery.nest].center
+  offset = (delivery.spot.at - center).rotate(direction(progress * progress * 2.6))
+  Grain {
+    seed: delivery.seed,
+    at: center + offset * (0.86 - progress * 0.74),
+    lengthwise: delivery.spot.outward.perpendicular().rotate(direction(progress * 7)),
+    depth: smoothstep(0.55, 1, progress),
+  }
+}
 
 table radii(seed: Seed) -> Vec2 {
   :poppy     => vec2(1.8, 1.6)
@@ -39,5 +57,5 @@ pub fn Grain.color_at(self, at: Vec2, look: Look) -> Rgba {
   normal = light.dome(within.rotate(@lengthwise) * 0.92)
   lit = light.shade(coat(@seed, within), normal) + white * (light.glint(normal) * 0.25)
   under = light.over(shading.transparent, light.shadow_color, shadow * 0.5)
-  light.over(under, lit, look.coverage((within.length() - 1) * radii(@seed).y))
+  light.over(under, lit, look.coverage((within.length() - 1) * radii(@seed).y)) * (1 - @depth)
 }

@@ -2,8 +2,9 @@
 import random
 import ../rules/ant { Ant, Fussiness }
 import ../rules/colony { Colony }
-import ../rules/pace { ticks_per_second }
+import ../rules/pace { Seed, ticks_per_second }
 import ../rules/trail { Trail }
+import ./husk { Delivery, Husk }
 import ./map { Path }
 
 // `paths` has the course of each of the colony's trails, in the same order.
@@ -11,6 +12,8 @@ pub type Meadow {
   pub readonly paths: List<Path>,
   pub readonly colony: Colony,
   pub readonly tick: Size = 0,
+  pub readonly husks: List<Husk> = [],
+  pub readonly deliveries: List<Delivery> = [],
   dice: random.Rng,
 }
 
@@ -39,11 +42,30 @@ fn temperament(edit dice: random.Rng) -> Fussiness {
   if dice.chance(0.85) { 0 } else { dice.between(1, 20) }
 }
 
-pub fn Meadow.seconds(self) -> F64 { F64(@tick) / ticks_per_second }
+pub fn Meadow.seconds(self) -> F32 { F32(@tick) / ticks_per_second }
 
 pub fn Meadow.step(edit self) {
   @tick += 1
-  for on in 0..@paths.size { _ = @colony.step(on) }
+  for on in 0..@paths.size { @step_trail(on) }
+  if @tick % ticks_per_second == 0 { @tidy() }
+}
+
+fn Meadow.step_trail(edit self, on: Size) {
+  delivered_before = @colony.trails[on].delivered
+  handover = @colony.step(on)
+  (trail, path, time) = (@colony.trails[on], @paths[on], @seconds())
+  if handover is some(seen) { @husks.push(Husk.of(seen, trail, path, time)) }
+  for seed in Seed.all {
+    if trail.delivered[Int(seed)] > delivered_before[Int(seed)] {
+      @deliveries.push(Delivery { seed, spot: path.spots[0], nest: path.nest, time })
+    }
+  }
+}
+
+fn Meadow.tidy(edit self) {
+  now = @seconds()
+  @husks.retain(pinch => now - pinch.time < husk.husk_seconds)
+  @deliveries.retain(delivery => now - delivery.time < husk.rolling_seconds)
 }
 
 pub fn Meadow.run_for(edit self, seconds: Int) {

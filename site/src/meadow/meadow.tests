@@ -1,3 +1,37 @@
+import ../rules/pace { Caste }
+
+// The share of a clearing's radius that nine in ten of one caste's husks lie within.
+fn husk_spread(meadow: Meadow, nest: Int, taker: Caste) -> F32 {
+  clearing = map.clearings[nest]
+  places = meadow.husks
+    .filter(pinch => pinch.taker == taker and clearing.depth_of(pinch.spot.at) > 0)
+    .map(pinch => {
+      depth = clearing.depth_of(pinch.spot.at)
+      depth / (depth + (pinch.spot.at - clearing.center).length())
+    })
+    .sorted()
+  places[places.size * 19 / 20] - places[places.size / 20]
+}
+
+test "husks start out scattered and gather into bands, except among equals" {
+  var meadow = Meadow(1)
+  meadow.run_for(20)
+  expect husk_spread(meadow, 0, :giant) > 0.3
+
+  meadow.run_for(130)
+  for taker in Caste.all[1..] { expect husk_spread(meadow, 0, taker) < 0.04 }
+  expect husk_spread(meadow, 4, :small) > 0.3
+}
+
+test "old husks and deliveries are forgotten" {
+  var meadow = Meadow(1)
+  meadow.run_for(50)
+  expect meadow.husks.size > 1000 and meadow.husks.all(pinch => pinch.time > 14)
+  delivered = meadow.colony.ledger().delivered
+  meadow.run_for(4)
+  expect meadow.deliveries.size == meadow.colony.ledger().delivered - delivered
+}
+
 test "every trail brings seeds home" {
   var meadow = Meadow(1)
   meadow.run_for(60)

@@ -9,7 +9,7 @@ import ../meadow/meadow { Meadow }
 import ../rules/pace { ticks_per_second }
 
 // The ants have been at work for this long when the page opens.
-pub const head_start_seconds = 30
+pub const head_start_seconds = 60
 
 pub var has_gpu: Bool? = none
 var screen: HTMLCanvasElement? = none
