@@ -1,6 +1,9 @@
-import shading { direction, vec2 }
+import shading { Vec2, direction, vec2 }
 import test_tabs { open_tab, role, wait }
-import ./looking { color_of, is_dark, is_green, is_sand, open_meadow, tint_of }
+import ./draw/seeds { Grain }
+import ./looking {
+  is_millet, is_shown, zoom_in, color_of, is_dark, is_green, is_sand, open_meadow, tint_of,
+}
 import ./meadow/map
 import ./meadow/pose { Pose }
 import ./page/player { opening_meadow }
@@ -22,7 +25,7 @@ test "each nest is a dark hole in a sandy clearing, with green all around" {
 
 test "ants are drawn where the rules have them" {
   set_time_limit(2m)
-  (tab, meadow) = (open_meadow(), opening_meadow())
+  (tab, meadow) = (open_meadow(pixel_ratio: 2.0), opening_meadow())
   for on in 0..meadow.paths.size by 10 {
     trail = meadow.colony.trails[on]
     pose = Pose.of(trail, meadow.paths[on], trail.ants.size - 1)
@@ -32,7 +35,7 @@ test "ants are drawn where the rules have them" {
 
 test "each band is in the color of the ants that take seeds there, with bare sand between" {
   set_time_limit(2m)
-  (tab, meadow) = (open_meadow(), opening_meadow())
+  (tab, meadow) = (open_meadow(pixel_ratio: 2.0), opening_meadow())
 
   // On the Poppy Nest's trails, the bands settle at these shares of the way out.
   bands: List<(F32, Caste?)> = [(0.34, :giant), (0.48, none), (0.625, :medium), (0.85, :small)]
@@ -41,6 +44,31 @@ test "each band is in the color of the ants that take seeds there, with bare san
       .filter(path => path.nest == 1)
       .map(path => path.spot_at(map.micrometers(path.length * out)))
     expect places.count(spot => tint_of(color_of(tab, spot.at + spot.across)) == taker) > 30
+  }
+}
+
+test "close up, a carrier has its seed in its jaws, and delivered seeds are in the funnel" {
+  set_time_limit(2m)
+  (tab, meadow) = (open_meadow(), opening_meadow())
+  camera = zoom_in(tab, vec2(150, 0))
+  var laden = List<Vec2>(), empty = List<Vec2>()
+  for on, trail in meadow.colony.trails {
+    for index, worker in trail.ants {
+      jaws = Pose.of(trail, meadow.paths[on], index).jaws()
+      if worker.load is none { empty.push(jaws) } else { laden.push(jaws) }
+    }
+  }
+
+  // An ant that's about to take a seed, or has just tipped one into the nest, has one beside it.
+  empty.retain(jaws => jaws.length() > 56)
+  empty.retain(jaws => is_shown(jaws, camera) and laden.all(seed => (seed - jaws).length() > 5))
+  laden.retain(jaws => is_shown(jaws, camera))
+  expect laden.size > 30 and laden.all(jaws => is_millet(color_of(tab, jaws, camera)))
+  expect empty.size > 20 and not empty.any(jaws => is_millet(color_of(tab, jaws, camera)))
+
+  for delivery in meadow.deliveries.filter(each => each.nest == 0).reversed()[20..30] {
+    at = Grain.rolling(delivery, meadow.seconds()).at
+    expect at.length() < 45 and is_millet(color_of(tab, at, camera))
   }
 }
 

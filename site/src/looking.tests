@@ -1,17 +1,18 @@
 // Helpers for the tests that look at the picture.
-import shading { Vec2, vec2 }
+import shading { Vec2, round, vec2 }
 import test_tabs { BrowserTab, TestColor, css, open_blank_tab, wait }
+import extra/gestures
 import ./draw/camera { Camera }
 import ./rules/pace { Caste }
 
-// A window of this size shows a millimeter to each pixel of a sharp screen.
+// A window of this size shows two millimeters to a pixel.
 const window = vec2(880, 550)
 
 // It asks for reduced motion, so that the meadow stands just as `opening_meadow` gives it.
-pub fn open_meadow() -> BrowserTab {
+pub fn open_meadow(pixel_ratio: F64 = 1.0) -> BrowserTab {
   tab = open_blank_tab()
   tab.add_gpu()
-  tab.resize(880, 550, pixel_ratio: 2.0)
+  tab.resize(880, 550, pixel_ratio: pixel_ratio)
   tab.set_reduced_motion(true)
   tab.visit("/")
   wait(50ms)
@@ -24,6 +25,34 @@ pub fn overview() -> Camera {
   camera
 }
 
+// Drags a place to the middle of the window and zooms in, and returns the view that should give.
+pub fn zoom_in(tab: BrowserTab, at: Vec2) -> Camera {
+  var camera = overview()
+  (from, middle) = (camera.to_window(at).map(round).to_f64(), (window / 2).to_f64())
+  tab.set_gpu_drawing(false)
+  tab.point_at(css("canvas"), from.x, from.y)
+  tab.pointer_down()
+  tab.point_at(css("canvas"), middle.x, middle.y)
+  tab.pointer_up()
+  tab.click("Zoom in")
+  tab.click("Zoom in")
+  redraw(tab)
+
+  (x, y) = (middle.x, middle.y)
+  camera.follow(gestures.Motion { x, y, dx: x - from.x, dy: y - from.y })
+  camera.follow(gestures.Motion { x, y, scale: 4.0 })
+  camera
+}
+
+pub fn redraw(tab: BrowserTab) {
+  tab.set_gpu_drawing(true)
+  wait(34ms)
+}
+
+pub fn is_shown(at: Vec2, camera: Camera) -> Bool {
+  (camera.to_window(at) / window - vec2(0.5, 0.5)).max_abs_component() < 0.49
+}
+
 // The color that's drawn at a place in the meadow.
 pub fn color_of(tab: BrowserTab, at: Vec2, camera: Camera = overview()) -> TestColor {
   pixel = camera.to_window(at)
@@ -31,6 +60,7 @@ pub fn color_of(tab: BrowserTab, at: Vec2, camera: Camera = overview()) -> TestC
 }
 
 pub fn is_sand(color: TestColor) -> Bool { color.r > color.g > color.b > 100 and color.r > 185 }
+pub fn is_millet(color: TestColor) -> Bool { color.g > color.b + 80 and color.r < color.g + 45 }
 pub fn is_green(color: TestColor) -> Bool { color.g > color.r and color.g > color.b }
 pub fn is_dark(color: TestColor) -> Bool { color.r + color.g + color.b < 150 }
 

@@ -1,6 +1,6 @@
 // The dots of husk that mark each handover. They scatter across the trail but hardly along it, so a
 // settled relay draws a sharp line, which joins up with its neighbors'.
-import shading { Quad, Rgba, Vec2, exp, random, smoothstep, vec2 }
+import shading { Quad, Rgba, Vec2, direction, exp, random, smoothstep, vec2, white }
 import ../meadow/husk { Husk, husk_seconds }
 import ./light { Look }
 import ./palette
@@ -35,10 +35,14 @@ pub fn color_at(pinch: Husk, at: Vec2, look: Look) -> Rgba {
   for flake in 0..flake_count {
     (x, y) = (random(seed +% flake), random(seed +% flake +% 8))
     life = husk_seconds * (F32(flake) + 1) / flake_count
-    radius = (0.8 + random(seed +% flake +% 16) * 0.5) * smoothstep(life, life - 5, age)
-    from_flake = here - vec2(x - 0.5, y - 0.5) * spread
-    sheen = 1 + smoothstep(0, -radius * 2, from_flake.y + from_flake.x) * 0.5
-    color = light.over(color, tint * sheen, look.line_coverage(from_flake.length(), radius))
+    grain = random(seed +% flake +% 16)
+    radius = (0.6 + grain * 0.4) * smoothstep(life, life - 5, age)
+    on_flake = (here - vec2(x - 0.5, y - 0.5) * spread).rotate(direction(grain * 90))
+    coverage = look.line_coverage((on_flake * vec2(0.6, 1)).length(), radius)
+
+    // A flake is a curled shell, with a paler lining along one side.
+    lining = smoothstep(0, 1.4, on_flake.y) * 0.45
+    color = light.over(color, (tint * (0.65 + x * 0.5)).mix(white, lining), coverage)
   }
 
   color

@@ -3,6 +3,7 @@ import browser
 import gpu
 import graphics
 import shading { vec2 }
+import extra/gestures
 import ../draw/camera { Camera }
 import ../draw/scene { Scene }
 import ../meadow/meadow { Meadow }
@@ -13,10 +14,12 @@ pub const head_start_seconds = 60
 
 pub var has_gpu: Bool? = none
 var screen: HTMLCanvasElement? = none
-var camera = Camera()
+pub var camera = Camera()
 var is_paused = Window.matches_media("(prefers-reduced-motion: reduce)")
 
 pub fn show_on(canvas: HTMLCanvasElement) { @screen = canvas }
+
+pub fn move_camera(motion: gestures.Motion) { @camera.follow(motion) }
 
 pub fn opening_meadow() -> Meadow {
   var meadow = Meadow(1)
