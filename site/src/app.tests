@@ -2,7 +2,8 @@ import shading { Vec2, direction, vec2 }
 import test_tabs { open_tab, role, wait }
 import ./draw/seeds { Grain }
 import ./looking {
-  is_millet, is_shown, zoom_in, color_of, is_dark, is_green, is_sand, open_meadow, tint_of,
+  is_millet, is_shown, zoom_in, color_of, has_plant, is_dark, is_green, is_sand, open_meadow,
+  tint_of,
 }
 import ./meadow/map
 import ./meadow/pose { Pose }
@@ -20,7 +21,9 @@ test "each nest is a dark hole in a sandy clearing, with green all around" {
     expect around.count(at => is_sand(color_of(tab, at))) >= 8
   }
 
-  expect is_green(color_of(tab, vec2(0, 480)))
+  // Only blades of grass are this bright, and not the ground between them.
+  grass = List.filled_by(40, k => color_of(tab, vec2(F32(k) * 10 - 200, 460)))
+  expect grass.all(is_green) and grass.count(color => color.g > 80) > 4
 }
 
 test "ants are drawn where the rules have them" {
@@ -69,6 +72,17 @@ test "close up, a carrier has its seed in its jaws, and delivered seeds are in t
   for delivery in meadow.deliveries.filter(each => each.nest == 0).reversed()[20..30] {
     at = Grain.rolling(delivery, meadow.seconds()).at
     expect at.length() < 45 and is_millet(color_of(tab, at, camera))
+  }
+}
+
+test "the plant at the end of each trail is of its crop" {
+  set_time_limit(2m)
+  tab = open_meadow()
+  for nest, clearing in map.clearings {
+    ends = map.all_paths().filter(path => path.nest == nest).map(path => path.plant())
+    matching = ends.count(end => has_plant(tab, end, clearing.crop))
+    expect matching > ends.size * 3 / 4
+    expect ends.count(end => has_plant(tab, end, :poppy)) < 4 or clearing.crop == :poppy
   }
 }
 

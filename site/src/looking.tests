@@ -3,7 +3,8 @@ import shading { Vec2, round, vec2 }
 import test_tabs { BrowserTab, TestColor, css, open_blank_tab, wait }
 import extra/gestures
 import ./draw/camera { Camera }
-import ./rules/pace { Caste }
+import ./rules/pace { Caste, Seed }
+import ./meadow/map { Spot }
 
 // A window of this size shows two millimeters to a pixel.
 const window = vec2(880, 550)
@@ -72,4 +73,17 @@ pub fn tint_of(color: TestColor) -> Caste? {
   if r > g + 60 and g - b < 20 { return :medium }
   if r > g + 40 and g > b + 45 { return :small }
   if g > r - 5 and g > b + 30 { :tiny } else { none }
+}
+
+// Whether the color of a crop's petals or ears shows just beyond the end of a trail.
+pub fn has_plant(tab: BrowserTab, end: Spot, crop: Seed) -> Bool {
+  [F32(17), 21, 32].any(beyond => {
+    TestColor { r, g, b, .. } = color_of(tab, end.at + end.outward * beyond)
+    match crop {
+      :poppy => r > 2 * g and r > 150
+      :millet => g > b + 60 and r < g + 25 and r > 140
+      :wheat => r > g + 25 and g > b + 35 and r < 2 * g
+      :sunflower => r > 190 and g > 130 and b < 70
+    }
+  })
 }

@@ -1,5 +1,5 @@
 // The light that everything is seen in, and the small tools that the shaders share.
-import shading { Rgb, Rgba, Vec2, Vec3, rgb, saturate, sqrt, vec2, vec3 }
+import shading { Rgb, Rgba, Vec2, Vec3, noise, rgb, saturate, smoothstep, sqrt, vec2, vec3 }
 
 // What every shader needs to know. `pixel` is the width of one, in millimeters.
 pub data Look { time: F32, pixel: F32 }
@@ -23,6 +23,14 @@ pub fn dome(at: Vec2) -> Vec3 { Vec3.of(at, sqrt(saturate(1 - at.length_squared(
 // Sunlight is warm, and the sky fills the shadows with blue.
 pub fn shade(color: Rgb, normal: Vec3) -> Rgb {
   color * (rgb(0.3, 0.3, 0.4) + rgb(1.05, 1, 0.86) * saturate(normal.dot(sun)))
+}
+
+// The share of the light that reaches a place. Clouds drift over, and the far grass is in shade.
+pub fn sky(at: Vec2, time: F32) -> Rgb {
+  drifted = at * 0.0017 - vec2(time * 0.022, time * 0.007)
+  cloud = smoothstep(0.52, 0.78, noise(drifted) * 0.75 + noise(drifted * 3.1) * 0.25)
+  far = smoothstep(0.6, 1.5, (at / vec2(950, 620)).length())
+  rgb(1, 1, 1).mix(rgb(0.68, 0.71, 0.84), cloud).mix(rgb(0.3, 0.38, 0.5), far)
 }
 
 pub fn glint(normal: Vec3) -> F32 { saturate(normal.dot(vec3(-0.262, -0.306, 0.915))).powi(24) }

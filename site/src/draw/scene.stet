@@ -6,6 +6,8 @@ import shading
 import ../meadow/meadow { Meadow }
 import ../meadow/pose { Pose }
 import ./ants { Figure }
+import ./grass
+import ./plants
 import ./husks
 import ./palette
 import ./seeds { Grain }
@@ -14,10 +16,18 @@ import ./light { Look }
 import ./soil
 
 // What stays on the GPU from frame to frame. All of it can be made again from the meadow.
-pub type Scene { painted_soil: g.Texture, nests: gpu.Buffer<soil.Nest> }
+pub type Scene {
+  painted_soil: g.Texture,
+  nests: gpu.Buffer<soil.Nest>,
+  blades: gpu.Buffer<grass.Blade>,
+}
 
 pub fn Scene.new(meadow: Meadow) -> Scene {
-  Scene { painted_soil: soil.paint(meadow.paths), nests: gpu.Buffer.of(soil.nests()) }
+  Scene {
+    painted_soil: soil.paint(meadow.paths),
+    nests: gpu.Buffer.of(soil.nests()),
+    blades: gpu.Buffer.of(grass.all_blades(meadow.paths)),
+  }
 }
 
 pub fn Scene.draw(self, canvas: HTMLCanvasElement, meadow: Meadow, camera: Camera) {
@@ -29,6 +39,8 @@ pub fn Scene.draw(self, canvas: HTMLCanvasElement, meadow: Meadow, camera: Camer
     @draw_ground(edit pass, look)
     draw_husks(edit pass, meadow, look)
     draw_traffic(edit pass, traffic(meadow), look)
+    @draw_plants(edit pass, meadow, look)
+    pass.fill_with_alpha(:multiply, pixel => light.sky(pixel.position_2d(), look.time).opaque())
   })
 }
 
@@ -39,6 +51,26 @@ fn Scene.draw_ground(self, edit pass: g.RenderPass, look: Look) {
     :alpha,
     nest => nest.quad(),
     (pixel, nest) => nest.color_at(pixel.position_2d()),
+  )
+}
+
+fn Scene.draw_plants(self, edit pass: g.RenderPass, meadow: Meadow, look: Look) {
+  var heads = List<plants.Head>()
+  for on, path in meadow.paths {
+    plants.add_plant(edit heads, path.plant(), meadow.colony.trails[on].ripe, shading.random(on), 1)
+  }
+
+  pass.draw_quads(
+    @blades,
+    :premultiplied,
+    blade => blade.quad(look.time),
+    (pixel, blade) => blade.color_at(pixel.uv, look),
+  )
+  pass.draw_quads(
+    gpu.Buffer.of(heads),
+    :premultiplied,
+    head => head.quad(look.time),
+    (pixel, head) => head.color_at(pixel.uv, look),
   )
 }
 
@@ -59,6 +91,14 @@ fn traffic(meadow: Meadow) -> Traffic {
   for delivery in meadow.deliveries { seen.grains.push(Grain.rolling(delivery, meadow.seconds())) }
   for on, trail in meadow.colony.trails {
     path = meadow.paths[on]
+    end = path.plant()
+    ripe_at = end.at + end.outward * 8
+    seen.grains.push(Grain {
+      seed: trail.ripe,
+      at: ripe_at,
+      lengthwise: end.outward.perpendicular(),
+    })
+
     for lying in trail.fallen {
       lengthwise = shading.direction(F32(lying.at % 1000))
       seen.grains.push(Grain { seed: lying.seed, at: path.spot_at(lying.at).at, lengthwise })

@@ -57,7 +57,7 @@ pub const clearings: List<Clearing> = [
     center: vec2(555, -240),
     radius: 165,
     trail_count: 36,
-    crew: [:small, :small, :small],
+    crew: [:medium, :medium, :medium],
     crop: :poppy,
   },
 ]

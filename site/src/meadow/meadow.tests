@@ -20,7 +20,7 @@ test "husks start out scattered and gather into bands, except among equals" {
 
   meadow.run_for(130)
   for taker in Caste.all[1..] { expect husk_spread(meadow, 0, taker) < 0.04 }
-  expect husk_spread(meadow, 4, :small) > 0.3
+  expect husk_spread(meadow, 4, :medium) > 0.3
 }
 
 test "old husks and deliveries are forgotten" {

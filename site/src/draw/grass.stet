@@ -1,0 +1,87 @@
+// The grass between the clearings, and the wind that moves it.
+import math { tau }
+import shading { Quad, Rgb, Rgba, Vec2, abs, direction, noise, random, sin, smoothstep, srgb, vec2 }
+import ../meadow/map { Path, Spot, meadow_size }
+import ./light { Look }
+
+const tuft_spacing: F32 = 36
+const blades_per_tuft = 9
+
+// `span` goes from the root to the tip, and `curl` bends the blade to one side.
+pub data Blade { root: Vec2, span: Vec2, color: Rgb, curl: F32 }
+
+// Gusts roll across the meadow from the left. The result is how far they bend a stalk, for its
+// length.
+pub fn wind(at: Vec2, time: F32) -> Vec2 {
+  gust = noise(at * 0.004 - vec2(time * 0.3, time * 0.08))
+  flutter = sin(time * 2.3 + at.x * 0.05 + at.y * 0.031)
+  vec2(0.26, 0.08) * (gust * gust * (1.4 + flutter * 0.35) - 0.2)
+}
+
+// Low blades come first, so that the tall ones of every tuft lie over them.
+pub fn all_blades(paths: [Path]) -> List<Blade> {
+  tufts = wild_tufts() + paths.map(path => leaves_under(path.plant()))
+  var blades = List<Blade>()
+  for layer in 0..blades_per_tuft {
+    for index, tuft in tufts {
+      blades.push(tuft.blade(layer, (index * blades_per_tuft + layer) * 4))
+    }
+  }
+
+  blades
+}
+
+data Tuft { at: Vec2, size: F32, color: Rgb }
+
+fn leaves_under(end: Spot) -> Tuft {
+  Tuft { at: end.at + end.outward * 27, size: 27, color: srgb(0x6fa548) }
+}
+
+fn wild_tufts() -> List<Tuft> {
+  columns = (meadow_size.x / tuft_spacing).to_int_clamped() + 1
+  rows = (meadow_size.y / tuft_spacing).to_int_clamped() + 1
+  var found = List<Tuft>()
+  for cell in 0..columns * rows {
+    within =
+      vec2(F32(cell % columns) + random(cell * 2), F32(cell / columns) + random(cell * 2 + 1))
+    at = within * tuft_spacing - meadow_size / 2
+    from_sand = -map.depth_in_any_clearing(at)
+    if from_sand < 20 { continue }
+
+    // The grass is cropped short near a clearing, and is lusher in some places than in others.
+    lush = noise(at * 0.006) * 0.7 + random(cell) * 0.3
+    color = srgb(0x2f7a62).mix(srgb(0x8aa843), smoothstep(0.2, 0.9, lush))
+    found.push(Tuft { at, size: min(from_sand * 0.9, 40 + lush * 26), color })
+  }
+
+  found
+}
+
+fn Tuft.blade(self, layer: Int, seed: Int) -> Blade {
+  height = F32(layer + 1) / blades_per_tuft
+  heading = direction((F32(layer) * 0.382 + random(seed) * 0.12) * tau + @at.x)
+  Blade {
+    root: @at,
+    span: heading * (@size * (1.1 - height * 0.3 - random(seed + 1) * 0.25)),
+    color: @color * (0.22 + height * height * 0.7),
+    curl: random(seed + 2) * 1.6 - 0.8,
+  }
+}
+
+pub fn Blade.quad(self, time: F32) -> Quad {
+  half = (@span + wind(@root, time) * @span.length()) / 2
+  Quad { center: @root + half, across: half, down: half.perpendicular() * 0.26 }
+}
+
+// The result is premultiplied. A blade darkens what's just around it, which gives the grass depth.
+pub fn Blade.color_at(self, uv: Vec2, look: Look) -> Rgba {
+  along = uv.x
+  across = uv.y * 2 - 1 - @curl * ((along - 0.5).powi(2) * 4 - 0.5)
+  half_width = 0.46 * (1 - along * along * along) * smoothstep(-0.3, 0.3, along)
+  outside = abs(across) - half_width
+  shadow = smoothstep(0.3, -0.1, outside) * smoothstep(1, 0.8, along) * smoothstep(0, 0.2, along)
+  fold = 0.9 + smoothstep(-0.04, 0.04, across) * 0.25
+  under = light.over(shading.transparent, srgb(0x06140f), shadow * 0.35)
+  coverage = look.coverage(outside * @span.length() * 0.13) * smoothstep(0, 0.12, along)
+  light.over(under, @color * ((0.35 + along * 0.95) * fold), coverage)
+}
