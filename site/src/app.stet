@@ -1,10 +1,12 @@
 // The page: a canvas that fills the window, with the controls floating over it.
 import ./page/player
 import ./page/stage { Stage }
+import ./page/toolbar { Toolbar }
 
 view Page() {
   <main class="dark">
     <Stage/>
+    <Toolbar/>
     if player.has_gpu == false {
       <p role="alert">"This page needs a browser that has WebGPU."</p>
     }

@@ -13,7 +13,7 @@ import ./rules/pace { Caste }
 with test_tabs
 
 test "each nest is a dark hole in a sandy clearing, with green all around" {
-  set_time_limit(2m)
+  set_time_limit(8m)
   tab = open_meadow()
   for clearing in map.clearings {
     expect is_dark(color_of(tab, clearing.center))
@@ -27,7 +27,7 @@ test "each nest is a dark hole in a sandy clearing, with green all around" {
 }
 
 test "ants are drawn where the rules have them" {
-  set_time_limit(2m)
+  set_time_limit(8m)
   (tab, meadow) = (open_meadow(pixel_ratio: 2.0), opening_meadow())
   for on in 0..meadow.paths.size by 10 {
     trail = meadow.colony.trails[on]
@@ -37,7 +37,7 @@ test "ants are drawn where the rules have them" {
 }
 
 test "each band is in the color of the ants that take seeds there, with bare sand between" {
-  set_time_limit(2m)
+  set_time_limit(8m)
   (tab, meadow) = (open_meadow(pixel_ratio: 2.0), opening_meadow())
 
   // On the Poppy Nest's trails, the bands settle at these shares of the way out.
@@ -51,7 +51,7 @@ test "each band is in the color of the ants that take seeds there, with bare san
 }
 
 test "close up, a carrier has its seed in its jaws, and delivered seeds are in the funnel" {
-  set_time_limit(2m)
+  set_time_limit(8m)
   (tab, meadow) = (open_meadow(), opening_meadow())
   camera = zoom_in(tab, vec2(150, 0))
   var laden = List<Vec2>(), empty = List<Vec2>()
@@ -76,7 +76,7 @@ test "close up, a carrier has its seed in its jaws, and delivered seeds are in t
 }
 
 test "the plant at the end of each trail is of its crop" {
-  set_time_limit(2m)
+  set_time_limit(8m)
   tab = open_meadow()
   for nest, clearing in map.clearings {
     ends = map.all_paths().filter(path => path.nest == nest).map(path => path.plant())

@@ -16,7 +16,7 @@ pub fn open_meadow(pixel_ratio: F64 = 1.0) -> BrowserTab {
   tab.resize(880, 550, pixel_ratio: pixel_ratio)
   tab.set_reduced_motion(true)
   tab.visit("/")
-  wait(50ms)
+  redraw(tab)
   tab
 }
 
@@ -30,7 +30,6 @@ pub fn overview() -> Camera {
 pub fn zoom_in(tab: BrowserTab, at: Vec2) -> Camera {
   var camera = overview()
   (from, middle) = (camera.to_window(at).map(round).to_f64(), (window / 2).to_f64())
-  tab.set_gpu_drawing(false)
   tab.point_at(css("canvas"), from.x, from.y)
   tab.pointer_down()
   tab.point_at(css("canvas"), middle.x, middle.y)
@@ -45,9 +44,22 @@ pub fn zoom_in(tab: BrowserTab, at: Vec2) -> Camera {
   camera
 }
 
+// Drags a tool from one place in the meadow to another. Call `redraw` before looking.
+pub fn drag_tool(tab: BrowserTab, tool: Str, from: Vec2, to: Vec2, camera: Camera = overview()) {
+  tab.click(tool)
+  (start, end) = (camera.to_window(from).to_f64(), camera.to_window(to).to_f64())
+  tab.point_at(css("canvas"), start.x, start.y)
+  tab.pointer_down()
+  tab.point_at(css("canvas"), end.x, end.y)
+  tab.pointer_up()
+  wait(34ms)
+}
+
+// Drawing in software is slow, so the tests only draw the frames that they look at.
 pub fn redraw(tab: BrowserTab) {
   tab.set_gpu_drawing(true)
-  wait(34ms)
+  wait(17ms)
+  tab.set_gpu_drawing(false)
 }
 
 pub fn is_shown(at: Vec2, camera: Camera) -> Bool {

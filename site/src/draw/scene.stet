@@ -13,6 +13,7 @@ import ./palette
 import ./seeds { Grain }
 import ./camera { Camera }
 import ./light { Look }
+import ./rubble
 import ./soil
 
 // What stays on the GPU from frame to frame. All of it can be made again from the meadow.
@@ -20,6 +21,8 @@ pub type Scene {
   painted_soil: g.Texture,
   nests: gpu.Buffer<soil.Nest>,
   blades: gpu.Buffer<grass.Blade>,
+  rough: gpu.Buffer<rubble.Piece>,
+  groundworks_seen: Size,
 }
 
 pub fn Scene.new(meadow: Meadow) -> Scene {
@@ -27,10 +30,17 @@ pub fn Scene.new(meadow: Meadow) -> Scene {
     painted_soil: soil.paint(meadow.paths),
     nests: gpu.Buffer.of(soil.nests()),
     blades: gpu.Buffer.of(grass.all_blades(meadow.paths)),
+    rough: gpu.Buffer.of(rubble.all_pieces(meadow)),
+    groundworks_seen: meadow.groundworks,
   }
 }
 
-pub fn Scene.draw(self, canvas: HTMLCanvasElement, meadow: Meadow, camera: Camera) {
+pub fn Scene.draw(edit self, canvas: HTMLCanvasElement, meadow: Meadow, camera: Camera) {
+  if @groundworks_seen != meadow.groundworks {
+    @rough = gpu.Buffer.of(rubble.all_pieces(meadow))
+    @groundworks_seen = meadow.groundworks
+  }
+
   frame = g.Frame.new(canvas)
   shown = camera.view()
   look = Look { time: meadow.seconds(), pixel: shown.size.y / F32(frame.height) }
@@ -51,6 +61,12 @@ fn Scene.draw_ground(self, edit pass: g.RenderPass, look: Look) {
     :alpha,
     nest => nest.quad(),
     (pixel, nest) => nest.color_at(pixel.position_2d()),
+  )
+  pass.draw_quads(
+    @rough,
+    :premultiplied,
+    piece => piece.quad(),
+    (pixel, piece) => piece.color_at(pixel.position_2d(), look),
   )
 }
 

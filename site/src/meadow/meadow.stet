@@ -2,18 +2,21 @@
 import random
 import ../rules/ant { Ant, Fussiness }
 import ../rules/colony { Colony }
-import ../rules/pace { Seed, ticks_per_second }
+import ../rules/pace { Ground, Seed, ticks_per_second }
 import ../rules/trail { Trail }
+import ./brush { Brush }
 import ./husk { Delivery, Husk }
 import ./map { Path }
 
-// `paths` has the course of each of the colony's trails, in the same order.
+// `paths` has the course of each of the colony's trails, in the same order. `groundworks` counts
+// the changes to the ground.
 pub type Meadow {
   pub readonly paths: List<Path>,
   pub readonly colony: Colony,
   pub readonly tick: Size = 0,
   pub readonly husks: List<Husk> = [],
   pub readonly deliveries: List<Delivery> = [],
+  pub readonly groundworks: Size = 0,
   dice: random.Rng,
 }
 
@@ -41,6 +44,8 @@ pub fn Meadow.new(seed: Int) -> Meadow {
 fn temperament(edit dice: random.Rng) -> Fussiness {
   if dice.chance(0.85) { 0 } else { dice.between(1, 20) }
 }
+
+// ## Time
 
 pub fn Meadow.seconds(self) -> F32 { F32(@tick) / ticks_per_second }
 
@@ -70,4 +75,22 @@ fn Meadow.tidy(edit self) {
 
 pub fn Meadow.run_for(edit self, seconds: Int) {
   for _ in 0..seconds * ticks_per_second { @step() }
+}
+
+// ## What the viewer does
+
+pub type Meddling = cover(Brush, Ground)
+
+pub fn Meadow.meddle(edit self, meddling: Meddling) {
+  match meddling {
+    :cover(brush, ground) => @cover(brush, ground)
+  }
+}
+
+fn Meadow.cover(edit self, brush: Brush, ground: Ground) {
+  for on, path in @paths {
+    for stretch in brush.stretches_of(path) { @colony.cover(on, stretch, ground) }
+  }
+
+  @groundworks += 1
 }

@@ -1,3 +1,4 @@
+import shading { vec2 }
 import ../rules/pace { Caste }
 
 // The share of a clearing's radius that nine in ten of one caste's husks lie within.
@@ -37,4 +38,16 @@ test "every trail brings seeds home" {
   meadow.run_for(60)
   expect meadow.colony.population == 1010
   expect meadow.colony.trails.all(trail => trail.delivered.sum() >= 3)
+}
+
+test "a stroke covers the ground along its whole length, and nowhere else" {
+  var meadow = Meadow(1)
+  meadow.meddle(:cover(Brush { from: vec2(200, -100), to: vec2(200, 100), radius: 20 }, :gravel))
+  for on, path in meadow.paths {
+    for stretch, ground in meadow.colony.trails[on].ground {
+      at = path.spot_at(path.middle_of(stretch)).at
+      if (at.x - 200).abs() < 19 and at.y.abs() < 100 { expect ground == :gravel }
+      if (at.x - 200).abs() > 21 or at.y.abs() > 121 { expect ground == :bare }
+    }
+  }
 }

@@ -6,7 +6,7 @@ import shading { vec2 }
 import extra/gestures
 import ../draw/camera { Camera }
 import ../draw/scene { Scene }
-import ../meadow/meadow { Meadow }
+import ../meadow/meadow { Meadow, Meddling }
 import ../rules/pace { ticks_per_second }
 
 // The ants have been at work for this long when the page opens.
@@ -16,6 +16,11 @@ pub var has_gpu: Bool? = none
 var screen: HTMLCanvasElement? = none
 pub var camera = Camera()
 var is_paused = Window.matches_media("(prefers-reduced-motion: reduce)")
+
+// What the viewer has done since the last frame.
+var pending: List<Meddling> = []
+
+pub fn meddle(meddling: Meddling) { @pending.push(meddling) }
 
 pub fn show_on(canvas: HTMLCanvasElement) { @screen = canvas }
 
@@ -57,6 +62,7 @@ task play {
       continue
     }
 
+    for meddling in replace(edit @pending, []) { meadow.meddle(meddling) }
     if not @is_paused { ticks_due += seconds * ticks_per_second }
     while ticks_due >= 1.0 {
       meadow.step()
@@ -65,7 +71,7 @@ task play {
 
     fit_to_window(canvas)
     if scene is none { scene = Scene(meadow) }
-    if scene is some(ready) { ready.draw(canvas, meadow, @camera) }
+    if edit scene is some(ready) { ready.draw(canvas, meadow, @camera) }
   }
 }
 

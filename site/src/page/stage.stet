@@ -1,11 +1,62 @@
 // The canvas, and what the pointer and the keys do on it.
 import browser
+import shading { Vec2, vec2 }
 import extra/gestures
 import extra/zoomable/buttons
 import ../draw/camera { closest_zoom }
+import ../meadow/brush { Brush }
 import ./player
+import ./tools
+
+// In CSS pixels, so that zooming in gives finer work.
+const brush_radius: F32 = 32
 
 var pointers = gestures.Pointers.new()
+
+// Where the pointer is in the window, and where in the meadow a tool was last used by this press.
+var hover: Vec2? = none
+var last_used: Vec2? = none
+
+// With a tool in hand, two fingers or another mouse button still move the camera.
+fn press(event: PointerEvent) {
+  @pointers.press(event)
+  @last_used = none
+  if tools.chosen != :look and event.button == 0 and @pointers.count() == 1 { use_tool(event) }
+}
+
+fn move(event: PointerEvent) {
+  @hover = position(event)
+  motion = @pointers.move(event)
+  if @last_used is not none {
+    use_tool(event)
+  } else if motion is some(seen) {
+    player.move_camera(seen)
+  }
+}
+
+fn lift(event: PointerEvent) {
+  @pointers.lift(event)
+  @last_used = none
+}
+
+fn cancel(event: PointerEvent) {
+  @pointers.cancel(event)
+  @last_used = none
+}
+
+fn position(event: PointerEvent) -> Vec2 { vec2(F32(event.x), F32(event.y)) }
+
+fn use_tool(event: PointerEvent) {
+  to = player.camera.to_meadow(position(event))
+  brush = Brush { from: @last_used else to, to, radius: brush_radius / player.camera.scale() }
+  @last_used = to
+  match tools.chosen {
+    :look => {}
+    :gravel => player.meddle(:cover(brush, :gravel))
+    :straw => player.meddle(:cover(brush, :straw))
+    :sweep => player.meddle(:cover(brush, :bare))
+  }
+}
 
 fn zoom_by(scale: F64) {
   middle = player.camera.window / 2
@@ -13,7 +64,7 @@ fn zoom_by(scale: F64) {
 }
 
 // The arrows pan, and +, - and 0 zoom.
-pub fn steer(event: KeyEvent) {
+fn steer(event: KeyEvent) {
   window = player.camera.window
   player.move_camera(gestures.key(event, F64(window.x), F64(window.y)) else return)
 }
@@ -25,12 +76,22 @@ pub view Stage() {
     tabindex="0"
     on.mount={player.show_on(element)}
     on.keydown={steer(event)}
-    on.pointerdown={@pointers.press(event)}
-    on.pointermove={if @pointers.move(event) is some(motion) { player.move_camera(motion) }}
-    on.pointerup={@pointers.lift(event)}
-    on.pointercancel={@pointers.cancel(event)}
+    class.looking={tools.chosen == :look}
+    on.pointerdown={press(event)}
+    on.pointermove={move(event)}
+    on.pointerup={lift(event)}
+    on.pointercancel={cancel(event)}
+    on.pointerleave={@hover = none}
     on.wheel.prevent={player.move_camera(gestures.wheel(event, always_zooms: true))}
   ></canvas>
+  if tools.chosen != :look and @hover is some(at) {
+    <div
+      class="brush"
+      style.left="{at.x}px"
+      style.top="{at.y}px"
+      style.width="{brush_radius * 2}px"
+    ></div>
+  }
   <buttons.Buttons
     can_zoom_in={player.camera.zoom < closest_zoom}
     can_zoom_out={player.camera.zoom > 1}

@@ -1,0 +1,13 @@
+canvas { position: absolute; inset: 0; width: 100%; height: 100%; touch-action: none; cursor: crosshair; }
+canvas.looking { cursor: grab; }
+canvas:focus-visible { outline-offset: -3px; }
+
+.brush {
+  position: absolute;
+  aspect-ratio: 1;
+  translate: -50% -50%;
+  border: 2px solid white;
+  border-radius: 50%;
+  box-shadow: 0 0 0 1px #0006, inset 0 0 0 1px #0006;
+  pointer-events: none;
+}
