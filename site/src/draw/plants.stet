@@ -1,8 +1,9 @@
 // The flower or the ears of grain at the end of each trail, which show what its ants will harvest.
 import shading {
-  Quad, Rgb, Rgba, Vec2, abs, cos, direction, fract, sign, sin, smoothstep, srgb, vec2,
+  Quad, Rgb, Rgba, Vec2, abs, cos, direction, fract, mix, random, sign, sin, smoothstep, srgb, vec2,
 }
 import ../meadow/map { Spot }
+import ../meadow/meadow { Meadow }
 import ../rules/pace { Seed }
 import ./grass
 import ./light { Look }
@@ -10,8 +11,34 @@ import ./light { Look }
 // One flower, or one ear that points along `forward`. Its shape is measured in units of `size`.
 pub data Head { seed: Seed, at: Vec2, forward: Vec2, size: F32 }
 
-// Adds the heads of the plant at the end of a trail. `variety` is from 0.0 to 1.0.
-pub fn add_plant(edit heads: List<Head>, end: Spot, seed: Seed, variety: F32, grown: F32) {
+pub fn all_heads(meadow: Meadow) -> List<Head> {
+  var heads = List<Head>()
+  for on, plot in meadow.plots {
+    end = meadow.paths[on].plant()
+    grown = mix(0.6, 1, smoothstep(0, 0.5, meadow.seconds() - plot.sown))
+    match plot.crop {
+      :only(seed) => add_plant(edit heads, end, seed, random(on), grown)
+      :mixed => add_posy(edit heads, end, on, grown)
+    }
+  }
+
+  heads
+}
+
+// A small plant of each kind, with the ears behind the flowers.
+fn add_posy(edit heads: List<Head>, end: Spot, on: Int, grown: F32) {
+  places: [(Seed, Vec2); 4] = [
+    (:wheat, vec2(12, 4)), (:millet, vec2(10, -6)), (:sunflower, vec2(2, 5)),
+    (:poppy, vec2(-2, -6)),
+  ]
+  for (seed, offset) in places {
+    shifted = Spot { ..end, at: end.at + offset.rotate(end.outward) }
+    add_plant(edit heads, shifted, seed, random(on * 4 + Int(seed)), grown * 0.6)
+  }
+}
+
+// `variety` is from 0.0 to 1.0, and `grown` scales the whole plant.
+fn add_plant(edit heads: List<Head>, end: Spot, seed: Seed, variety: F32, grown: F32) {
   match seed {
     :poppy | :sunflower => {
       size = (if seed == :poppy { 12.5 } else { 17 }) * (0.88 + variety * 0.3) * grown

@@ -71,11 +71,6 @@ fn Scene.draw_ground(self, edit pass: g.RenderPass, look: Look) {
 }
 
 fn Scene.draw_plants(self, edit pass: g.RenderPass, meadow: Meadow, look: Look) {
-  var heads = List<plants.Head>()
-  for on, path in meadow.paths {
-    plants.add_plant(edit heads, path.plant(), meadow.colony.trails[on].ripe, shading.random(on), 1)
-  }
-
   pass.draw_quads(
     @blades,
     :premultiplied,
@@ -83,7 +78,7 @@ fn Scene.draw_plants(self, edit pass: g.RenderPass, meadow: Meadow, look: Look) 
     (pixel, blade) => blade.color_at(pixel.uv, look),
   )
   pass.draw_quads(
-    gpu.Buffer.of(heads),
+    gpu.Buffer.of(plants.all_heads(meadow)),
     :premultiplied,
     head => head.quad(look.time),
     (pixel, head) => head.color_at(pixel.uv, look),

@@ -23,3 +23,8 @@ pub fn Brush.stretches_of(self, path: Path) -> List<Stretch> {
 
   touched
 }
+
+// Whether it touches a trail, or the plant just beyond its end.
+pub fn Brush.reaches(self, path: Path) -> Bool {
+  path.spots.any(spot => @touches(spot.at)) or @touches(path.plant().at + path.plant().outward * 24)
+}

@@ -8,10 +8,17 @@ import ./brush { Brush }
 import ./husk { Delivery, Husk }
 import ./map { Path }
 
-// `paths` has the course of each of the colony's trails, in the same order. `groundworks` counts
-// the changes to the ground.
+// A mixed crop ripens a seed of any size.
+pub type Crop = only(Seed) | mixed
+
+// What grows at the end of a trail, and the time when it was sown.
+pub data Plot { crop: Crop, sown: F32 }
+
+// `paths` and `plots` have an item for each of the colony's trails, in the same order.
+// `groundworks` counts the changes to the ground.
 pub type Meadow {
   pub readonly paths: List<Path>,
+  pub readonly plots: List<Plot>,
   pub readonly colony: Colony,
   pub readonly tick: Size = 0,
   pub readonly husks: List<Husk> = [],
@@ -37,7 +44,8 @@ pub fn Meadow.new(seed: Int) -> Meadow {
     trails.push(trail)
   }
 
-  Meadow { paths, colony: Colony(trails), dice }
+  plots = trails.map(trail => Plot { crop: :only(trail.ripe), sown: -1 })
+  Meadow { paths, plots, colony: Colony(trails), dice }
 }
 
 // Most ants help whenever they'd be no slower, but a few want to be clearly faster.
@@ -52,7 +60,10 @@ pub fn Meadow.seconds(self) -> F32 { F32(@tick) / ticks_per_second }
 pub fn Meadow.step(edit self) {
   @tick += 1
   for on in 0..@paths.size { @step_trail(on) }
-  if @tick % ticks_per_second == 0 { @tidy() }
+  if @tick % ticks_per_second == 0 {
+    @tidy()
+    for on in 0..@paths.size { @ripen(on) }
+  }
 }
 
 fn Meadow.step_trail(edit self, on: Size) {
@@ -73,17 +84,27 @@ fn Meadow.tidy(edit self) {
   @deliveries.retain(delivery => now - delivery.time < husk.rolling_seconds)
 }
 
+fn Meadow.ripen(edit self, on: Size) {
+  seed = match @plots[on].crop {
+    :only(kind) => kind
+    :mixed => Seed.all[@dice.below(Seed.all.size)]
+  }
+
+  @colony.ripen(on, seed)
+}
+
 pub fn Meadow.run_for(edit self, seconds: Int) {
   for _ in 0..seconds * ticks_per_second { @step() }
 }
 
 // ## What the viewer does
 
-pub type Meddling = cover(Brush, Ground)
+pub type Meddling = cover(Brush, Ground) | sow(Brush, Crop)
 
 pub fn Meadow.meddle(edit self, meddling: Meddling) {
   match meddling {
     :cover(brush, ground) => @cover(brush, ground)
+    :sow(brush, crop) => @sow(brush, crop)
   }
 }
 
@@ -93,4 +114,14 @@ fn Meadow.cover(edit self, brush: Brush, ground: Ground) {
   }
 
   @groundworks += 1
+}
+
+// Touching any part of a trail changes its plant. Seeds that were already harvested stay as they
+// are.
+fn Meadow.sow(edit self, brush: Brush, crop: Crop) {
+  for on in 0..@paths.size {
+    if @plots[on].crop == crop or not brush.reaches(@paths[on]) { continue }
+    @plots[on] = Plot { crop, sown: @seconds() }
+    @ripen(on)
+  }
 }

@@ -51,3 +51,24 @@ test "a stroke covers the ground along its whole length, and nowhere else" {
     }
   }
 }
+
+const whole_great_nest = Brush.dab(vec2(0, 0), 100)
+
+test "sunflower seeds are too heavy for the two smallest castes, so their bands go" {
+  var meadow = Meadow(1)
+  meadow.meddle(:sow(whole_great_nest, :only(:sunflower)))
+  meadow.run_for(120)
+  takers = meadow.husks
+    .filter(pinch => map.clearings[0].depth_of(pinch.spot.at) > 0)
+    .map(pinch => pinch.taker)
+  expect Caste.all.filter(caste => takers.has(caste)) == [Caste.large, Caste.giant]
+  expect meadow.plots[84].crop == :only(:poppy)
+}
+
+test "a mixed crop yields every kind of seed, and blurs the bands" {
+  var meadow = Meadow(1)
+  meadow.meddle(:sow(whole_great_nest, :mixed))
+  meadow.run_for(150)
+  expect meadow.colony.trails[0].delivered.all(count => count > 0)
+  expect husk_spread(meadow, 0, :giant) > 0.2
+}

@@ -55,6 +55,7 @@ fn use_tool(event: PointerEvent) {
     :gravel => player.meddle(:cover(brush, :gravel))
     :straw => player.meddle(:cover(brush, :straw))
     :sweep => player.meddle(:cover(brush, :bare))
+    :sow => player.meddle(:sow(brush, tools.packet.crop))
   }
 }
 

@@ -1,5 +1,6 @@
-import test_tabs { BrowserTab, TestColor }
-import ../looking { color_of, open_meadow, redraw, drag_tool }
+import test_tabs { BrowserTab, TestColor, css }
+import ../looking { color_of, open_meadow, redraw, drag_tool, has_plant }
+import ../meadow/map
 
 with test_tabs
 
@@ -28,4 +29,20 @@ test "gravel and straw show where they're spread, until they're swept away" {
   redraw(tab)
   expect patch(tab, east) == bare_east
   expect patch(tab, west).count(color => color.b < 110 and color.r > color.b + 40) > 30
+}
+
+test "sowing changes the plants of the trails that it touches" {
+  set_time_limit(8m)
+  tab = open_meadow()
+  tab.click("Sow")
+  tab.click("Poppy")
+  expect tab.texts(css(".hint"))
+    == ["Drag across trails to change their seeds. Poppy seeds are the lightest."]
+  drag_tool(tab, "Sow", vec2(200, -150), vec2(200, 150))
+  redraw(tab)
+
+  ends = map.all_paths()[..84].map(path => path.plant())
+  east = ends.filter(end => end.at.x > 300)
+  expect east.count(end => has_plant(tab, end, :poppy)) > east.size * 3 / 4
+  expect not ends.any(end => end.at.x < 0 and has_plant(tab, end, :poppy))
 }

@@ -1,10 +1,11 @@
 // The bar of tools at the bottom of the window.
 import icons { Icon }
-import ./tools { Tool }
+import ./tools { Packet, Tool }
 
 pub view Toolbar() {
   <footer>
-    <p class="hint" role="status">{tools.chosen.hint}</p>
+    <p class="hint" role="status">{tools.hint}</p>
+    if tools.chosen == :sow { <Packets/> }
     <div class="panel bar">
       <div role="group" aria-label="Tools">
         for tool in Tool.all {
@@ -16,4 +17,18 @@ pub view Toolbar() {
       </div>
     </div>
   </footer>
+}
+
+view Packets() {
+  <div class="panel bar choices" role="group" aria-label="Seeds">
+    for packet in Packet.all {
+      <button
+        class="ghost"
+        aria-pressed={packet == tools.packet}
+        on.click={tools.choose_packet(packet)}
+      >
+        {packet.label}
+      </button>
+    }
+  </div>
 }

@@ -1,13 +1,27 @@
 // The viewer's tools, and which of them is in hand.
 import icons
+import ../meadow/meadow { Crop }
 
 pub table Tool | label: Str | icon: icons.Drawing  | hint: Str {
   look         | "Look"     | icons.hand           | "Drag to look around, and scroll or pinch to zoom in."
   gravel       | "Gravel"   | icons.grip           | "Drag to spread gravel. It slows everyone, and the bands bend toward it."
   straw        | "Straw"    | icons.logs           | "Drag to strew straw. Big ants flounder in it, so the relay's order is wrong."
   sweep        | "Sweep"    | icons.brush_cleaning | "Drag to sweep the ground bare again."
+  sow          | "Sow"      | icons.sprout         | "Drag across trails to change their seeds."
+}
+
+pub table Packet | label: Str  | crop: Crop        | hint: Str {
+  poppy          | "Poppy"     | :only(:poppy)     | "Poppy seeds are the lightest."
+  millet         | "Millet"    | :only(:millet)    | "Millet is all that a tiny ant can lift."
+  wheat          | "Wheat"     | :only(:wheat)     | "Wheat is too heavy for tiny ants."
+  sunflower      | "Sunflower" | :only(:sunflower) | "Sunflower seeds are too heavy for tiny and small ants."
+  mixed          | "Mixed"     | :mixed            | "Each size has its own best handovers, so the bands blur."
 }
 
 pub var chosen = Tool.look
+pub var packet = Packet.sunflower
+
+pub live hint = if @chosen == :sow { "{@chosen.hint} {@packet.hint}" } else { "{@chosen.hint}" }
 
 pub fn choose(tool: Tool) { @chosen = tool }
+pub fn choose_packet(wanted: Packet) { @packet = wanted }
