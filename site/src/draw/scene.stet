@@ -12,6 +12,7 @@ import ./husks
 import ./palette
 import ./seeds { Grain }
 import ./camera { Camera }
+import ./jar
 import ./light { Look }
 import ./rubble
 import ./soil
@@ -51,6 +52,7 @@ pub fn Scene.draw(edit self, canvas: HTMLCanvasElement, meadow: Meadow, camera: 
     draw_traffic(edit pass, traffic(meadow), look)
     @draw_plants(edit pass, meadow, look)
     pass.fill_with_alpha(:multiply, pixel => light.sky(pixel.position_2d(), look.time).opaque())
+    draw_jar(edit pass, meadow, camera, look)
   })
 }
 
@@ -127,17 +129,35 @@ fn traffic(meadow: Meadow) -> Traffic {
   seen
 }
 
-fn draw_traffic(edit pass: g.RenderPass, seen: Traffic, look: Look) {
+fn draw_ants(edit pass: g.RenderPass, figures: List<Figure>, look: Look) {
   pass.draw_quads(
-    gpu.Buffer.of(seen.figures),
+    gpu.Buffer.of(figures),
     :premultiplied,
     figure => figure.quad(),
     (pixel, figure) => figure.color_at(pixel.position_2d(), look),
   )
+}
+
+fn draw_traffic(edit pass: g.RenderPass, seen: Traffic, look: Look) {
+  draw_ants(edit pass, seen.figures, look)
   pass.draw_quads(
     gpu.Buffer.of(seen.grains),
     :premultiplied,
     grain => grain.quad(),
     (pixel, grain) => grain.color_at(pixel.position_2d(), look),
   )
+}
+
+fn draw_jar(edit pass: g.RenderPass, meadow: Meadow, camera: Camera, in_meadow: Look) {
+  if meadow.colony.jar.is_empty() { return }
+  pass.camera = shading.Camera2d { top_left: shading.Vec2.zero(), size: camera.window }
+  look = Look { time: in_meadow.time, pixel: in_meadow.pixel * camera.scale() }
+  center = jar.center_in(camera.window)
+  pass.draw_quads(
+    gpu.Buffer.of([center]),
+    :premultiplied,
+    middle => jar.quad(middle),
+    (pixel, middle) => jar.color_at(pixel.position_2d() - middle, look),
+  )
+  draw_ants(edit pass, jar.figures(meadow.colony.jar, center, look.time), look)
 }

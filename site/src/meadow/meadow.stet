@@ -5,6 +5,7 @@ import ../rules/colony { Colony }
 import ../rules/pace { Ground, Seed, ticks_per_second }
 import ../rules/trail { Trail }
 import ./brush { Brush }
+import ./finding
 import ./husk { Delivery, Husk }
 import ./map { Path }
 
@@ -99,12 +100,22 @@ pub fn Meadow.run_for(edit self, seconds: Int) {
 
 // ## What the viewer does
 
-pub type Meddling = cover(Brush, Ground) | sow(Brush, Crop)
+pub type Meddling =
+  | cover(Brush, Ground)
+  | sow(Brush, Crop)
+  | pluck_nearest(Brush)
+  | pluck_all(Brush)
+  | release(Brush)
+  | send_home
 
 pub fn Meadow.meddle(edit self, meddling: Meddling) {
   match meddling {
     :cover(brush, ground) => @cover(brush, ground)
     :sow(brush, crop) => @sow(brush, crop)
+    :pluck_nearest(brush) => @pluck_nearest(brush)
+    :pluck_all(brush) => @pluck_all(brush)
+    :release(brush) => @release(brush)
+    :send_home => @send_home()
   }
 }
 
@@ -124,4 +135,26 @@ fn Meadow.sow(edit self, brush: Brush, crop: Crop) {
     @plots[on] = Plot { crop, sown: @seconds() }
     @ripen(on)
   }
+}
+
+fn Meadow.pluck_nearest(edit self, brush: Brush) {
+  found = finding.ants_under(brush, @colony, @paths).min_by(each => each.distance) else return
+  @colony.pluck(found.on, found.index)
+}
+
+// Going backward leaves the remaining indexes as they were.
+fn Meadow.pluck_all(edit self, brush: Brush) {
+  for found in reverse finding.ants_under(brush, @colony, @paths) {
+    @colony.pluck(found.on, found.index)
+  }
+}
+
+fn Meadow.release(edit self, brush: Brush) {
+  place = finding.nearest_place(brush, @paths) else return
+  @colony.release(place.on, place.from_nest)
+}
+
+// Each ant comes out of the nest again, on the trail that it was taken from.
+fn Meadow.send_home(edit self) {
+  while @colony.jar.last()?.home is some(home) { @colony.release(home, 0) }
 }

@@ -72,3 +72,36 @@ test "a mixed crop yields every kind of seed, and blurs the bands" {
   expect meadow.colony.trails[0].delivered.all(count => count > 0)
   expect husk_spread(meadow, 0, :giant) > 0.2
 }
+
+fn crews(meadow: Meadow) -> List<List<Int>> {
+  meadow.colony.trails.map(trail => trail.ants.map(worker => Int(worker.caste)).sorted())
+}
+
+test "a tap plucks only the nearest ant, and it can be set down on another trail" {
+  var meadow = Meadow(1)
+  giant = meadow.colony.trails[3].ants[4]
+  meadow.meddle(:pluck_nearest(Brush.dab(meadow.paths[3].spot_at(giant.at).at, 90)))
+  expect meadow.colony.jar.size == 1 and crews(meadow)[3] == [0, 1, 2, 3]
+
+  meadow.meddle(:release(Brush.dab(vec2(0, 700), 30)))
+  expect meadow.colony.jar.size == 1
+
+  meadow.meddle(:release(Brush.dab(meadow.paths[100].spot_at(120_000).at, 30)))
+  expect crews(meadow)[100] == [0, 1, 2, 4, 4]
+  expect (meadow.colony.trails[100].ants[4].at - 120_000).abs() < 3000
+}
+
+test "with every ant plucked, the seeds lie still, and they're gathered once the ants go home" {
+  var meadow = Meadow(1)
+  meadow.run_for(20)
+  (crews_before, before) = (crews(meadow), meadow.colony.ledger())
+  meadow.meddle(:pluck_all(Brush.dab(vec2(0, 0), 2000)))
+  meadow.run_for(5)
+  expect meadow.colony.jar.size == 1010
+  expect meadow.colony.ledger().on_ground == before.carried
+  expect meadow.colony.ledger().delivered == before.delivered
+
+  meadow.meddle(:send_home)
+  meadow.run_for(60)
+  expect crews(meadow) == crews_before and meadow.colony.ledger().on_ground == 0
+}

@@ -17,6 +17,8 @@ var screen: HTMLCanvasElement? = none
 pub var camera = Camera()
 var is_paused = Window.matches_media("(prefers-reduced-motion: reduce)")
 
+pub var ants_in_jar = 0
+
 // What the viewer has done since the last frame.
 var pending: List<Meddling> = []
 
@@ -69,6 +71,7 @@ task play {
       ticks_due -= 1.0
     }
 
+    @ants_in_jar = meadow.colony.jar.size
     fit_to_window(canvas)
     if scene is none { scene = Scene(meadow) }
     if edit scene is some(ready) { ready.draw(canvas, meadow, @camera) }

@@ -9,7 +9,7 @@ import ./player
 import ./tools
 
 // In CSS pixels, so that zooming in gives finer work.
-const brush_radius: F32 = 32
+live brush_radius: F32 = if tools.chosen is :pluck | :release { 16 } else { 32 }
 
 var pointers = gestures.Pointers.new()
 
@@ -26,12 +26,8 @@ fn press(event: PointerEvent) {
 
 fn move(event: PointerEvent) {
   @hover = position(event)
-  motion = @pointers.move(event)
-  if @last_used is not none {
-    use_tool(event)
-  } else if motion is some(seen) {
-    player.move_camera(seen)
-  }
+  motion = @pointers.move(event) else return
+  if @last_used is none { player.move_camera(motion) } else { use_tool(event) }
 }
 
 fn lift(event: PointerEvent) {
@@ -48,7 +44,14 @@ fn position(event: PointerEvent) -> Vec2 { vec2(F32(event.x), F32(event.y)) }
 
 fn use_tool(event: PointerEvent) {
   to = player.camera.to_meadow(position(event))
-  brush = Brush { from: @last_used else to, to, radius: brush_radius / player.camera.scale() }
+  brush = Brush { from: @last_used else to, to, radius: @brush_radius / player.camera.scale() }
+  is_dragging = @last_used is not none
+
+  // A drag sets ants down a little way apart, and not in a heap.
+  if tools.chosen == :release and is_dragging and (to - brush.from).length() < brush.radius {
+    return
+  }
+
   @last_used = to
   match tools.chosen {
     :look => {}
@@ -56,6 +59,8 @@ fn use_tool(event: PointerEvent) {
     :straw => player.meddle(:cover(brush, :straw))
     :sweep => player.meddle(:cover(brush, :bare))
     :sow => player.meddle(:sow(brush, tools.packet.crop))
+    :pluck => player.meddle(if is_dragging { :pluck_all(brush) } else { :pluck_nearest(brush) })
+    :release => player.meddle(:release(Brush.dab(to, brush.radius)))
   }
 }
 
@@ -90,7 +95,7 @@ pub view Stage() {
       class="brush"
       style.left="{at.x}px"
       style.top="{at.y}px"
-      style.width="{brush_radius * 2}px"
+      style.width="{@brush_radius * 2}px"
     ></div>
   }
   <buttons.Buttons

@@ -1,5 +1,10 @@
 import test_tabs { BrowserTab, TestColor, css }
-import ../looking { color_of, open_meadow, redraw, drag_tool, has_plant }
+import ../looking {
+  color_of, open_meadow, redraw, drag_tool, has_plant, is_millet, is_sand, zoom_in,
+}
+import ../draw/jar
+import ../meadow/pose { Pose }
+import ../rules/colony { Captive }
 import ../meadow/map
 
 with test_tabs
@@ -45,4 +50,32 @@ test "sowing changes the plants of the trails that it touches" {
   east = ends.filter(end => end.at.x > 300)
   expect east.count(end => has_plant(tab, end, :poppy)) > east.size * 3 / 4
   expect not ends.any(end => end.at.x < 0 and has_plant(tab, end, :poppy))
+}
+
+test "a plucked carrier leaves its seed behind and shows in the jar, until it's sent home" {
+  set_time_limit(8m)
+  (tab, meadow) = (open_meadow(), player.opening_meadow())
+  trail = meadow.colony.trails[0]
+  index = trail.ants.find_where(worker => worker.load is not none and worker.rest == 0)
+    else panic("no carrier")
+  pose = Pose.of(trail, meadow.paths[0], index)
+  camera = zoom_in(tab, pose.at)
+  (jar_center, gaster) =
+    (jar.center_in(camera.window), pose.at - pose.forward * (pose.reach * 0.63))
+  expect not is_millet(color_of(tab, pose.at, camera))
+    and not is_sand(color_of(tab, gaster, camera))
+
+  drag_tool(tab, "Pluck", pose.at, pose.at, camera: camera)
+  redraw(tab)
+  expect tab.texts(css(".count")) == ["1 ant in the jar"]
+  expect is_millet(color_of(tab, pose.at, camera)) and is_sand(color_of(tab, gaster, camera))
+  captive = jar.figures([Captive { worker: trail.ants[index], home: 0 }], jar_center, 60)[0].pose
+  expect color_of(tab, camera.to_meadow(jar_center), camera).b > 215
+  head = captive.at + captive.forward * (captive.reach * 0.6)
+  expect color_of(tab, camera.to_meadow(head), camera).b < 150
+
+  tab.click("Send them home")
+  redraw(tab)
+  expect tab.count(css(".count")) == 0
+  expect color_of(tab, camera.to_meadow(jar_center), camera).b < 200
 }

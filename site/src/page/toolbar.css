@@ -28,6 +28,7 @@ button {
   font-size: 0.75rem;
 }
 
+.count { align-self: center; padding-inline: 0.6rem; }
 .choices button { padding: 0.35rem 0.7rem; font-size: 0.85rem; }
 button :global(svg) { width: 1.25rem; height: 1.25rem; }
 button[aria-pressed="true"] { background: var(--gold); color: #2a1c05; }

@@ -1,11 +1,13 @@
 // The bar of tools at the bottom of the window.
 import icons { Icon }
+import ./player
 import ./tools { Packet, Tool }
 
 pub view Toolbar() {
   <footer>
     <p class="hint" role="status">{tools.hint}</p>
     if tools.chosen == :sow { <Packets/> }
+    if tools.chosen is :pluck | :release and player.ants_in_jar > 0 { <Jar/> }
     <div class="panel bar">
       <div role="group" aria-label="Tools">
         for tool in Tool.all {
@@ -30,5 +32,12 @@ view Packets() {
         {packet.label}
       </button>
     }
+  </div>
+}
+
+view Jar() {
+  <div class="panel bar choices">
+    <span class="count">"{player.ants_in_jar.with_noun("ant", "ants")} in the jar"</span>
+    <button on.click={player.meddle(:send_home)}>"Send them home"</button>
   </div>
 }

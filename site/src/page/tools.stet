@@ -2,12 +2,14 @@
 import icons
 import ../meadow/meadow { Crop }
 
-pub table Tool | label: Str | icon: icons.Drawing  | hint: Str {
-  look         | "Look"     | icons.hand           | "Drag to look around, and scroll or pinch to zoom in."
-  gravel       | "Gravel"   | icons.grip           | "Drag to spread gravel. It slows everyone, and the bands bend toward it."
-  straw        | "Straw"    | icons.logs           | "Drag to strew straw. Big ants flounder in it, so the relay's order is wrong."
-  sweep        | "Sweep"    | icons.brush_cleaning | "Drag to sweep the ground bare again."
-  sow          | "Sow"      | icons.sprout         | "Drag across trails to change their seeds."
+pub table Tool | label: Str | icon: icons.Drawing     | hint: Str {
+  look         | "Look"     | icons.hand              | "Drag to look around, and scroll or pinch to zoom in."
+  gravel       | "Gravel"   | icons.grip              | "Drag to spread gravel. It slows everyone, and the bands bend toward it."
+  straw        | "Straw"    | icons.logs              | "Drag to strew straw. Big ants flounder in it, so the relay's order is wrong."
+  sweep        | "Sweep"    | icons.brush_cleaning    | "Drag to sweep the ground bare again."
+  sow          | "Sow"      | icons.sprout            | "Drag across trails to change their seeds."
+  pluck        | "Pluck"    | icons.pipette           | "Tap an ant to put it in the jar, or drag to take many."
+  release      | "Release"  | icons.arrow_down_to_dot | "Tap or drag to set the jar's ants down on any trail."
 }
 
 pub table Packet | label: Str  | crop: Crop        | hint: Str {

@@ -1,0 +1,58 @@
+// The glass jar in the corner of the window, where plucked ants run around. It's measured in CSS
+// pixels, and doesn't move with the camera.
+import shading { Quad, Rgba, Vec2, abs, direction, random, sin, smoothstep, srgb, vec2, white }
+import ../meadow/map { millimeters }
+import ../meadow/pose { Pose }
+import ../rules/colony { Captive }
+import ./ants { Figure }
+import ./light { Look }
+import ./palette
+
+const radius: F32 = 66
+const magnification: F32 = 1.5
+
+// With any more than this, the newest ants hide the rest.
+const most_shown = 120
+
+// In a narrow window it sits above the toolbar.
+pub fn center_in(window: Vec2) -> Vec2 {
+  vec2(radius + 16, window.y - radius - (if window.x < 1100 { 190 } else { 16 }))
+}
+
+pub fn figures(captives: [Captive], center: Vec2, time: F32) -> List<Figure> {
+  var shown = List<Figure>()
+  for index in max(captives.size - most_shown, 0)..captives.size {
+    caste = captives[index].worker.caste
+    at = wander(index, time)
+    pose = Pose {
+      at: center + at,
+      forward: (wander(index, time + 0.1) - at).normalize_or_zero(),
+      reach: millimeters(caste.reach) * magnification,
+      gait: time * 22 + F32(index),
+    }
+
+    shown.push(Figure { pose, color: palette.caste_color(caste) })
+  }
+
+  shown
+}
+
+// Each ant circles at its own speed, weaving between the middle and the glass.
+fn wander(index: Int, time: F32) -> Vec2 {
+  turns = (0.7 + random(index) * 0.6) * (if index % 2 == 0 { 1 } else { -1 })
+  out = 0.46 + sin(time * (0.4 + random(index + 999)) + F32(index) * 2.4) * 0.26
+  direction(time * turns + F32(index) * 2.4) * (radius * out)
+}
+
+pub fn quad(center: Vec2) -> Quad { Quad.square(center, radius + 16) }
+
+// The result is premultiplied. `offset` is from the middle of the jar.
+pub fn color_at(offset: Vec2, look: Look) -> Rgba {
+  outside = offset.length() - radius
+  shadow = smoothstep(10, -6, (offset - light.shadow_offset * 6).length() - radius)
+  under = light.over(shading.transparent, srgb(0x040a08), shadow * 0.7)
+  floor = srgb(0xdfece4).mix(srgb(0x86b3a8), smoothstep(-26, -4, outside))
+  facing = offset.normalize_or_zero().dot(light.shadow_offset.normalize_or_zero())
+  rim = srgb(0x5d948c).mix(white, abs(facing).powi(6) * smoothstep(3, 1, abs(outside + 3)))
+  light.over(under, floor.mix(rim, look.coverage(-6 - outside)), look.coverage(outside))
+}
