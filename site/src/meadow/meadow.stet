@@ -8,6 +8,7 @@ import ./brush { Brush }
 import ./finding
 import ./husk { Delivery, Husk }
 import ./map { Path }
+import ./relay { Relay, Verdict }
 
 // A mixed crop ripens a seed of any size.
 pub type Crop = only(Seed) | mixed
@@ -15,7 +16,7 @@ pub type Crop = only(Seed) | mixed
 // What grows at the end of a trail, and the time when it was sown.
 pub data Plot { crop: Crop, sown: F32 }
 
-// `paths` and `plots` have an item for each of the colony's trails, in the same order.
+// `paths`, `plots` and `relays` have an item for each of the colony's trails, in the same order.
 // `groundworks` counts the changes to the ground.
 pub type Meadow {
   pub readonly paths: List<Path>,
@@ -25,6 +26,7 @@ pub type Meadow {
   pub readonly husks: List<Husk> = [],
   pub readonly deliveries: List<Delivery> = [],
   pub readonly groundworks: Size = 0,
+  relays: List<Relay>,
   dice: random.Rng,
 }
 
@@ -46,12 +48,17 @@ pub fn Meadow.new(seed: Int) -> Meadow {
   }
 
   plots = trails.map(trail => Plot { crop: :only(trail.ripe), sown: -1 })
-  Meadow { paths, plots, colony: Colony(trails), dice }
+  relays = List.filled(trails.size, Relay())
+  Meadow { paths, plots, relays, colony: Colony(trails), dice }
 }
 
 // Most ants help whenever they'd be no slower, but a few want to be clearly faster.
 fn temperament(edit dice: random.Rng) -> Fussiness {
   if dice.chance(0.85) { 0 } else { dice.between(1, 20) }
+}
+
+pub fn Meadow.verdict(self, on: Size) -> Verdict {
+  @relays[on].verdict(@colony.trails[on].ants.size, @tick)
 }
 
 // ## Time
@@ -71,7 +78,11 @@ fn Meadow.step_trail(edit self, on: Size) {
   delivered_before = @colony.trails[on].delivered
   handover = @colony.step(on)
   (trail, path, time) = (@colony.trails[on], @paths[on], @seconds())
-  if handover is some(seen) { @husks.push(Husk.of(seen, trail, path, time)) }
+  if handover is some(seen) {
+    @husks.push(Husk.of(seen, trail, path, time))
+    @relays[on].note(seen.taker, trail.ants.size, husk.place_of(seen, trail), @tick)
+  }
+
   for seed in Seed.all {
     if trail.delivered[Int(seed)] > delivered_before[Int(seed)] {
       @deliveries.push(Delivery { seed, spot: path.spots[0], nest: path.nest, time })

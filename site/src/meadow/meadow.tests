@@ -105,3 +105,10 @@ test "with every ant plucked, the seeds lie still, and they're gathered once the
   meadow.run_for(60)
   expect crews(meadow) == crews_before and meadow.colony.ledger().on_ground == 0
 }
+
+test "every relay of mixed sizes settles, and few of those among equals do" {
+  var meadow = Meadow(1)
+  meadow.run_for(180)
+  for on in 0..214 { expect meadow.verdict(on) == :settled }
+  expect List.filled_by(36, lane => meadow.verdict(214 + lane)).count(seen => seen == :settled) < 6
+}

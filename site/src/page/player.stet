@@ -7,17 +7,21 @@ import extra/gestures
 import ../draw/camera { Camera }
 import ../draw/scene { Scene }
 import ../meadow/meadow { Meadow, Meddling }
+import ../meadow/report { Report }
 import ../rules/pace { ticks_per_second }
 
 // The ants have been at work for this long when the page opens.
 pub const head_start_seconds = 60
+
+// Figures that changed on every frame couldn't be read.
+const report_gap_ms = 200.0
 
 pub var has_gpu: Bool? = none
 var screen: HTMLCanvasElement? = none
 pub var camera = Camera()
 var is_paused = Window.matches_media("(prefers-reduced-motion: reduce)")
 
-pub var ants_in_jar = 0
+pub var report: Report? = none
 
 // What the viewer has done since the last frame.
 var pending: List<Meddling> = []
@@ -52,7 +56,7 @@ task play {
   run while @screen is some(canvas)
 
   var meadow = opening_meadow(), scene: Scene? = none
-  var last_frame = await Window.next_frame(), ticks_due = 0.25
+  var last_frame = await Window.next_frame(), ticks_due = 0.25, next_report = 0.0
   loop {
     now = await Window.next_frame()
 
@@ -64,6 +68,7 @@ task play {
       continue
     }
 
+    has_changed = not @pending.is_empty()
     for meddling in replace(edit @pending, []) { meadow.meddle(meddling) }
     if not @is_paused { ticks_due += seconds * ticks_per_second }
     while ticks_due >= 1.0 {
@@ -71,7 +76,11 @@ task play {
       ticks_due -= 1.0
     }
 
-    @ants_in_jar = meadow.colony.jar.size
+    if has_changed or now >= next_report {
+      @report = Report.of(meadow)
+      next_report = now + report_gap_ms
+    }
+
     fit_to_window(canvas)
     if scene is none { scene = Scene(meadow) }
     if edit scene is some(ready) { ready.draw(canvas, meadow, @camera) }

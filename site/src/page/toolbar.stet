@@ -3,11 +3,13 @@ import icons { Icon }
 import ./player
 import ./tools { Packet, Tool }
 
+live ants_in_jar = player.report?.ants_in_jar else 0
+
 pub view Toolbar() {
   <footer>
     <p class="hint" role="status">{tools.hint}</p>
     if tools.chosen == :sow { <Packets/> }
-    if tools.chosen is :pluck | :release and player.ants_in_jar > 0 { <Jar/> }
+    if tools.chosen is :pluck | :release and @ants_in_jar > 0 { <Jar/> }
     <div class="panel bar">
       <div role="group" aria-label="Tools">
         for tool in Tool.all {
@@ -37,7 +39,7 @@ view Packets() {
 
 view Jar() {
   <div class="panel bar choices">
-    <span class="count">"{player.ants_in_jar.with_noun("ant", "ants")} in the jar"</span>
+    <span class="count">"{@ants_in_jar.with_noun("ant", "ants")} in the jar"</span>
     <button on.click={player.meddle(:send_home)}>"Send them home"</button>
   </div>
 }

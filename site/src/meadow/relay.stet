@@ -1,0 +1,29 @@
+// Judges whether a trail's relay has settled, from nothing but where its handovers happen.
+import ../rules/pace { ticks_per_second }
+
+// A handover is steady if it's within this many micrometers of the same ant's last one.
+const steady_within = 4000
+const given_up_ticks = 30 * ticks_per_second
+
+pub type Verdict = settled | shifting | absent
+
+// `last_places` has the place where each ant of the crew last took a seed.
+pub type Relay { last_places: List<Int?> = [], steady_in_a_row: Size = 0, last_tick: Int? = none }
+
+pub fn Relay.new() -> Relay { Relay {} }
+
+pub fn Relay.note(edit self, taker: Size, crew_size: Size, place: Int, tick: Int) {
+  if @last_places.size != crew_size { @last_places = List.filled(crew_size, none) }
+  is_steady = @last_places[taker] is some(last) and (place - last).abs() <= steady_within
+  @steady_in_a_row = if is_steady { @steady_in_a_row + 1 } else { 0 }
+  @last_places[taker] = place
+  @last_tick = tick
+}
+
+// It takes about two rounds of steady handovers, by the crew that's there now, to count as settled.
+pub fn Relay.verdict(self, crew_size: Size, tick: Int) -> Verdict {
+  last_tick = @last_tick else return :absent
+  if crew_size < 2 or tick - last_tick > given_up_ticks { return :absent }
+  is_same_crew = @last_places.size == crew_size
+  if is_same_crew and @steady_in_a_row >= 2 * (crew_size - 1) { :settled } else { :shifting }
+}

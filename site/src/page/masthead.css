@@ -1,0 +1,37 @@
+header {
+  position: absolute;
+  inset: 0.6rem 1rem auto;
+  display: grid;
+  grid-template-columns: 1fr auto 1fr;
+  align-items: start;
+  gap: 0.4rem 1rem;
+  pointer-events: none;
+}
+
+h1 {
+  margin: 0;
+  font: italic 600 clamp(1.3rem, 2.2vw, 2rem) / 1.3 var(--serif);
+  text-shadow: 0 1px 3px #000, 0 0 14px #000;
+}
+
+dl { display: flex; gap: 0; margin: 0; padding: 0.3rem 0.4rem; }
+dl div { position: relative; display: flex; flex-direction: column-reverse; min-width: 6rem; text-align: center; }
+dt { color: #bfcab8; font-size: 0.72rem; font-weight: normal; }
+dd { margin: 0; font-size: 1.05rem; font-weight: 600; font-variant-numeric: tabular-nums; }
+
+/* The first four figures read as a sum. */
+dl div::before { position: absolute; top: 0.15rem; left: 0; translate: -50%; color: #bfcab8; }
+dl div:nth-child(2)::before { content: "="; }
+dl div:is(:nth-child(3), :nth-child(4))::before { content: "+"; }
+dl div:last-child { min-width: 7rem; border-left: 1px solid #ffffff26; color: var(--gold); }
+
+@media (max-width: 960px) {
+  header { inset-inline: 0.5rem; grid-template-columns: 1fr; justify-items: center; }
+}
+
+@media (max-width: 540px) {
+  dl { width: 100%; }
+  dl div, dl div:last-child { flex: auto; min-width: 0; }
+  dt { font-size: 0.66rem; }
+  dd { font-size: 0.9rem; }
+}

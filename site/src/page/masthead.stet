@@ -1,0 +1,21 @@
+// The title, and the running count of seeds.
+import ./player
+
+pub view Masthead() {
+  <header>
+    <h1>"Pass the Seed Along"</h1>
+    if player.report is some(report) {
+      <dl class="panel" aria-label="Seeds and trails">
+        <Figure label="harvested" value={report.ledger.harvested.with_commas()}/>
+        <Figure label="carried" value={report.ledger.carried.with_commas()}/>
+        <Figure label="on the ground" value={report.ledger.on_ground.with_commas()}/>
+        <Figure label="delivered" value={report.ledger.delivered.with_commas()}/>
+        <Figure label="relays settled" value="{report.settled} of {report.trail_count}"/>
+      </dl>
+    }
+  </header>
+}
+
+view Figure(label: Str, value: Str) {
+  <div><dt>{label}</dt><dd>{value}</dd></div>
+}
