@@ -1,14 +1,17 @@
 // The page: a canvas that fills the window, with the controls floating over it.
+import widgets/tooltips { Tooltips }
+import ./page/commands
 import ./page/masthead { Masthead }
 import ./page/player
 import ./page/stage { Stage }
 import ./page/toolbar { Toolbar }
 
 view Page() {
-  <main class="dark">
+  <main class="dark" on.keydown={commands.press(event)}>
     <Stage/>
     <Masthead/>
     <Toolbar/>
+    <Tooltips/>
     if player.has_gpu == false {
       <p role="alert">"This page needs a browser that has WebGPU."</p>
     }

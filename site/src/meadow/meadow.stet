@@ -118,6 +118,7 @@ pub type Meddling =
   | pluck_all(Brush)
   | release(Brush)
   | send_home
+  | stamp
 
 pub fn Meadow.meddle(edit self, meddling: Meddling) {
   match meddling {
@@ -127,6 +128,7 @@ pub fn Meadow.meddle(edit self, meddling: Meddling) {
     :pluck_all(brush) => @pluck_all(brush)
     :release(brush) => @release(brush)
     :send_home => @send_home()
+    :stamp => @stamp()
   }
 }
 
@@ -168,4 +170,16 @@ fn Meadow.release(edit self, brush: Brush) {
 // Each ant comes out of the nest again, on the trail that it was taken from.
 fn Meadow.send_home(edit self) {
   while @colony.jar.last()?.home is some(home) { @colony.release(home, 0) }
+}
+
+// Every ant drops its seed, and is thrown to some other place on its trail.
+fn Meadow.stamp(edit self) {
+  for on in 0..@paths.size {
+    for _ in 0..@colony.trails[on].ants.size {
+      @colony.pluck(on, 0)
+      @colony.release(on, @dice.below(@colony.trails[on].length))
+    }
+
+    @relays[on] = Relay()
+  }
 }

@@ -112,3 +112,16 @@ test "every relay of mixed sizes settles, and few of those among equals do" {
   for on in 0..214 { expect meadow.verdict(on) == :settled }
   expect List.filled_by(36, lane => meadow.verdict(214 + lane)).count(seen => seen == :settled) < 6
 }
+
+test "a stamp scatters the bands, and they form again" {
+  var meadow = Meadow(1)
+  meadow.run_for(120)
+  (crews_before, carried) = (crews(meadow), meadow.colony.ledger().carried)
+  meadow.meddle(:stamp)
+  expect meadow.colony.ledger().on_ground == carried and crews(meadow) == crews_before
+
+  meadow.run_for(30)
+  expect husk_spread(meadow, 0, :giant) > 0.2
+  meadow.run_for(150)
+  expect husk_spread(meadow, 0, :giant) < 0.04
+}

@@ -19,7 +19,8 @@ const report_gap_ms = 200.0
 pub var has_gpu: Bool? = none
 var screen: HTMLCanvasElement? = none
 pub var camera = Camera()
-var is_paused = Window.matches_media("(prefers-reduced-motion: reduce)")
+pub var is_hurrying = false
+pub var is_paused = Window.matches_media("(prefers-reduced-motion: reduce)")
 
 pub var report: Report? = none
 
@@ -27,6 +28,11 @@ pub var report: Report? = none
 var pending: List<Meddling> = []
 
 pub fn meddle(meddling: Meddling) { @pending.push(meddling) }
+
+pub fn toggle_pause() { @is_paused = not @is_paused }
+pub fn toggle_hurry() { (@is_hurrying, @is_paused) = (not @is_hurrying, false) }
+
+live speed = if @is_paused { 0.0 } else if @is_hurrying { 5.0 } else { 1.0 }
 
 pub fn show_on(canvas: HTMLCanvasElement) { @screen = canvas }
 
@@ -70,7 +76,7 @@ task play {
 
     has_changed = not @pending.is_empty()
     for meddling in replace(edit @pending, []) { meadow.meddle(meddling) }
-    if not @is_paused { ticks_due += seconds * ticks_per_second }
+    ticks_due += seconds * @speed * ticks_per_second
     while ticks_due >= 1.0 {
       meadow.step()
       ticks_due -= 1.0

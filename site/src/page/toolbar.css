@@ -18,6 +18,7 @@ footer {
 
 .bar, [role="group"] { display: flex; justify-content: center; gap: 2px; }
 .bar { flex-wrap: wrap; padding: 0.3rem; }
+.bar > [role="group"] + [role="group"] { margin-left: 1rem; }
 
 button {
   flex-direction: column;

@@ -1,5 +1,6 @@
 // The bar of tools at the bottom of the window.
 import icons { Icon }
+import ./commands
 import ./player
 import ./tools { Packet, Tool }
 
@@ -13,14 +14,41 @@ pub view Toolbar() {
     <div class="panel bar">
       <div role="group" aria-label="Tools">
         for tool in Tool.all {
-          <button class="ghost" aria-pressed={tool == tools.chosen} on.click={tools.choose(tool)}>
-            <Icon name={tool.icon}/>
-            <span>{tool.label}</span>
-          </button>
+          <Button
+            icon={tool.icon}
+            label={tool.label}
+            aria-pressed={tool == tools.chosen}
+            on.click={commands.run(:choose(tool))}
+          />
         }
+      </div>
+      <div role="group" aria-label="The whole meadow">
+        <Button
+          icon={icons.footprints}
+          label="Stamp"
+          data-tip="Scatter every ant, and watch the order come back"
+          on.click={commands.run(:stamp)}
+        />
+        <Button
+          icon={icons.pause}
+          label="Pause"
+          aria-pressed={player.is_paused}
+          on.click={commands.run(:pause)}
+        />
+        <Button
+          icon={icons.fast_forward}
+          label="Hurry"
+          data-tip="Five times as fast"
+          aria-pressed={player.is_hurrying}
+          on.click={commands.run(:hurry)}
+        />
       </div>
     </div>
   </footer>
+}
+
+view Button(icon: icons.Drawing, label: Str, ...button) {
+  <button class="ghost" ...><Icon name={icon}/><span>{label}</span></button>
 }
 
 view Packets() {
