@@ -5,13 +5,11 @@ import ../rules/colony { Colony }
 import ../rules/pace { Ground, Seed, ticks_per_second }
 import ../rules/trail { Trail }
 import ./brush { Brush }
+import ./crop { Crop }
 import ./finding
 import ./husk { Delivery, Husk }
 import ./map { Path }
 import ./relay { Relay, Verdict }
-
-// A mixed crop ripens a seed of any size.
-pub type Crop = only(Seed) | mixed
 
 // What grows at the end of a trail, and the time when it was sown.
 pub data Plot { crop: Crop, sown: F32 }
@@ -67,11 +65,13 @@ pub fn Meadow.seconds(self) -> F32 { F32(@tick) / ticks_per_second }
 
 pub fn Meadow.step(edit self) {
   @tick += 1
-  for on in 0..@paths.size { @step_trail(on) }
-  if @tick % ticks_per_second == 0 {
-    @tidy()
-    for on in 0..@paths.size { @ripen(on) }
+  is_new_second = @tick % ticks_per_second == 0
+  for on in 0..@paths.size {
+    if is_new_second { @ripen(on) }
+    @step_trail(on)
   }
+
+  if is_new_second { @tidy() }
 }
 
 fn Meadow.step_trail(edit self, on: Size) {
@@ -96,14 +96,7 @@ fn Meadow.tidy(edit self) {
   @deliveries.retain(delivery => now - delivery.time < husk.rolling_seconds)
 }
 
-fn Meadow.ripen(edit self, on: Size) {
-  seed = match @plots[on].crop {
-    :only(kind) => kind
-    :mixed => Seed.all[@dice.below(Seed.all.size)]
-  }
-
-  @colony.ripen(on, seed)
-}
+fn Meadow.ripen(edit self, on: Size) { @colony.ripen(on, @plots[on].crop.ripe_at(on, @tick)) }
 
 pub fn Meadow.run_for(edit self, seconds: Int) {
   for _ in 0..seconds * ticks_per_second { @step() }

@@ -69,7 +69,10 @@ test "a mixed crop yields every kind of seed, and blurs the bands" {
   var meadow = Meadow(1)
   meadow.meddle(:sow(whole_great_nest, :mixed))
   meadow.run_for(150)
-  expect meadow.colony.trails[0].delivered.all(count => count > 0)
+  for seed in Seed.all {
+    expect meadow.colony.trails[..84].sum(trail => trail.delivered[Int(seed)]) > 2 * 84
+  }
+
   expect husk_spread(meadow, 0, :giant) > 0.2
 }
 

@@ -1,6 +1,6 @@
 // The viewer's tools, and which of them is in hand.
 import icons
-import ../meadow/meadow { Crop }
+import ../meadow/crop { Crop }
 
 pub table Tool | label: Str | icon: icons.Drawing     | hint: Str {
   look         | "Look"     | icons.hand              | "Drag to look around, and scroll or pinch to zoom in."
