@@ -1,6 +1,7 @@
 // The page: a canvas that fills the window, with the controls floating over it.
 import widgets/tooltips { Tooltips }
 import ./page/commands
+import ./page/inspector { Inspector }
 import ./page/masthead { Masthead }
 import ./page/player
 import ./page/stage { Stage }
@@ -10,6 +11,7 @@ view Page() {
   <main class="dark" on.keydown={commands.press(event)}>
     <Stage/>
     <Masthead/>
+    if player.report?.watched is some(trail) { <Inspector trail={trail}/> }
     <Toolbar/>
     <Tooltips/>
     if player.has_gpu == false {

@@ -16,7 +16,7 @@ const most_shown = 120
 
 // In a narrow window it sits above the toolbar.
 pub fn center_in(window: Vec2) -> Vec2 {
-  vec2(radius + 16, window.y - radius - (if window.x < 1100 { 190 } else { 16 }))
+  vec2(radius + 16, window.y - radius - (if window.x < 1100 { 215 } else { 16 }))
 }
 
 pub fn figures(captives: [Captive], center: Vec2, time: F32) -> List<Figure> {

@@ -3,6 +3,7 @@ import browser
 import gpu
 import graphics as g
 import shading
+import ../meadow/map { Path }
 import ../meadow/meadow { Meadow }
 import ../meadow/pose { Pose }
 import ./ants { Figure }
@@ -48,6 +49,7 @@ pub fn Scene.draw(edit self, canvas: HTMLCanvasElement, meadow: Meadow, camera: 
   frame.render_to_screen(shading.black, (edit pass) => {
     pass.camera = shown
     @draw_ground(edit pass, look)
+    if meadow.watched is some(on) { draw_highlight(edit pass, meadow.paths[on]) }
     draw_husks(edit pass, meadow, look)
     draw_traffic(edit pass, traffic(meadow), look)
     @draw_plants(edit pass, meadow, look)
@@ -84,6 +86,20 @@ fn Scene.draw_plants(self, edit pass: g.RenderPass, meadow: Meadow, look: Look) 
     :premultiplied,
     head => head.quad(look.time),
     (pixel, head) => head.color_at(pixel.uv, look),
+  )
+}
+
+// A white ribbon with dark edges shows up on any ground.
+fn draw_highlight(edit pass: g.RenderPass, path: Path) {
+  pass.draw_quads(
+    gpu.Buffer.of(soil.footpaths_of(path)),
+    :alpha,
+    piece => piece.quad(7),
+    (pixel, _) => {
+      aside = (pixel.uv.y * 2 - 1).abs()
+      color = shading.white.mix(light.shadow_color, shading.smoothstep(0.62, 0.72, aside))
+      color.with_alpha(shading.smoothstep(1, 0.7, aside) * 0.85)
+    },
   )
 }
 

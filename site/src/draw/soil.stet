@@ -11,17 +11,11 @@ const undergrowth = srgb(0x1d3a2c)
 const moss = srgb(0x44602f)
 
 // One stretch of a trail, which many feet have worn paler than the sand around it.
-data Footpath { start: Vec2, end: Vec2 }
+pub data Footpath { start: Vec2, end: Vec2 }
 
 pub fn paint(paths: [Path]) -> g.Texture {
   depths = depth_grid()
-  var pieces = List<Footpath>()
-  for path in paths {
-    for index in 1..path.spots.size {
-      pieces.push(Footpath { start: path.spots[index - 1].at, end: path.spots[index].at })
-    }
-  }
-
+  pieces = paths.flat_map(footpaths_of)
   g.create_texture_by_drawing(1920, 1200, shading.transparent, (edit pass) => {
     pass.camera = Camera2d { top_left: meadow_size / -2, size: meadow_size }
     pass.fill(pixel => {
@@ -32,15 +26,23 @@ pub fn paint(paths: [Path]) -> g.Texture {
     pass.draw_quads(
       gpu.Buffer.of(pieces),
       :alpha,
-      piece => piece.quad(),
+      piece => piece.quad(3),
       (pixel, _) => srgb(0xfff0d0).with_alpha(smoothstep(0.5, 0, (pixel.uv.y - 0.5).abs()) * 0.4),
     )
   }, format: :rgba16_float)
 }
 
-fn Footpath.quad(self) -> Quad {
+pub fn footpaths_of(path: Path) -> List<Footpath> {
+  List.filled_by(path.spots.size - 1, k => Footpath {
+    start: path.spots[k].at,
+    end: path.spots[k + 1].at,
+  })
+}
+
+pub fn Footpath.quad(self, half_width: F32) -> Quad {
   half = (@end - @start) / 2
-  Quad { center: @start + half, across: half, down: half.normalize_or_zero().perpendicular() * 3 }
+  sideways = half.normalize_or_zero().perpendicular() * half_width
+  Quad { center: @start + half, across: half, down: sideways }
 }
 
 // How far inside a clearing each part of the meadow is.

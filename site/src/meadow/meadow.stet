@@ -15,7 +15,7 @@ import ./relay { Relay, Verdict }
 pub data Plot { crop: Crop, sown: F32 }
 
 // `paths`, `plots` and `relays` have an item for each of the colony's trails, in the same order.
-// `groundworks` counts the changes to the ground.
+// `groundworks` counts the changes to the ground, and `watched` is the trail that the viewer chose.
 pub type Meadow {
   pub readonly paths: List<Path>,
   pub readonly plots: List<Plot>,
@@ -24,6 +24,7 @@ pub type Meadow {
   pub readonly husks: List<Husk> = [],
   pub readonly deliveries: List<Delivery> = [],
   pub readonly groundworks: Size = 0,
+  pub readonly watched: Size? = none,
   relays: List<Relay>,
   dice: random.Rng,
 }
@@ -112,6 +113,8 @@ pub type Meddling =
   | release(Brush)
   | send_home
   | stamp
+  | watch(Brush)
+  | stop_watching
 
 pub fn Meadow.meddle(edit self, meddling: Meddling) {
   match meddling {
@@ -122,6 +125,8 @@ pub fn Meadow.meddle(edit self, meddling: Meddling) {
     :release(brush) => @release(brush)
     :send_home => @send_home()
     :stamp => @stamp()
+    :watch(brush) => @watched = finding.nearest_place(brush, @paths)?.on
+    :stop_watching => @watched = none
   }
 }
 

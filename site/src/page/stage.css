@@ -11,3 +11,10 @@ canvas:focus-visible { outline-offset: -3px; }
   box-shadow: 0 0 0 1px #0006, inset 0 0 0 1px #0006;
   pointer-events: none;
 }
+
+.zoom { position: absolute; right: 0.25rem; bottom: 0.25rem; width: 10rem; }
+
+/* The toolbar needs the whole width. */
+@media (max-width: 960px) {
+  .zoom { bottom: 13rem; }
+}

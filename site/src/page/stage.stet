@@ -31,7 +31,8 @@ fn move(event: PointerEvent) {
 }
 
 fn lift(event: PointerEvent) {
-  @pointers.lift(event)
+  is_tap = @pointers.lift(event)
+  if is_tap and tools.chosen == :look { player.meddle(:watch(brush_at(event))) }
   @last_used = none
 }
 
@@ -42,17 +43,22 @@ fn cancel(event: PointerEvent) {
 
 fn position(event: PointerEvent) -> Vec2 { vec2(F32(event.x), F32(event.y)) }
 
-fn use_tool(event: PointerEvent) {
+// The stroke since the tool was last used, or else a dab.
+fn brush_at(event: PointerEvent) -> Brush {
   to = player.camera.to_meadow(position(event))
-  brush = Brush { from: @last_used else to, to, radius: @brush_radius / player.camera.scale() }
+  Brush { from: @last_used else to, to, radius: @brush_radius / player.camera.scale() }
+}
+
+fn use_tool(event: PointerEvent) {
+  brush = brush_at(event)
   is_dragging = @last_used is not none
 
   // A drag sets ants down a little way apart, and not in a heap.
-  if tools.chosen == :release and is_dragging and (to - brush.from).length() < brush.radius {
+  if tools.chosen == :release and is_dragging and (brush.to - brush.from).length() < brush.radius {
     return
   }
 
-  @last_used = to
+  @last_used = brush.to
   match tools.chosen {
     :look => {}
     :gravel => player.meddle(:cover(brush, :gravel))
@@ -60,7 +66,7 @@ fn use_tool(event: PointerEvent) {
     :sweep => player.meddle(:cover(brush, :bare))
     :sow => player.meddle(:sow(brush, tools.packet.crop))
     :pluck => player.meddle(if is_dragging { :pluck_all(brush) } else { :pluck_nearest(brush) })
-    :release => player.meddle(:release(Brush.dab(to, brush.radius)))
+    :release => player.meddle(:release(Brush.dab(brush.to, brush.radius)))
   }
 }
 
@@ -98,9 +104,11 @@ pub view Stage() {
       style.width="{@brush_radius * 2}px"
     ></div>
   }
-  <buttons.Buttons
-    can_zoom_in={player.camera.zoom < closest_zoom}
-    can_zoom_out={player.camera.zoom > 1}
-    on.zoom={zoom_by(value)}
-  />
+  <div class="zoom">
+    <buttons.Buttons
+      can_zoom_in={player.camera.zoom < closest_zoom}
+      can_zoom_out={player.camera.zoom > 1}
+      on.zoom={zoom_by(value)}
+    />
+  </div>
 }

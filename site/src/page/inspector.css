@@ -1,0 +1,30 @@
+aside {
+  position: absolute;
+  top: 4.6rem;
+  right: 1rem;
+  width: 20rem;
+  max-height: calc(100% - 12rem);
+  overflow-y: auto;
+  padding: 0.6rem 0.9rem 0.8rem;
+  background: #0d1c17f2;
+}
+
+aside.left { right: auto; left: 1rem; }
+.title { display: flex; align-items: center; justify-content: space-between; }
+h2 { margin: 0; font: italic 600 1.2rem var(--serif); }
+h3 { margin: 0.6rem 0 0.25rem; color: #bfcab8; font-size: 0.75rem; font-weight: normal; }
+p { margin: 0; }
+.verdict { color: var(--gold); font-size: 0.85rem; }
+ul { margin: 0.5rem 0 0; padding: 0; list-style: none; font-size: 0.85rem; }
+li { display: flex; align-items: baseline; gap: 0.5rem; margin: 0; }
+li svg { flex: none; width: 0.65rem; }
+b { text-transform: capitalize; }
+
+@media (max-width: 960px) {
+  aside { top: 6.4rem; }
+}
+
+@media (max-width: 540px) {
+  aside, aside.left { inset-inline: 0.5rem; width: auto; max-height: 35%; }
+  ul { margin: 0; font-size: 0.75rem; }
+}

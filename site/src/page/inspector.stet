@@ -1,0 +1,64 @@
+// The card that shows one trail's relay: how it's doing, and what each of its ants will decide.
+import icons { Icon }
+import ../draw/palette
+import ../meadow/forecast { Outlook, forecast_seconds }
+import ../meadow/relay { Verdict }
+import ../meadow/report { TrailReport }
+import ../rules/ant { Answer }
+import ./chart { Chart }
+import ./player
+
+table describe(verdict: Verdict) -> Str {
+  :settled  => "Settled: each handover happens where it did last time."
+  :shifting => "Not settled: the handovers are still moving."
+  :absent   => "No relay: no seed has changed hands lately."
+}
+
+table reason_for(refusal: Answer) -> Str {
+  :too_heavy => "too heavy"
+  :too_slow  => "it would be slower"
+  else       => "too little gain"
+}
+
+fn plans_of(outlook: Outlook) -> Text {
+  var plans = List<Text>()
+  if outlook.picks_up > 0 { plans.push("picks up {outlook.picks_up}") }
+  if outlook.takes > 0 { plans.push("takes over {outlook.takes}") }
+  if outlook.refusals.first() is some(refusal) {
+    plans.push("refuses {outlook.refusals.size} ({reason_for(refusal)})")
+  }
+
+  if not plans.is_empty() { return plans.join(", ") }
+  if outlook.samples.any(sample => sample.is_laden) { return "carries on" }
+  if outlook.samples.last()?.out == 1.0 { "waits for a lighter seed" } else { "walks out" }
+}
+
+// The card keeps to the other side of the window from its trail.
+pub view Inspector(trail: TrailReport) {
+  <aside
+    class="panel"
+    class.left={player.camera.to_window(trail.at).x > player.camera.window.x / 2}
+    aria-label="Trail"
+  >
+    <div class="title">
+      <h2>"{trail.nest_name}, trail {trail.number}"</h2>
+      <button class="ghost icon small" aria-label="Close" on.click={player.meddle(:stop_watching)}>
+        <Icon name={icons.x}/>
+      </button>
+    </div>
+    <p class="verdict">{describe(trail.verdict)}</p>
+    <h3>"The next {forecast_seconds} seconds, if nothing changes"</h3>
+    <Chart outlooks={trail.outlooks} ground={trail.ground}/>
+    if trail.outlooks.is_empty() { <p>"This trail has no ants."</p> }
+    <ul>
+      for index, outlook in trail.outlooks key index {
+        <li>
+          <svg viewBox="0 0 10 10" aria-hidden="true">
+            <circle cx="5" cy="5" r="5" fill={palette.css_color(outlook.caste)}/>
+          </svg>
+          <span><b>{outlook.caste.name}</b>" {plans_of(outlook)}"</span>
+        </li>
+      }
+    </ul>
+  </aside>
+}

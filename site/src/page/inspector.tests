@@ -1,0 +1,37 @@
+import test_tabs { css, wait }
+import ../looking { color_of, drag_tool, open_meadow, redraw }
+import ../meadow/map
+
+with test_tabs
+
+test "a tapped trail is lit up and described, and the card follows what's done to it" {
+  set_time_limit(8m)
+  tab = open_meadow()
+
+  // This is the third trail of the Wheat Nest, whose crew has four sizes.
+  path = map.all_paths()[84 + 46 + 38 + 2]
+  places = List.filled_by(8, k => path.spot_at(80_000 + k * 12_000).at)
+  expect not places.any(at => color_of(tab, at).b > 215)
+  drag_tool(tab, "Look", places[6], places[6])
+  redraw(tab)
+  expect places.count(at => color_of(tab, at).b > 215) >= 3
+  expect tab.texts(css("aside h2")) == ["Wheat Nest, trail 3"]
+  expect tab.texts(css(".verdict")) == ["Settled: each handover happens where it did last time."]
+
+  // A round takes a little over three seconds, so each ant has six or seven in twenty.
+  expect tab.texts(css("aside li"))
+    == ["small picks up 7", "medium takes over 6", "large takes over 6", "giant takes over 7"]
+  expect tab.count(css("path.laden")) == 4 and tab.count(css("aside rect")) == 0
+
+  drag_tool(tab, "Straw", places[2], places[3])
+  expect tab.count(css("rect.ground-straw")) > 20
+  expect tab.has_text(css("aside ul"), "(it would be slower)")
+
+  drag_tool(tab, "Pluck", path.spots[0].at, path.plant().at)
+  expect tab.is_visible("This trail has no ants.")
+  expect tab.texts(css(".verdict")) == ["No relay: no seed has changed hands lately."]
+
+  tab.click("Close")
+  wait(34ms)
+  expect tab.count(css("aside")) == 0
+}
