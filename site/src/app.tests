@@ -12,7 +12,7 @@ import ./rules/pace { Caste }
 
 with test_tabs
 
-test "each nest is a dark hole in a sandy clearing, with green all around" {
+test "each nest is a dark hole in a sandy clearing, with green all around, and a ladybird in it" {
   set_time_limit(8m)
   tab = open_meadow()
   for clearing in map.clearings {
@@ -20,6 +20,9 @@ test "each nest is a dark hole in a sandy clearing, with green all around" {
     around = List.filled_by(12, k => clearing.center + direction(F32(k)) * (clearing.radius * 0.6))
     expect around.count(at => is_sand(color_of(tab, at))) >= 8
   }
+
+  ladybird = color_of(tab, vec2(-250, -400) + vec2(-0.6, -0.8) * 12 + vec2(0.8, -0.6) * 4)
+  expect ladybird.r > 150 and ladybird.g < 90
 
   // Only blades of grass are this bright, and not the ground between them.
   grass = List.filled_by(40, k => color_of(tab, vec2(F32(k) * 10 - 200, 460)))

@@ -3,6 +3,7 @@ import browser
 import gpu
 import graphics as g
 import shading
+import ../meadow/ladybird { Ladybird }
 import ../meadow/map { Path }
 import ../meadow/meadow { Meadow }
 import ../meadow/pose { Pose }
@@ -14,6 +15,7 @@ import ./palette
 import ./seeds { Grain }
 import ./camera { Camera }
 import ./jar
+import ./ladybird_shape { Shape }
 import ./light { Look }
 import ./rubble
 import ./soil
@@ -53,6 +55,7 @@ pub fn Scene.draw(edit self, canvas: HTMLCanvasElement, meadow: Meadow, camera: 
     draw_husks(edit pass, meadow, look)
     draw_traffic(edit pass, traffic(meadow), look)
     @draw_plants(edit pass, meadow, look)
+    if meadow.ladybird is some(walker) { draw_ladybird(edit pass, walker, look) }
     pass.fill_with_alpha(:multiply, pixel => light.sky(pixel.position_2d(), look.time).opaque())
     draw_jar(edit pass, meadow, camera, look)
   })
@@ -161,6 +164,15 @@ fn draw_traffic(edit pass: g.RenderPass, seen: Traffic, look: Look) {
     :premultiplied,
     grain => grain.quad(),
     (pixel, grain) => grain.color_at(pixel.position_2d(), look),
+  )
+}
+
+fn draw_ladybird(edit pass: g.RenderPass, walker: Ladybird, look: Look) {
+  pass.draw_quads(
+    gpu.Buffer.of([Shape { at: walker.at, forward: walker.forward, gait: walker.walked * 0.6 }]),
+    :premultiplied,
+    shape => shape.quad(),
+    (pixel, shape) => shape.color_at(pixel.position_2d(), look),
   )
 }
 

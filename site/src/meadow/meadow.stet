@@ -8,6 +8,7 @@ import ./brush { Brush }
 import ./crop { Crop }
 import ./finding
 import ./husk { Delivery, Husk }
+import ./ladybird { Ladybird }
 import ./map { Path }
 import ./relay { Relay, Verdict }
 
@@ -25,6 +26,7 @@ pub type Meadow {
   pub readonly deliveries: List<Delivery> = [],
   pub readonly groundworks: Size = 0,
   pub readonly watched: Size? = none,
+  pub ladybird: Ladybird? = none,
   relays: List<Relay>,
   dice: random.Rng,
 }
@@ -72,6 +74,7 @@ pub fn Meadow.step(edit self) {
     @step_trail(on)
   }
 
+  @move_ladybird()
   if is_new_second { @tidy() }
 }
 
@@ -88,6 +91,16 @@ fn Meadow.step_trail(edit self, on: Size) {
     if trail.delivered[Int(seed)] > delivered_before[Int(seed)] {
       @deliveries.push(Delivery { seed, spot: path.spots[0], nest: path.nest, time })
     }
+  }
+}
+
+// Looking for ants near it a few times a second is enough.
+fn Meadow.move_ladybird(edit self) {
+  edit ladybird = @ladybird else return
+  ladybird.step(edit @dice)
+  if @tick % 15 != 0 { return }
+  for found in finding.ants_under(ladybird.alarm(), @colony, @paths) {
+    @colony.drop_load(found.on, found.index)
   }
 }
 

@@ -6,6 +6,7 @@ import shading { vec2 }
 import extra/gestures
 import ../draw/camera { Camera }
 import ../draw/scene { Scene }
+import ../meadow/ladybird { Ladybird }
 import ../meadow/meadow { Meadow, Meddling }
 import ../meadow/report { Report }
 import ../rules/pace { ticks_per_second }
@@ -41,6 +42,7 @@ pub fn move_camera(motion: gestures.Motion) { @camera.follow(motion) }
 pub fn opening_meadow() -> Meadow {
   var meadow = Meadow(1)
   meadow.run_for(head_start_seconds)
+  meadow.ladybird = Ladybird()
   meadow
 }
 
