@@ -17,7 +17,6 @@ p { margin: 0; }
 .verdict { color: var(--gold); font-size: 0.85rem; }
 ul { margin: 0.5rem 0 0; padding: 0; list-style: none; font-size: 0.85rem; }
 li { display: flex; align-items: baseline; gap: 0.5rem; margin: 0; }
-li svg { flex: none; width: 0.65rem; }
 b { text-transform: capitalize; }
 
 @media (max-width: 960px) {

@@ -1,12 +1,12 @@
 // The card that shows one trail's relay: how it's doing, and what each of its ants will decide.
 import icons { Icon }
-import ../draw/palette
 import ../meadow/forecast { Outlook, forecast_seconds }
 import ../meadow/relay { Verdict }
 import ../meadow/report { TrailReport }
 import ../rules/ant { Answer }
 import ./chart { Chart }
 import ./player
+import ./swatch { Swatch }
 
 table describe(verdict: Verdict) -> Str {
   :settled  => "Settled: each handover happens where it did last time."
@@ -53,9 +53,7 @@ pub view Inspector(trail: TrailReport) {
     <ul>
       for index, outlook in trail.outlooks key index {
         <li>
-          <svg viewBox="0 0 10 10" aria-hidden="true">
-            <circle cx="5" cy="5" r="5" fill={palette.css_color(outlook.caste)}/>
-          </svg>
+          <Swatch caste={outlook.caste}/>
           <span><b>{outlook.caste.name}</b>" {plans_of(outlook)}"</span>
         </li>
       }

@@ -18,6 +18,8 @@ dl { display: flex; gap: 0; margin: 0; padding: 0.3rem 0.4rem; }
 dl div { position: relative; display: flex; flex-direction: column-reverse; min-width: 6rem; text-align: center; }
 dt { color: #bfcab8; font-size: 0.72rem; font-weight: normal; }
 dd { margin: 0; font-size: 1.05rem; font-weight: 600; font-variant-numeric: tabular-nums; }
+p { grid-column: 3; justify-self: end; max-width: 15rem; margin: 0; padding: 0.4rem 0.8rem; font-size: 0.85rem; }
+p button { color: var(--gold); }
 
 /* The first four figures read as a sum. */
 dl div::before { position: absolute; top: 0.15rem; left: 0; translate: -50%; color: #bfcab8; }
@@ -26,7 +28,10 @@ dl div:is(:nth-child(3), :nth-child(4))::before { content: "+"; }
 dl div:last-child { min-width: 7rem; border-left: 1px solid #ffffff26; color: var(--gold); }
 
 @media (max-width: 960px) {
-  header { inset-inline: 0.5rem; grid-template-columns: 1fr; justify-items: center; }
+  header { inset-inline: 0.5rem; grid-template-columns: 1fr auto; }
+  dl { grid-area: 2 / 1 / 3 / 3; justify-self: center; }
+  p { grid-area: 1 / 2; padding-block: 0.2rem; }
+  p span { display: none; }
 }
 
 @media (max-width: 540px) {

@@ -1,7 +1,10 @@
-// The title, and the running count of seeds.
+// The title, the running count of seeds and the way to the guide.
+import ./guide { Guide }
 import ./player
 
 pub view Masthead() {
+  var shows_guide = false
+
   <header>
     <h1>"Pass the Seed Along"</h1>
     if player.report is some(report) {
@@ -13,7 +16,12 @@ pub view Masthead() {
         <Figure label="relays settled" value="{report.settled} of {report.trail_count}"/>
       </dl>
     }
+    <p class="panel">
+      <span>"Each ring of husk is where seeds change hands. "</span>
+      <button class="link" on.click={@shows_guide = true}>"How it works"</button>
+    </p>
   </header>
+  if @shows_guide { <Guide on.close={@shows_guide = false}/> }
 }
 
 view Figure(label: Str, value: Str) {

@@ -1,5 +1,5 @@
 import shading { vec2 }
-import test_tabs { css }
+import test_tabs { css, open_tab }
 import ../looking { drag_tool, open_meadow }
 
 with test_tabs
@@ -24,4 +24,15 @@ test "the figures are the colony's own, and plucking moves seeds from carried to
   figures = tab.texts(css("header dd"))
   dropped = figures[2].to_int() else 0
   expect dropped > 10 and figures[1] == "{ledger.carried - dropped}"
+}
+
+test "the guide explains the colors and lists the keys" {
+  tab = open_tab("/")
+  tab.click("How it works")
+  expect tab.texts(css("dialog li")) == ["tiny", "small", "medium", "large", "giant"]
+  expect tab.has_text(css("dialog"), "can lift the seed and carry it at least as fast")
+  tab.click(css("summary"))
+  expect tab.has_text(css("dl.shortcuts"), "Stamp")
+  tab.click("Back to the meadow")
+  expect tab.count(css("dialog")) == 0
 }

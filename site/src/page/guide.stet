@@ -1,0 +1,34 @@
+// The dialog that says what the viewer is looking at.
+import widgets/dialog { Dialog }
+import widgets/shortcuts
+import ../rules/pace { Caste }
+import ./commands
+import ./swatch { Swatch }
+
+pub view Guide(on.close) {
+  <Dialog aria-label="How it works" on.close={on.close()}>
+    <article class="stack">
+      <h2>"How it works"</h2>
+      <p>
+        "Each trail has its own crew. An ant carries a seed toward the nest until it meets an "
+        "empty-handed nestmate, and then turns back for another. The nestmate accepts only if it "
+        "can lift the seed and carry it at least as fast, and a few hold out for a clear gain."
+      </p>
+      <p>"A pinch of husk falls at each handover, in the color of the ant that took the seed."</p>
+      <ul aria-label="Sizes of ant">
+        for caste in Caste.all { <li><Swatch caste={caste}/>{caste.name}</li> }
+      </ul>
+      <p>
+        "Nobody plans it, but the slow ants end up by the plants and the fast ones by the nest. In "
+        "that order the handovers close in on fixed places, and the husks form sharp rings. The "
+        "ants of the top right nest are all one size, so they have no such order, and no rings."
+      </p>
+      <details>
+        <summary>"Keys"</summary>
+        <shortcuts.Sheet commands={commands.all}/>
+        <p>"When the meadow has the focus, the arrows move around it, and +, - and 0 zoom."</p>
+      </details>
+      <button class="primary" autofocus on.click={on.close()}>"Back to the meadow"</button>
+    </article>
+  </Dialog>
+}
