@@ -49,6 +49,9 @@ pub data Ledger { harvested: Int = 0, carried: Int = 0, on_ground: Int = 0, deli
 // Each figure is counted by itself, from the ants, the ground and the nests.
 pub fn Colony.ledger(self) -> Ledger {
   claim result.harvested == result.carried + result.on_ground + result.delivered
+  claim result.harvested == @trails.sum(each => each.harvested.sum())
+  claim result.on_ground == @trails.sum(each => each.fallen.size)
+  claim result.delivered == @trails.sum(each => each.delivered.sum())
 
   var total = Ledger {}
   for each in @trails {

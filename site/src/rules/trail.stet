@@ -59,6 +59,9 @@ pub fn Trail.join(edit self, take worker: Ant, at: Int) {
 pub fn Trail.pluck(edit self, index: Size) -> Ant {
   require index < @ants.size
   claim @ants.size == old @ants.size - 1 and result.load is none
+  claim if (old @ants)[index].load is some(seed) {
+    @fallen.last() == Fallen { seed, at: (old @ants)[index].at }
+  }
 
   @drop_load(index)
   @ants.remove(index)
@@ -112,6 +115,10 @@ fn Trail.stride_of(self, worker: Ant) -> Int {
 
 fn Trail.walk_home(edit self, index: Size) {
   require index < @ants.size
+
+  // A carrier really does walk at the pace that a handover is judged by.
+  spec was = (old @ants)[index]
+  claim @ants[index].at == max(was.at - pace(was.caste, was.load, @ground_at(was.at)), 0)
 
   @ants[index].at = max(@ants[index].at - @stride_of(@ants[index]), 0)
   if @ants[index].at == 0 and @ants[index].put_down() is some(seed) { @delivered[Int(seed)] += 1 }
