@@ -1,4 +1,6 @@
 // An ant, cut out of a quad. Its shape is measured in reaches, with x ahead and the jaws at 1.0.
+import gpu
+import graphics { RenderPass }
 import shading {
   Quad, Rgb, Rgba, Vec2, abs, cos, rgb, saturate, sign, sin, smoothstep, vec2, white,
 }
@@ -9,7 +11,16 @@ pub data Figure { pose: Pose, color: Rgb }
 
 const chitin = rgb(0.03, 0.011, 0.008)
 
-pub fn Figure.quad(self) -> Quad {
+pub fn draw(edit pass: RenderPass, figures: List<Figure>, look: Look) {
+  pass.draw_quads(
+    gpu.Buffer.of(figures),
+    :premultiplied,
+    figure => figure.quad(),
+    (pixel, figure) => figure.color_at(pixel.position_2d(), look),
+  )
+}
+
+fn Figure.quad(self) -> Quad {
   ahead = @pose.forward * @pose.reach
   Quad { center: @pose.at + ahead * 0.1, across: ahead * 1.5, down: ahead.perpendicular() * 1.1 }
 }
@@ -19,7 +30,7 @@ fn Figure.local(self, at: Vec2) -> Vec2 {
 }
 
 // The result is premultiplied, and includes the ant's shadow.
-pub fn Figure.color_at(self, at: Vec2, look: Look) -> Rgba {
+fn Figure.color_at(self, at: Vec2, look: Look) -> Rgba {
   here = @local(at)
   close_up = Look { time: look.time, pixel: look.pixel / @pose.reach }
   shadow = body_shadow(@local(at - light.shadow_offset * (@pose.reach * 0.16)))

@@ -1,4 +1,6 @@
 // The grass between the clearings, and the wind that moves it.
+import gpu
+import graphics { RenderPass }
 import math { tau }
 import shading { Quad, Rgb, Rgba, Vec2, abs, direction, noise, random, sin, smoothstep, srgb, vec2 }
 import ../meadow/map { Path, Spot, meadow_size }
@@ -68,13 +70,22 @@ fn Tuft.blade(self, layer: Int, seed: Int) -> Blade {
   }
 }
 
-pub fn Blade.quad(self, time: F32) -> Quad {
+pub fn draw(edit pass: RenderPass, blades: gpu.Buffer<Blade>, look: Look) {
+  pass.draw_quads(
+    blades,
+    :premultiplied,
+    blade => blade.quad(look.time),
+    (pixel, blade) => blade.color_at(pixel.uv, look),
+  )
+}
+
+fn Blade.quad(self, time: F32) -> Quad {
   half = (@span + wind(@root, time) * @span.length()) / 2
   Quad { center: @root + half, across: half, down: half.perpendicular() * 0.26 }
 }
 
 // The result is premultiplied. A blade darkens what's just around it, which gives the grass depth.
-pub fn Blade.color_at(self, uv: Vec2, look: Look) -> Rgba {
+fn Blade.color_at(self, uv: Vec2, look: Look) -> Rgba {
   along = uv.x
   across = uv.y * 2 - 1 - @curl * ((along - 0.5).powi(2) * 4 - 0.5)
   half_width = 0.46 * (1 - along * along * along) * smoothstep(-0.3, 0.3, along)

@@ -1,5 +1,7 @@
 // The dots of husk that mark each handover. They scatter across the trail but hardly along it, so a
 // settled relay draws a sharp line, which joins up with its neighbors'.
+import gpu
+import graphics { RenderPass }
 import shading { Quad, Rgba, Vec2, direction, exp, random, smoothstep, vec2, white }
 import ../meadow/husk { Husk, husk_seconds }
 import ./light { Look }
@@ -8,9 +10,18 @@ import ./palette
 const flake_count = 6
 const half_depth: F32 = 5
 
+pub fn draw(edit pass: RenderPass, husks: List<Husk>, look: Look) {
+  pass.draw_quads(
+    gpu.Buffer.of(husks),
+    :premultiplied,
+    pinch => quad(pinch),
+    (pixel, pinch) => color_at(pinch, pixel.position_2d(), look),
+  )
+}
+
 fn half_width(pinch: Husk) -> F32 { pinch.spot.across.length() }
 
-pub fn quad(pinch: Husk) -> Quad {
+fn quad(pinch: Husk) -> Quad {
   across = pinch.spot.across.normalize_or_zero()
   Quad {
     center: pinch.spot.at,
@@ -20,7 +31,7 @@ pub fn quad(pinch: Husk) -> Quad {
 }
 
 // The result is premultiplied. Under the flakes is a faint dust, which builds up in a band.
-pub fn color_at(pinch: Husk, at: Vec2, look: Look) -> Rgba {
+fn color_at(pinch: Husk, at: Vec2, look: Look) -> Rgba {
   age = look.time - pinch.time
   here = light.relative_to(at - pinch.spot.at, pinch.spot.across.normalize_or_zero())
   tint = palette.caste_color(pinch.taker)

@@ -1,10 +1,15 @@
 // The glass jar in the corner of the window, where plucked ants run around. It's measured in CSS
 // pixels, and doesn't move with the camera.
-import shading { Quad, Rgba, Vec2, abs, direction, random, sin, smoothstep, srgb, vec2, white }
+import gpu
+import graphics { RenderPass }
+import shading {
+  Camera2d, Quad, Rgba, Vec2, abs, direction, random, sin, smoothstep, srgb, vec2, white,
+}
 import ../meadow/map { millimeters }
 import ../meadow/pose { Pose }
 import ../rules/colony { Captive }
 import ./ants { Figure }
+import ./camera { Camera }
 import ./light { Look }
 import ./palette
 
@@ -13,6 +18,20 @@ const magnification: F32 = 1.5
 
 // With any more than this, the newest ants hide the rest.
 const most_shown = 120
+
+pub fn draw(edit pass: RenderPass, captives: [Captive], camera: Camera, in_meadow: Look) {
+  if captives.is_empty() { return }
+  pass.camera = Camera2d { top_left: Vec2.zero(), size: camera.window }
+  look = Look { time: in_meadow.time, pixel: in_meadow.pixel * camera.scale() }
+  center = center_in(camera.window)
+  pass.draw_quads(
+    gpu.Buffer.of([center]),
+    :premultiplied,
+    middle => Quad.square(middle, radius + 16),
+    (pixel, middle) => color_at(pixel.position_2d() - middle, look),
+  )
+  ants.draw(edit pass, figures(captives, center, look.time), look)
+}
 
 // In a narrow window it sits above the toolbar.
 pub fn center_in(window: Vec2) -> Vec2 {
@@ -44,10 +63,8 @@ fn wander(index: Int, time: F32) -> Vec2 {
   direction(time * turns + F32(index) * 2.4) * (radius * out)
 }
 
-pub fn quad(center: Vec2) -> Quad { Quad.square(center, radius + 16) }
-
 // The result is premultiplied. `offset` is from the middle of the jar.
-pub fn color_at(offset: Vec2, look: Look) -> Rgba {
+fn color_at(offset: Vec2, look: Look) -> Rgba {
   outside = offset.length() - radius
   shadow = smoothstep(10, -6, (offset - light.shadow_offset * 6).length() - radius)
   under = light.over(shading.transparent, srgb(0x040a08), shadow * 0.7)

@@ -1,9 +1,11 @@
 // The ladybird, cut out of a quad. Its shape is measured in radii of its shell, with x ahead.
+import gpu
+import graphics { RenderPass }
 import shading { Quad, Rgb, Rgba, Vec2, abs, sign, sin, smoothstep, srgb, vec2, white }
-import ../meadow/ladybird { radius }
+import ../meadow/ladybird { Ladybird, radius }
 import ./light { Look, distance_to_line }
 
-pub data Shape { at: Vec2, forward: Vec2, gait: F32 }
+data Shape { at: Vec2, forward: Vec2, gait: F32 }
 
 const ink = srgb(0x17121a)
 
@@ -15,10 +17,19 @@ const spots: [(Vec2, F32); 4] = [
   (vec2(-0.52, 0.54), 0.15),
 ]
 
-pub fn Shape.quad(self) -> Quad { Quad.square(@at, radius * 1.9) }
+pub fn draw(edit pass: RenderPass, walker: Ladybird, look: Look) {
+  pass.draw_quads(
+    gpu.Buffer.of([Shape { at: walker.at, forward: walker.forward, gait: walker.walked * 0.6 }]),
+    :premultiplied,
+    shape => shape.quad(),
+    (pixel, shape) => shape.color_at(pixel.position_2d(), look),
+  )
+}
+
+fn Shape.quad(self) -> Quad { Quad.square(@at, radius * 1.9) }
 
 // The result is premultiplied, and includes the shadow.
-pub fn Shape.color_at(self, at: Vec2, in_meadow: Look) -> Rgba {
+fn Shape.color_at(self, at: Vec2, in_meadow: Look) -> Rgba {
   look = Look { time: in_meadow.time, pixel: in_meadow.pixel / radius }
   offset = (at - @at) / radius
   here = light.relative_to(offset, @forward)

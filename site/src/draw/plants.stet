@@ -1,4 +1,6 @@
 // The flower or the ears of grain at the end of each trail, which show what its ants will harvest.
+import gpu
+import graphics { RenderPass }
 import shading {
   Quad, Rgb, Rgba, Vec2, abs, cos, direction, fract, mix, random, sign, sin, smoothstep, srgb, vec2,
 }
@@ -9,9 +11,18 @@ import ./grass
 import ./light { Look }
 
 // One flower, or one ear that points along `forward`. Its shape is measured in units of `size`.
-pub data Head { seed: Seed, at: Vec2, forward: Vec2, size: F32 }
+data Head { seed: Seed, at: Vec2, forward: Vec2, size: F32 }
 
-pub fn all_heads(meadow: Meadow) -> List<Head> {
+pub fn draw(edit pass: RenderPass, meadow: Meadow, look: Look) {
+  pass.draw_quads(
+    gpu.Buffer.of(all_heads(meadow)),
+    :premultiplied,
+    head => head.quad(look.time),
+    (pixel, head) => head.color_at(pixel.uv, look),
+  )
+}
+
+fn all_heads(meadow: Meadow) -> List<Head> {
   var heads = List<Head>()
   for on, plot in meadow.plots {
     end = meadow.paths[on].plant()
@@ -53,7 +64,7 @@ fn add_plant(edit heads: List<Head>, end: Spot, seed: Seed, variety: F32, grown:
   }
 }
 
-pub fn Head.quad(self, time: F32) -> Quad {
+fn Head.quad(self, time: F32) -> Quad {
   center = @at + grass.wind(@at, time) * (@size * 0.6)
   ahead = @forward * (@size * 1.4)
   Quad { center, across: ahead, down: ahead.perpendicular() }
@@ -63,7 +74,7 @@ pub fn Head.quad(self, time: F32) -> Quad {
 data Surface { color: Rgb, outside: F32 }
 
 // The result is premultiplied, and includes the head's shadow.
-pub fn Head.color_at(self, uv: Vec2, look: Look) -> Rgba {
+fn Head.color_at(self, uv: Vec2, look: Look) -> Rgba {
   here = (uv * 2 - vec2(1, 1)) * 1.4
   sunward = light.relative_to(-light.shadow_offset, @forward)
   slimness: F32 = if @seed is :millet | :wheat { 3.4 } else { 1 }

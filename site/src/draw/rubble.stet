@@ -1,5 +1,7 @@
 // Gravel and straw. They're drawn from the trails' own ground, so they're just where ants feel
 // them.
+import gpu
+import graphics { RenderPass }
 import shading { Quad, Rgba, Vec2, abs, direction, noise, random, sin, smoothstep, srgb, vec2 }
 import ../meadow/map { Path }
 import ../meadow/meadow { Meadow }
@@ -50,7 +52,16 @@ fn strew(edit pieces: List<Piece>, path: Path, stretch: Int, ground: Ground, see
   }
 }
 
-pub fn Piece.quad(self) -> Quad {
+pub fn draw(edit pass: RenderPass, pieces: gpu.Buffer<Piece>, look: Look) {
+  pass.draw_quads(
+    pieces,
+    :premultiplied,
+    piece => piece.quad(),
+    (pixel, piece) => piece.color_at(pixel.position_2d(), look),
+  )
+}
+
+fn Piece.quad(self) -> Quad {
   Quad {
     center: @at,
     across: @forward * (@radii.x + 3),
@@ -71,7 +82,7 @@ fn Piece.within(self, at: Vec2) -> Vec2 {
 }
 
 // The result is premultiplied, and includes the piece's shadow.
-pub fn Piece.color_at(self, at: Vec2, look: Look) -> Rgba {
+fn Piece.color_at(self, at: Vec2, look: Look) -> Rgba {
   within = @within(at)
   shadow = smoothstep(1.4, 0.7, @within(at - light.shadow_offset * (0.5 + @radii.y * 0.2)).length())
   color = if @is_straw {

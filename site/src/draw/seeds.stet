@@ -1,4 +1,6 @@
 // A seed, whether it's carried, lying on the ground or rolling into a nest.
+import gpu
+import graphics { RenderPass }
 import shading {
   Quad, Rgb, Rgba, Vec2, abs, cos, direction, saturate, smoothstep, srgb, vec2, white,
 }
@@ -24,6 +26,15 @@ pub fn Grain.rolling(delivery: Delivery, now: F32) -> Grain {
   }
 }
 
+pub fn draw(edit pass: RenderPass, grains: List<Grain>, look: Look) {
+  pass.draw_quads(
+    gpu.Buffer.of(grains),
+    :premultiplied,
+    grain => grain.quad(),
+    (pixel, grain) => grain.color_at(pixel.position_2d(), look),
+  )
+}
+
 table radii(seed: Seed) -> Vec2 {
   :poppy     => vec2(1.8, 1.6)
   :millet    => vec2(2.5, 2.2)
@@ -41,7 +52,7 @@ fn coat(seed: Seed, within: Vec2) -> Rgb {
   }
 }
 
-pub fn Grain.quad(self) -> Quad { Quad.square(@at, radii(@seed).x + @height + 1.5) }
+fn Grain.quad(self) -> Quad { Quad.square(@at, radii(@seed).x + @height + 1.5) }
 
 // A long seed tapers toward one end.
 fn Grain.within(self, at: Vec2) -> Vec2 {
@@ -51,7 +62,7 @@ fn Grain.within(self, at: Vec2) -> Vec2 {
 }
 
 // The result is premultiplied, and includes the seed's shadow.
-pub fn Grain.color_at(self, at: Vec2, look: Look) -> Rgba {
+fn Grain.color_at(self, at: Vec2, look: Look) -> Rgba {
   shadow = smoothstep(1.3, 0.7, @within(at - light.shadow_offset * @height).length())
   within = @within(at)
   normal = light.dome(within.rotate(@lengthwise) * 0.92)

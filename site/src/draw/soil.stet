@@ -11,7 +11,7 @@ const undergrowth = srgb(0x1d3a2c)
 const moss = srgb(0x44602f)
 
 // One stretch of a trail, which many feet have worn paler than the sand around it.
-pub data Footpath { start: Vec2, end: Vec2 }
+data Footpath { start: Vec2, end: Vec2 }
 
 pub fn paint(paths: [Path]) -> g.Texture {
   depths = depth_grid()
@@ -32,14 +32,38 @@ pub fn paint(paths: [Path]) -> g.Texture {
   }, format: :rgba16_float)
 }
 
-pub fn footpaths_of(path: Path) -> List<Footpath> {
+pub fn draw(edit pass: g.RenderPass, painted: g.Texture, look: Look) {
+  pass.fill(pixel => color_at(pixel, painted, look))
+  pass.draw_quads(
+    gpu.Buffer.of(nests()),
+    :alpha,
+    nest => nest.quad(),
+    (pixel, nest) => nest.color_at(pixel.position_2d()),
+  )
+}
+
+// A white ribbon with dark edges shows up on any ground.
+pub fn highlight(edit pass: g.RenderPass, path: Path) {
+  pass.draw_quads(
+    gpu.Buffer.of(footpaths_of(path)),
+    :alpha,
+    piece => piece.quad(7),
+    (pixel, _) => {
+      aside = (pixel.uv.y * 2 - 1).abs()
+      color = shading.white.mix(light.shadow_color, smoothstep(0.62, 0.72, aside))
+      color.with_alpha(smoothstep(1, 0.7, aside) * 0.85)
+    },
+  )
+}
+
+fn footpaths_of(path: Path) -> List<Footpath> {
   List.filled_by(path.spots.size - 1, k => Footpath {
     start: path.spots[k].at,
     end: path.spots[k + 1].at,
   })
 }
 
-pub fn Footpath.quad(self, half_width: F32) -> Quad {
+fn Footpath.quad(self, half_width: F32) -> Quad {
   half = (@end - @start) / 2
   sideways = half.normalize_or_zero().perpendicular() * half_width
   Quad { center: @start + half, across: half, down: sideways }
@@ -66,7 +90,7 @@ fn broad_color(at: Vec2, depth: F32) -> Rgb {
 }
 
 // Single grains show once they're larger than a pixel.
-pub fn color_at(pixel: g.Fragment, painted: g.Texture, look: Look) -> Rgb {
+fn color_at(pixel: g.Fragment, painted: g.Texture, look: Look) -> Rgb {
   at = pixel.position_2d()
   (coarse, fine) = (at.rotate(vec2(0.4, 0.3)), at.rotate(vec2(0.9, 1.4)))
   relief = (noise(coarse) - noise(coarse - vec2(0.1, 0.4))) * 0.13 * smoothstep(3, 0.8, look.pixel)
@@ -76,17 +100,17 @@ pub fn color_at(pixel: g.Fragment, painted: g.Texture, look: Look) -> Rgb {
 
 // ## Nests
 
-pub data Nest { center: Vec2, radius: F32 }
+data Nest { center: Vec2, radius: F32 }
 
-pub fn nests() -> List<Nest> {
+fn nests() -> List<Nest> {
   map.clearings.map(clearing => Nest { center: clearing.center, radius: clearing.nest_radius() })
 }
 
-pub fn Nest.quad(self) -> Quad { Quad.square(@center, @radius * 1.7) }
+fn Nest.quad(self) -> Quad { Quad.square(@center, @radius * 1.7) }
 
 // A nest is a crater of red earth. The trails end on its rim, and a funnel leads down into the
 // dark.
-pub fn Nest.color_at(self, at: Vec2) -> Rgba {
+fn Nest.color_at(self, at: Vec2) -> Rgba {
   offset = (at - @center) / @radius
   crumbs = noise(at * 0.45) + noise(at * 1.1) * 0.5
   out = offset.length() + (noise(at * 0.09) - 0.5) * 0.1
