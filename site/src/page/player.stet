@@ -18,7 +18,9 @@ pub const head_start_seconds = 60
 const report_gap_ms = 200.0
 
 pub var has_gpu: Bool? = none
+var is_gpu_new = false
 var screen: HTMLCanvasElement? = none
+
 pub var camera = Camera()
 pub var is_hurrying = false
 pub var is_paused = Window.matches_media("(prefers-reduced-motion: reduce)")
@@ -51,6 +53,7 @@ task find_gpu {
   loop {
     @has_gpu = await gpu.start()
     if @has_gpu == true {
+      @is_gpu_new = true
       await gpu.lost()
       @has_gpu = none
     }
@@ -71,10 +74,7 @@ task play {
     // A hidden tab gets no frames, so the gap is limited.
     seconds = min(now - last_frame, 100.0) / 1000.0
     last_frame = now
-    if @has_gpu != true {
-      scene = none
-      continue
-    }
+    if @has_gpu != true { continue }
 
     has_changed = not @pending.is_empty()
     for meddling in replace(edit @pending, []) { meadow.meddle(meddling) }
@@ -90,7 +90,7 @@ task play {
     }
 
     fit_to_window(canvas)
-    if scene is none { scene = Scene(meadow) }
+    if replace(edit @is_gpu_new, false) { scene = Scene(meadow) }
     if edit scene is some(ready) { ready.draw(canvas, meadow, @camera) }
   }
 }
