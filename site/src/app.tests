@@ -1,9 +1,9 @@
 import shading { Vec2, direction, vec2 }
-import test_tabs { open_tab, role, wait }
+import test_tabs { css, open_tab, role, wait }
 import ./draw/seeds { Grain }
 import ./looking {
-  is_millet, is_shown, zoom_in, color_of, has_plant, is_dark, is_green, is_sand, open_meadow,
-  tint_of,
+  is_millet, is_shown, zoom_in, color_of, drag_tool, has_plant, is_dark, is_green, is_sand,
+  open_meadow, tint_of,
 }
 import ./meadow/map
 import ./meadow/pose { Pose }
@@ -86,6 +86,21 @@ test "the plant at the end of each trail is of its crop" {
     matching = ends.count(end => has_plant(tab, end, clearing.crop))
     expect matching > ends.size * 3 / 4
     expect ends.count(end => has_plant(tab, end, :poppy)) < 4 or clearing.crop == :poppy
+  }
+}
+
+test "on a phone, every panel is in the window and clear of the others" {
+  set_time_limit(8m)
+  tab = open_meadow()
+  drag_tool(tab, "Look", vec2(200, 0), vec2(200, 0))
+  tab.click("Sow")
+  tab.resize(390, 800)
+  wait(34ms)
+  panels = tab.bounding_boxes(css("h1, .panel, .hint, .zoom button"))
+  expect panels.size == 10
+  for index, panel in panels {
+    expect panel.x >= 0.0 and panel.x + panel.width <= 390.0 and panel.y + panel.height <= 800.0
+    expect not panels[..index].any(other => other.overlaps(panel))
   }
 }
 

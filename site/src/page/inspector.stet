@@ -28,9 +28,9 @@ fn plans_of(outlook: Outlook) -> Text {
     plans.push("refuses {outlook.refusals.size} ({reason_for(refusal)})")
   }
 
-  if not plans.is_empty() { return plans.join(", ") }
-  if outlook.samples.any(sample => sample.is_laden) { return "carries on" }
-  if outlook.samples.last()?.out == 1.0 { "waits for a lighter seed" } else { "walks out" }
+  is_idle = outlook.picks_up + outlook.takes == 0
+  if is_idle and outlook.samples.last()?.out == 1.0 { plans.push("waits for a lighter seed") }
+  if plans.is_empty() { "walks on" } else { plans.join(", ") }
 }
 
 // The card keeps to the other side of the window from its trail.

@@ -16,5 +16,5 @@ canvas:focus-visible { outline-offset: -3px; }
 
 /* The toolbar needs the whole width. */
 @media (max-width: 960px) {
-  .zoom { bottom: 13rem; }
+  .zoom { bottom: 16rem; }
 }

@@ -94,6 +94,7 @@ pub view Stage() {
     on.pointerup={lift(event)}
     on.pointercancel={cancel(event)}
     on.pointerleave={@hover = none}
+    on.contextmenu.prevent={}
     on.wheel.prevent={player.move_camera(gestures.wheel(event, always_zooms: true))}
   ></canvas>
   if tools.chosen != :look and @hover is some(at) {

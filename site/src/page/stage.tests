@@ -1,4 +1,4 @@
-import test_tabs { BrowserTab, TestColor, css }
+import test_tabs { BrowserTab, TestColor, css, open_blank_tab }
 import ../looking {
   color_of, open_meadow, redraw, drag_tool, has_plant, is_millet, is_sand, zoom_in,
 }
@@ -78,4 +78,40 @@ test "a plucked carrier leaves its seed behind and shows in the jar, until it's 
   redraw(tab)
   expect tab.count(css(".count")) == 0
   expect color_of(tab, camera.to_meadow(jar_center), camera).b < 200
+}
+
+test "an ant can be moved to another trail, one for each tap" {
+  set_time_limit(8m)
+  (tab, meadow) = (open_meadow(), player.opening_meadow())
+  for on in [0, 20] {
+    tiny = Pose.of(meadow.colony.trails[on], meadow.paths[on], 0).at
+    drag_tool(tab, "Pluck", tiny, tiny)
+  }
+
+  expect tab.texts(css(".count")) == ["2 ants in the jar"]
+  target = meadow.paths[140].spot_at(130_000).at
+  drag_tool(tab, "Release", target, target)
+  expect tab.texts(css(".count")) == ["1 ant in the jar"]
+
+  drag_tool(tab, "Look", target, target)
+  expect tab.texts(css("aside h2")) == ["Sunflower Nest, trail 11"]
+  expect tab.texts(css("aside b")) == ["tiny", "medium", "large", "giant"]
+  expect tab.texts(css("aside li"))[0] == "tiny refuses 1 (too heavy), waits for a lighter seed"
+}
+
+test "two fingers zoom even with a tool in hand, and so do the keys" {
+  tab = open_blank_tab()
+  tab.add_touch_screen()
+  tab.visit("/")
+  tab.click("Gravel")
+  tab.finger_down(css("canvas"), 300.0, 300.0)
+  tab.finger_move(css("canvas"), 350.0, 300.0)
+  expect tab.is_disabled("Zoom out")
+
+  tab.finger_down(css("canvas"), 400.0, 300.0, finger: 2)
+  tab.finger_move(css("canvas"), 500.0, 300.0, finger: 2)
+  expect tab.is_enabled("Zoom out")
+
+  tab.press_in(css("canvas"), "0")
+  expect tab.is_disabled("Zoom out")
 }
