@@ -53,7 +53,7 @@ test "each band is in the color of the ants that take seeds there, with bare san
   }
 }
 
-test "close up, a carrier has its seed in its jaws, and delivered seeds are in the funnel" {
+test "close up, ants have their colors and their seeds, and delivered seeds are in the funnel" {
   set_time_limit(8m)
   (tab, meadow) = (open_meadow(), opening_meadow())
   camera = zoom_in(tab, vec2(150, 0))
@@ -71,6 +71,14 @@ test "close up, a carrier has its seed in its jaws, and delivered seeds are in t
   laden.retain(jaws => is_shown(jaws, camera))
   expect laden.size > 30 and laden.all(jaws => is_millet(color_of(tab, jaws, camera)))
   expect empty.size > 20 and not empty.any(jaws => is_millet(color_of(tab, jaws, camera)))
+
+  for caste in [Caste.medium, Caste.large, Caste.giant] {
+    gasters = List
+      .filled_by(84, on => Pose.of(meadow.colony.trails[on], meadow.paths[on], Int(caste)))
+      .map(pose => pose.at - pose.forward * (pose.reach * 0.63))
+      .filter(at => is_shown(at, camera))
+    expect gasters.count(at => tint_of(color_of(tab, at, camera)) == caste) > gasters.size / 2
+  }
 
   for delivery in meadow.deliveries.filter(each => each.nest == 0).reversed()[20..30] {
     at = Grain.rolling(delivery, meadow.seconds()).at

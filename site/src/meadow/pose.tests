@@ -12,6 +12,8 @@ test "at every handover, the two ants touch on the map, and face each other" {
 
       expect (giver.at - taker.at).length() < giver.reach + taker.reach + 1.0
       expect giver.forward.dot(taker.forward) < -0.8
+      expect taker.forward.dot(meadow.paths[on].spot_at(trail.ants[handover.taker].at).outward)
+        > 0.9
       seen += 1
     }
   }

@@ -23,8 +23,12 @@ test "a tapped trail is lit up and described, and the card follows what's done t
     == ["small picks up 7", "medium takes over 6", "large takes over 6", "giant takes over 7"]
   expect tab.count(css("path.laden")) == 4 and tab.count(css("aside rect")) == 0
 
-  drag_tool(tab, "Straw", places[2], places[3])
+  drag_tool(tab, "Straw", places[3], places[4])
   expect tab.count(css("rect.ground-straw")) > 20
+
+  // The straw is in the outer part of the trail, which is the top of the chart.
+  chart = tab.bounding_box(css("figure svg"))
+  expect tab.bounding_boxes(css("aside rect")).all(band => band.y < chart.y + chart.height * 0.8)
   expect tab.has_text(css("aside ul"), "(it would be slower)")
 
   drag_tool(tab, "Pluck", path.spots[0].at, path.plant().at)
