@@ -57,6 +57,7 @@ pub fn Colony.ledger(self) -> Ledger {
   for each in @trails {
     invariant total.harvested == total.carried + total.on_ground + total.delivered
 
+    proof each.balances()
     total.harvested += each.harvested.sum()
     total.carried += each.ants.count(worker => worker.load is not none)
     total.on_ground += each.fallen.size

@@ -34,6 +34,16 @@ pub type Trail {
   // No ant walks off either end.
   claim every worker in @ants { 0 <= worker.at <= @length }
 
+// Since each kind of seed is accounted for, so are all of them together.
+pub proof fn Trail.balances(self) {
+  claim @harvested.sum()
+    == @ants.count(worker => worker.load is not none) + @fallen.size + @delivered.sum()
+
+  prove @ants.count(worker => worker.load is not none)
+    == Seed.all.sum(kind => @ants.count(worker => worker.load == kind))
+  prove @fallen.size == Seed.all.sum(kind => @fallen.count(lying => lying.seed == kind))
+}
+
 pub fn Trail.new(length: Length, ripe: Seed) -> Trail { Trail { length, ripe } }
 
 pub fn Trail.ground_at(self, at: Int) -> Ground {
