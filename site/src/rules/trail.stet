@@ -91,11 +91,7 @@ pub fn Trail.drop_load(edit self, index: Size) {
 pub fn Trail.step(edit self) -> Handover? {
   claim @ants.size == old @ants.size
 
-  for index in 0..@ants.size {
-    invariant @ants.size == old @ants.size
-
-    @take_turn(index)
-  }
+  for index in 0..@ants.size { @take_turn(index) }
 
   @pass_seed()
 }
