@@ -18,9 +18,16 @@ pub type Ant {
 }
   // No ant ever holds a seed that it can't lift.
   claim if @load is some(seed) { seed.weight <= @caste.strength }
+  // Nothing changes its size or its margin.
+  claim every method { @caste == old @caste and @fussiness == old @fussiness }
 
 pub fn Ant.new(caste: Caste, at: Int, fussiness: Fussiness = 0) -> Ant {
   Ant { caste, fussiness, at }
+}
+
+// Only its size and its margin tell one ant from another.
+pub spec fn is_same_ant(was: Ant, now: Ant) -> Bool {
+  now.caste == was.caste and now.fussiness == was.fussiness
 }
 
 // Returns false if the ant's jaws are full, or the seed is too heavy.
@@ -40,8 +47,16 @@ pub fn Ant.put_down(edit self) -> Seed? {
 // The ground under each of two ants that have met. They may be on either side of an edge.
 pub data Footholds { giver: Ground, taker: Ground }
 
+pub spec fn are_touching(one: Ant, other: Ant) -> Bool {
+  (one.at - other.at).abs() <= one.caste.reach + other.caste.reach
+}
+
 // A carrier meets an empty-handed ant when they touch face to face, and neither is busy turning.
 pub fn are_meeting(giver: Ant, taker: Ant) -> Bool {
+  // The claims about offers call this, so they would share a mistake in it.
+  spec are_face_to_face = giver.load is not none and taker.load is none and taker.at < giver.at
+  claim result == (are_touching(giver, taker) and are_face_to_face and giver.rest + taker.rest == 0)
+
   giver.load is not none
     and taker.load is none
     and giver.rest == 0
@@ -51,8 +66,31 @@ pub fn are_meeting(giver: Ant, taker: Ant) -> Bool {
 
 pub type Answer = accepts | too_heavy | too_slow | not_worth_it
 
+// Whether the taker would match the giver's pace plus a margin, on the ground under both of them.
+pub spec fn keeps_up(
+  taker: Caste,
+  giver: Caste,
+  seed: Seed,
+  under: Footholds,
+  margin: Int,
+) -> Bool {
+  100 * pace(taker, seed, under.giver) >= (100 + margin) * pace(giver, seed, under.giver)
+    and 100 * pace(taker, seed, under.taker) >= (100 + margin) * pace(giver, seed, under.taker)
+}
+
+pub spec fn wants(taker: Ant, giver: Caste, seed: Seed, under: Footholds) -> Bool {
+  seed.weight <= taker.caste.strength and keeps_up(taker.caste, giver, seed, under, taker.fussiness)
+}
+
 // What this ant says to a seed that a nestmate of the given caste holds out.
 pub fn Ant.answer(self, giver: Caste, seed: Seed, under: Footholds) -> Answer {
+  // The viewer is shown the reason for a refusal, so that has to be the true one.
+  claim (result == :accepts) == wants(self, giver, seed, under)
+  claim (result == :too_heavy) == (seed.weight > @caste.strength)
+  claim if result != :too_heavy {
+    (result == :too_slow) == not keeps_up(@caste, giver, seed, under, 0)
+  }
+
   if not can_lift(@caste, seed) { return :too_heavy }
   if not @outpaces(giver, seed, under, 0) { return :too_slow }
   if @outpaces(giver, seed, under, @fussiness) { :accepts } else { :not_worth_it }
@@ -74,11 +112,17 @@ pub spec fn is_fair_handover(
   under: Footholds,
 ) -> Bool {
   seed = giver.load else return false
-  are_touching = (giver.at - taker.at).abs() <= giver.caste.reach + taker.caste.reach
   moves_one_seed = taker.load is none and giver_now.load is none and taker_now.load == seed
   is_no_slower = pace(taker.caste, seed, under.giver) >= pace(giver.caste, seed, under.giver)
     and pace(taker.caste, seed, under.taker) >= pace(giver.caste, seed, under.taker)
-  are_touching and moves_one_seed and seed.weight <= taker.caste.strength and is_no_slower
+  can_lift_it = seed.weight <= taker.caste.strength
+  are_touching(giver, taker) and moves_one_seed and can_lift_it and is_no_slower
+}
+
+// A handover is due when two ants are meeting, and the empty-handed one wants the seed.
+pub spec fn is_due(giver: Ant, taker: Ant, under: Footholds) -> Bool {
+  seed = giver.load else return false
+  are_meeting(giver, taker) and wants(taker, giver.caste, seed, under)
 }
 
 // Passes the giver's seed along, if they're meeting and the taker accepts it.
@@ -86,15 +130,13 @@ pub fn hand_over(edit giver: Ant, edit taker: Ant, under: Footholds) -> Bool {
   claim if result { is_fair_handover(old giver, old taker, giver, taker, under) }
   claim if not result { giver == old giver and taker == old taker }
 
-  // Refusing everything would keep the rules above, so this says when a seed has to be taken.
-  claim if are_meeting(old giver, old taker) and old giver.load is some(seed) {
-    spec is_keen = every ground in [under.giver, under.taker] {
-      100 * pace(taker.caste, seed, ground)
-        >= (100 + taker.fussiness) * pace(giver.caste, seed, ground)
-    }
+  // Only the seed moves. The two ants keep their places, sizes and margins, and stop to turn.
+  claim giver.at == old giver.at and is_same_ant(old giver, giver)
+  claim taker.at == old taker.at and is_same_ant(old taker, taker)
+  claim if result { giver.rest == turn_ticks and taker.rest == turn_ticks }
 
-    result == (seed.weight <= taker.caste.strength and is_keen)
-  }
+  // Refusing everything would keep the rules above, so this says just when a seed is taken.
+  claim result == is_due(old giver, old taker, under)
 
   seed = giver.load else return false
   if not are_meeting(giver, taker) or taker.answer(giver.caste, seed, under) != :accepts {
