@@ -46,11 +46,22 @@ pub proof fn Trail.balances(self) {
 
 pub fn Trail.new(length: Length, ripe: Seed) -> Trail { Trail { length, ripe } }
 
+// A stretch has its inner edge but not its outer one, except that the last has the plant too.
 pub fn Trail.ground_at(self, at: Int) -> Ground {
+  claim every stretch in 0..stretch_count {
+    if stretch * @length <= at * stretch_count < (stretch + 1) * @length {
+      result == @ground[stretch]
+    }
+  }
+
+  claim if at == @length { result == @ground[stretch_count - 1] }
+
   @ground[(at * stretch_count / @length).clamp(0, stretch_count - 1)]
 }
 
 pub fn Trail.footholds(self, giver: Ant, taker: Ant) -> Footholds {
+  claim result.giver == @ground_at(giver.at) and result.taker == @ground_at(taker.at)
+
   Footholds { giver: @ground_at(giver.at), taker: @ground_at(taker.at) }
 }
 

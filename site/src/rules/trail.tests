@@ -37,6 +37,29 @@ test "a lone ant takes as long as its two paces say" {
   expect trail.delivered == [0, 1, 0, 0]
 }
 
+test "each stretch is a fortieth of the trail, counting from the nest" {
+  var trail = trail_with([])
+  (trail.ground[0], trail.ground[10], trail.ground[39]) = (:gravel, :straw, :gravel)
+  places = [0, 6999, 7000, 69_999, 70_000, 76_999, 77_000, 272_999, 273_000, 280_000]
+  expect places.map(at => trail.ground_at(at).name).join(" ")
+    == "gravel gravel bare bare straw straw bare bare gravel gravel"
+}
+
+// A tiny carrier in stretch 39 meets a giant in stretch 38.
+fn meeting_by_the_plant(under_tiny: Ground, under_giant: Ground) -> Handover? {
+  var trail = trail_with([(:tiny, 280_000)])
+  (trail.ground[39], trail.ground[38]) = (under_tiny, under_giant)
+  for _ in 0..=turn_ticks { _ = trail.step() }
+  trail.join(Ant(:giant, 0), 268_000)
+  trail.step()
+}
+
+test "a giant takes a tiny ant's seed, unless either one of them stands in straw" {
+  expect meeting_by_the_plant(:bare, :bare) == Handover { giver: 0, taker: 1 }
+  expect meeting_by_the_plant(:bare, :straw) is none
+  expect meeting_by_the_plant(:straw, :bare) is none
+}
+
 test "from any start, five sizes sort themselves and settle on four bands" (starts: [u8; 5]) {
   var trail = Trail(280_000, :millet)
   for index, caste in Caste.all { trail.join(Ant(caste, 0), Int(starts[index]) * 1098) }
