@@ -24,6 +24,47 @@ test "husks start out scattered and gather into bands, except among equals" {
   expect husk_spread(meadow, 4, :medium) > 0.3
 }
 
+fn newly_laden(before: Trail, after: Trail) -> List<Ant> {
+  var found = List<Ant>()
+  for index, worker in after.ants {
+    if before.ants[index].load is none and worker.load is not none { found.push(worker) }
+  }
+
+  found
+}
+
+// The handovers are found by watching the ants' jaws, and not from what the trails report.
+test "each handover leaves one husk, between the two ants and in the taker's color" {
+  var meadow = Meadow(1), seen = 0
+  for _ in 0..15 * ticks_per_second {
+    (trails_before, husks_before) = (copy meadow.colony.trails, meadow.husks.size)
+    meadow.step()
+    var fresh = meadow.husks[husks_before..].reversed()
+    for on, trail in meadow.colony.trails {
+      for index, was in trails_before[on].ants {
+        giver = trail.ants[index]
+        if was.load is none or giver.load is not none or giver.at == 0 { continue }
+        [taker] = newly_laden(trails_before[on], trail).filter(other => other.at < giver.at)
+          else panic("a seed went to no ant, or to several")
+        pinch = fresh.pop() else panic("a handover left no husk")
+        expect pinch.taker == taker.caste and pinch.time == meadow.seconds()
+
+        // The two ants' jaws overlap a little, and the husk is midway between them.
+        (from, to) = (giver.at - giver.caste.reach, taker.at + taker.caste.reach)
+        jaws = [from, to].map(at => meadow.paths[on].spot_at(at).at)
+        expect jaws.all(
+          at => (at - pinch.spot.at).length() < map.millimeters(to - from) * 0.6 + 0.1
+        )
+        seen += 1
+      }
+    }
+
+    expect fresh.is_empty()
+  }
+
+  expect seen > 500
+}
+
 test "old husks and deliveries are forgotten" {
   var meadow = Meadow(1)
   meadow.run_for(50)

@@ -116,7 +116,7 @@ pub spec fn is_fair_handover(
   is_no_slower = pace(taker.caste, seed, under.giver) >= pace(giver.caste, seed, under.giver)
     and pace(taker.caste, seed, under.taker) >= pace(giver.caste, seed, under.taker)
   can_lift_it = seed.weight <= taker.caste.strength
-  are_touching(giver, taker) and moves_one_seed and can_lift_it and is_no_slower
+  are_touching(giver_now, taker_now) and moves_one_seed and can_lift_it and is_no_slower
 }
 
 // A handover is due when two ants are meeting, and the empty-handed one wants the seed.

@@ -1,6 +1,7 @@
 // All of the trails, and the jar that holds the ants that were plucked from them.
 import ./ant { Ant }
 import ./pace { Ground, Seed }
+import ./tick
 import ./trail { Handover, Stretch, Trail }
 
 // `home` is the trail that it was last taken from.
@@ -20,7 +21,11 @@ pub fn Colony.new(take trails: List<Trail>) -> Colony {
   Colony { trails, population }
 }
 
-pub fn Colony.step(edit self, on: Size) -> Handover? { @trails[on].step() }
+pub fn Colony.step(edit self, on: Size) -> Handover? {
+  claim tick.is_lawful((old @trails)[on], @trails[on], result)
+
+  @trails[on].step()
+}
 
 pub fn Colony.cover(edit self, on: Size, stretch: Stretch, ground: Ground) {
   @trails[on].ground[stretch] = ground

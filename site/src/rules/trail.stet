@@ -1,6 +1,7 @@
 // A trail from a nest to a plant, with its crew of ants and the seeds that are on their way.
-import ./ant { Ant, Footholds, hand_over, is_fair_handover, turn_ticks }
+import ./ant { Ant, Footholds, hand_over, is_fair_handover, is_same_ant, turn_ticks }
 import ./pace { Ground, Seed, can_lift, pace }
+import ./tick
 
 // A trail is divided into equal stretches, each with its own ground.
 pub const stretch_count = 40
@@ -98,11 +99,20 @@ pub fn Trail.drop_load(edit self, index: Size) {
 // ## A tick
 
 // Each ant takes a step, and then a seed may change hands. If two pairs meet at once, the second
-// pair waits for the next tick.
+// pair walks on, and has its chance at the next tick.
 pub fn Trail.step(edit self) -> Handover? {
-  claim @ants.size == old @ants.size
+  claim tick.ants_keep_pace(old self, self)
+  claim tick.handover_is_fair(old self, self, result)
+  claim tick.others_keep_their_seeds(old self, self, result)
 
-  for index in 0..@ants.size { @take_turn(index) }
+  spec before = old self
+  for index in 0..@ants.size {
+    invariant @length == before.length and @ground == before.ground and @ripe == before.ripe
+    invariant every done in 0..index { tick.is_own_turn(before.ants[done], @ants[done], before) }
+    invariant every left in index..@ants.size { @ants[left] == before.ants[left] }
+
+    @take_turn(index)
+  }
 
   @pass_seed()
 }
@@ -111,6 +121,7 @@ pub fn Trail.step(edit self) -> Handover? {
 fn Trail.take_turn(edit self, index: Size) {
   require index < @ants.size
   claim @ants.size == old @ants.size
+  claim tick.is_own_turn((old @ants)[index], @ants[index], old self)
   claim every other in 0..@ants.size { other == index or @ants[other] == (old @ants)[other] }
 
   // Seeds are only harvested at the plant, and only delivered at the nest.
@@ -159,8 +170,12 @@ fn can_gather(worker: Ant, lying: Fallen) -> Bool {
 
 fn Trail.pass_seed(edit self) -> Handover? {
   claim @ants.size == old @ants.size
+  claim every index, was in old @ants {
+    is_same_ant(was, @ants[index]) and @ants[index].at == was.at
+  }
+
   claim match result {
-    none => @ants == old @ants
+    none => @ants == old @ants and tick.nothing_is_due(self)
     some(Handover { giver, taker }) => {
       spec (from, to) = ((old @ants)[giver], (old @ants)[taker])
       is_fair_handover(from, to, @ants[giver], @ants[taker], @footholds(from, to))
@@ -171,7 +186,13 @@ fn Trail.pass_seed(edit self) -> Handover? {
   }
 
   for giver in 0..@ants.size {
+    invariant every done in 0..giver {
+      every other in 0..@ants.size { not tick.is_due_between(done, other, self) }
+    }
+
     for taker in 0..@ants.size {
+      invariant every done in 0..taker { not tick.is_due_between(giver, done, self) }
+
       if not ant.are_meeting(@ants[giver], @ants[taker]) { continue }
       var from = @ants[giver], to = @ants[taker]
       if hand_over(edit from, edit to, @footholds(from, to)) {

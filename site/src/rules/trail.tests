@@ -60,6 +60,19 @@ test "a giant takes a tiny ant's seed, unless either one of them stands in straw
   expect meeting_by_the_plant(:straw, :bare) is none
 }
 
+fn carriers(trail: Trail) -> List<Bool> { trail.ants.map(worker => worker.load is not none) }
+
+test "when two pairs meet at once, their handovers are reported one tick apart" {
+  var trail = trail_with([(:tiny, 280_000), (:tiny, 280_000)])
+  for _ in 0..=turn_ticks { _ = trail.step() }
+  for _ in 0..2 { trail.join(Ant(:giant, 0), 268_000) }
+  expect trail.step() == Handover { giver: 0, taker: 2 }
+  expect carriers(trail) == [false, true, true, false]
+  expect trail.step() == Handover { giver: 1, taker: 3 }
+  expect carriers(trail) == [false, false, true, true]
+  expect trail.step() is none
+}
+
 test "from any start, five sizes sort themselves and settle on four bands" (starts: [u8; 5]) {
   var trail = Trail(280_000, :millet)
   for index, caste in Caste.all { trail.join(Ant(caste, 0), Int(starts[index]) * 1098) }

@@ -1,0 +1,81 @@
+// What a whole tick does to a trail, judged from nothing but the trail before and after it. None of
+// this runs. It's what `Trail.step` and `Colony.step` claim.
+import ./ant {
+  Ant, Footholds, are_meeting, is_due, is_fair_handover, is_same_ant, turn_ticks, wants,
+}
+import ./pace { pace }
+import ./trail { Handover, Trail }
+
+pub spec fn is_lawful(before: Trail, after: Trail, reported: Handover?) -> Bool {
+  ants_keep_pace(before, after)
+    and handover_is_fair(before, after, reported)
+    and others_keep_their_seeds(before, after, reported)
+}
+
+// ## Walking
+
+pub spec fn place_after(was: Ant, trail: Trail) -> Int {
+  if was.rest > 0 { return was.at }
+  stride = pace(was.caste, was.load, trail.ground_at(was.at))
+  if was.load is none { min(was.at + stride, trail.length) } else { max(was.at - stride, 0) }
+}
+
+// The crew is the same, and each ant has gone just as far as its load and its ground allow.
+pub spec fn ants_keep_pace(before: Trail, after: Trail) -> Bool {
+  after.ants.size == before.ants.size
+    and (every index, was in before.ants {
+      is_same_ant(was, after.ants[index]) and after.ants[index].at == place_after(was, before)
+    })
+}
+
+// What an ant does by itself, before any handover. It can't trade a seed until it has rested.
+pub spec fn is_own_turn(was: Ant, now: Ant, trail: Trail) -> Bool {
+  is_same_ant(was, now)
+    and now.at == place_after(was, trail)
+    and keeps_its_seed(was, now)
+    and (now.load == was.load or now.rest == turn_ticks)
+}
+
+// ## Handovers
+
+spec fn ground_under(giver: Ant, taker: Ant, trail: Trail) -> Footholds {
+  Footholds { giver: trail.ground_at(giver.at), taker: trail.ground_at(taker.at) }
+}
+
+// A handover that's reported keeps the brief's rules. If there's none, then none was due.
+pub spec fn handover_is_fair(before: Trail, after: Trail, reported: Handover?) -> Bool {
+  Handover { giver, taker } = reported else return nothing_is_due(after)
+  if max(giver, taker) >= min(before.ants.size, after.ants.size) { return false }
+  (from, to) = (after.ants[giver], after.ants[taker])
+  seed = to.load else return false
+  under = ground_under(from, to, before)
+  is_fair_handover(before.ants[giver], before.ants[taker], from, to, under)
+    and wants(to, from.caste, seed, under)
+}
+
+pub spec fn is_due_between(giver: Size, taker: Size, trail: Trail) -> Bool {
+  (some(from), some(to)) = (trail.ants.get(giver), trail.ants.get(taker)) else return false
+  are_meeting(from, to) and is_due(from, to, ground_under(from, to, trail))
+}
+
+pub spec fn nothing_is_due(trail: Trail) -> Bool {
+  every giver in 0..trail.ants.size {
+    every taker in 0..trail.ants.size { not is_due_between(giver, taker, trail) }
+  }
+}
+
+// A carrier holds on to its seed until it reaches the nest.
+pub spec fn keeps_its_seed(was: Ant, now: Ant) -> Bool {
+  is_home = was.rest == 0 and now.at == 0
+  if was.load is not none {
+    if is_home { now.load is none } else { now.load == was.load }
+  }
+}
+
+// No seed leaves an ant's jaws on the way home, except by the handover that's reported.
+pub spec fn others_keep_their_seeds(before: Trail, after: Trail, reported: Handover?) -> Bool {
+  after.ants.size == before.ants.size
+    and (every index, was in before.ants {
+      reported?.giver == index or keeps_its_seed(was, after.ants[index])
+    })
+}
