@@ -4,12 +4,14 @@ import ./ant {
   Ant, Footholds, are_meeting, is_due, is_fair_handover, is_same_ant, turn_ticks, wants,
 }
 import ./pace { pace }
-import ./trail { Handover, Trail }
+import ./trail { Fallen, Handover, Trail }
 
 pub spec fn is_lawful(before: Trail, after: Trail, reported: Handover?) -> Bool {
   ants_keep_pace(before, after)
     and handover_is_fair(before, after, reported)
     and others_keep_their_seeds(before, after, reported)
+    and others_find_what_they_can(before, after, reported)
+    and fallen_seeds_lie_still(before, after)
 }
 
 // ## Walking
@@ -77,5 +79,45 @@ pub spec fn others_keep_their_seeds(before: Trail, after: Trail, reported: Hando
   after.ants.size == before.ants.size
     and (every index, was in before.ants {
       reported?.giver == index or keeps_its_seed(was, after.ants[index])
+    })
+}
+
+// ## Picking seeds up
+
+pub spec fn can_grasp(worker: Ant, lying: Fallen) -> Bool {
+  worker.at - worker.caste.reach <= lying.at <= worker.at + worker.caste.reach
+    and lying.seed.weight <= worker.caste.strength
+}
+
+// An ant gets a seed only from the plant or from within its reach, and passes none that it can
+// lift.
+pub spec fn finds_what_it_can(was: Ant, now: Ant, before: Trail, after: Trail) -> Bool {
+  if was.load is not none { return true }
+  if was.rest > 0 { return now.load is none }
+  can_harvest = now.at == before.length and before.ripe.weight <= now.caste.strength
+  seed = now.load
+    else return not can_harvest and (every lying in after.fallen { not can_grasp(now, lying) })
+  (can_harvest and seed == before.ripe)
+    or (any lying in before.fallen { lying.seed == seed and can_grasp(now, lying) })
+}
+
+pub spec fn others_find_what_they_can(before: Trail, after: Trail, reported: Handover?) -> Bool {
+  after.ants.size == before.ants.size
+    and (every index, was in before.ants {
+      reported?.taker == index or finds_what_it_can(was, after.ants[index], before, after)
+    })
+}
+
+pub spec fn has_gathered(was: Ant, now: Ant, lying: Fallen) -> Bool {
+  was.load is none and now.load == lying.seed and can_grasp(now, lying)
+}
+
+// No seed falls or moves by itself, and one only leaves the ground in the jaws of an ant beside it.
+pub spec fn fallen_seeds_lie_still(before: Trail, after: Trail) -> Bool {
+  after.ants.size == before.ants.size
+    and (every lying in after.fallen { before.fallen.has(lying) })
+    and (every lying in before.fallen {
+      after.fallen.has(lying)
+        or (any index, was in before.ants { has_gathered(was, after.ants[index], lying) })
     })
 }

@@ -104,12 +104,19 @@ pub fn Trail.step(edit self) -> Handover? {
   claim tick.ants_keep_pace(old self, self)
   claim tick.handover_is_fair(old self, self, result)
   claim tick.others_keep_their_seeds(old self, self, result)
+  claim tick.others_find_what_they_can(old self, self, result)
+  claim tick.fallen_seeds_lie_still(old self, self)
 
   spec before = old self
   for index in 0..@ants.size {
     invariant @length == before.length and @ground == before.ground and @ripe == before.ripe
     invariant every done in 0..index { tick.is_own_turn(before.ants[done], @ants[done], before) }
     invariant every left in index..@ants.size { @ants[left] == before.ants[left] }
+    invariant every done in 0..index {
+      tick.finds_what_it_can(before.ants[done], @ants[done], before, self)
+    }
+
+    invariant tick.fallen_seeds_lie_still(before, self)
 
     @take_turn(index)
   }
@@ -122,6 +129,12 @@ fn Trail.take_turn(edit self, index: Size) {
   require index < @ants.size
   claim @ants.size == old @ants.size
   claim tick.is_own_turn((old @ants)[index], @ants[index], old self)
+  claim tick.finds_what_it_can((old @ants)[index], @ants[index], old self, self)
+  claim every lying in @fallen { (old @fallen).has(lying) }
+  claim every lying in old @fallen {
+    @fallen.has(lying) or tick.has_gathered((old @ants)[index], @ants[index], lying)
+  }
+
   claim every other in 0..@ants.size { other == index or @ants[other] == (old @ants)[other] }
 
   // Seeds are only harvested at the plant, and only delivered at the nest.

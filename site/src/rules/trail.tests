@@ -115,3 +115,37 @@ test "a plucked carrier's seed lies there until an ant comes that can lift it" {
   expect trail.fallen.is_empty()
   expect trail.harvested == [0, 0, 0, 1] and trail.delivered == [0, 0, 0, 1]
 }
+
+// The seeds are put there directly, so they're counted as harvested.
+fn trail_strewn_with(fallen: [Fallen]) -> Trail {
+  var harvested = [0; 4]
+  for lying in fallen { harvested[Int(lying.seed)] += 1 }
+  Trail { length: 280_000, ripe: :millet, fallen: copy fallen, harvested }
+}
+
+// What a tiny ant holds after one step, which takes it to 100,000. Its reach is 5,400.
+fn gathered_from(fallen: [Fallen]) -> Seed? {
+  var trail = trail_strewn_with(fallen)
+  trail.join(Ant(:tiny, 0), 99_400)
+  _ = trail.step()
+  trail.ants[0].load
+}
+
+test "an ant gathers a seed that's within its reach on either side, and no farther" {
+  found = [94_599, 94_600, 105_400, 105_401].map(at => gathered_from([Fallen { seed: :poppy, at }]))
+  expect found == [none, some(Seed.poppy), some(Seed.poppy), none]
+}
+
+test "a seed that's too heavy doesn't keep an ant from a lighter one beside it" {
+  (heavy, light) = (Fallen { seed: :sunflower, at: 100_000 }, Fallen { seed: :poppy, at: 101_000 })
+  expect gathered_from([heavy]) is none
+  expect gathered_from([heavy, light]) == some(:poppy)
+  expect gathered_from([light, heavy]) == some(:poppy)
+}
+
+test "a heavy seed that lies by the plant doesn't stop the harvest" {
+  var trail = trail_strewn_with([Fallen { seed: :sunflower, at: 280_000 }])
+  trail.join(Ant(:tiny, 0), 280_000)
+  _ = trail.step()
+  expect trail.ants[0].load == some(:millet) and trail.fallen.size == 1
+}
