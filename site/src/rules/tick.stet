@@ -3,18 +3,25 @@
 import ./ant {
   Ant, Footholds, are_meeting, is_due, is_fair_handover, is_same_ant, turn_ticks, wants,
 }
-import ./pace { pace }
+import ./pace { Seed, pace }
 import ./trail { Fallen, Handover, Trail }
 
 pub spec fn is_lawful(before: Trail, after: Trail, reported: Handover?) -> Bool {
-  ants_keep_pace(before, after)
+  is_same_course(before, after)
+    and ants_keep_pace(before, after)
     and handover_is_fair(before, after, reported)
     and others_keep_their_seeds(before, after, reported)
     and others_find_what_they_can(before, after, reported)
     and fallen_seeds_lie_still(before, after)
+    and deliveries_are_counted(before, after)
+    and harvests_are_counted(before, after)
 }
 
 // ## Walking
+
+pub spec fn is_same_course(before: Trail, after: Trail) -> Bool {
+  after.length == before.length and after.ground == before.ground and after.ripe == before.ripe
+}
 
 pub spec fn place_after(was: Ant, trail: Trail) -> Int {
   if was.rest > 0 { return was.at }
@@ -119,5 +126,35 @@ pub spec fn fallen_seeds_lie_still(before: Trail, after: Trail) -> Bool {
     and (every lying in before.fallen {
       after.fallen.has(lying)
         or (any index, was in before.ants { has_gathered(was, after.ants[index], lying) })
+    })
+}
+
+// ## The counts
+
+pub spec fn gets_home_with(kind: Seed, was: Ant, trail: Trail) -> Bool {
+  was.load == kind and was.rest == 0 and place_after(was, trail) == 0
+}
+
+// A seed counts as delivered just when its carrier reaches the nest.
+pub spec fn deliveries_are_counted(before: Trail, after: Trail) -> Bool {
+  every kind: Seed {
+    after.delivered[Int(kind)]
+      == before.delivered[Int(kind)] + before.ants.count(was => gets_home_with(kind, was, before))
+  }
+}
+
+pub spec fn has_harvested(was: Ant, now: Ant, trail: Trail) -> Bool {
+  was.load is none and now.load == trail.ripe and now.at == trail.length
+}
+
+// The count of a harvest only goes up, and only when an ant at the plant has taken that seed.
+pub spec fn harvests_are_counted(before: Trail, after: Trail) -> Bool {
+  after.ants.size == before.ants.size
+    and (every kind: Seed {
+      gain = after.harvested[Int(kind)] - before.harvested[Int(kind)]
+      gain == 0
+        or (gain > 0
+          and kind == before.ripe
+          and (any index, was in before.ants { has_harvested(was, after.ants[index], before) }))
     })
 }

@@ -101,15 +101,18 @@ pub fn Trail.drop_load(edit self, index: Size) {
 // Each ant takes a step, and then a seed may change hands. If two pairs meet at once, the second
 // pair walks on, and has its chance at the next tick.
 pub fn Trail.step(edit self) -> Handover? {
+  claim tick.is_same_course(old self, self)
   claim tick.ants_keep_pace(old self, self)
   claim tick.handover_is_fair(old self, self, result)
   claim tick.others_keep_their_seeds(old self, self, result)
   claim tick.others_find_what_they_can(old self, self, result)
   claim tick.fallen_seeds_lie_still(old self, self)
+  claim tick.deliveries_are_counted(old self, self)
+  claim tick.harvests_are_counted(old self, self)
 
   spec before = old self
   for index in 0..@ants.size {
-    invariant @length == before.length and @ground == before.ground and @ripe == before.ripe
+    invariant tick.is_same_course(before, self)
     invariant every done in 0..index { tick.is_own_turn(before.ants[done], @ants[done], before) }
     invariant every left in index..@ants.size { @ants[left] == before.ants[left] }
     invariant every done in 0..index {
@@ -117,6 +120,13 @@ pub fn Trail.step(edit self) -> Handover? {
     }
 
     invariant tick.fallen_seeds_lie_still(before, self)
+    invariant every kind: Seed {
+      @delivered[Int(kind)]
+        == before.delivered[Int(kind)]
+          + before.ants[..index].count(was => tick.gets_home_with(kind, was, before))
+    }
+
+    invariant tick.harvests_are_counted(before, self)
 
     @take_turn(index)
   }
