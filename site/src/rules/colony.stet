@@ -1,6 +1,7 @@
 // All of the trails, and the jar that holds the ants that were plucked from them.
-import ./ant { Ant }
-import ./pace { Ground, Seed }
+import ./ant { Ant, Fussiness }
+import ./moves { is_arrival, is_drop, is_pluck }
+import ./pace { Caste, Ground, Seed }
 import ./tick
 import ./trail { Handover, Stretch, Trail }
 
@@ -15,6 +16,40 @@ pub type Colony {
   // No ant is ever lost or made up, and none smuggles a seed into the jar.
   claim @trails.sum(each => each.ants.size) + @jar.size == @population
   claim every captive in @jar { captive.worker.load is none }
+  claim every method { has_same_ants(old self, self) }
+  // Only time can harvest or deliver a seed.
+  claim every method except [step] { has_same_counts(old self, self) }
+
+spec fn is_like(worker: Ant, caste: Caste, margin: Int) -> Bool {
+  worker.caste == caste and worker.fussiness == margin
+}
+
+spec fn Colony.headcount(self, caste: Caste, margin: Int) -> Int {
+  @trails.sum(each => each.ants.count(worker => is_like(worker, caste, margin)))
+    + @jar.count(captive => is_like(captive.worker, caste, margin))
+}
+
+// There are as many ants as there were, of each size and each margin.
+pub spec fn has_same_ants(before: Colony, after: Colony) -> Bool {
+  after.population == before.population
+    and (every caste: Caste {
+      every margin: Fussiness {
+        after.headcount(caste, margin) == before.headcount(caste, margin)
+      }
+    })
+}
+
+pub spec fn has_same_counts(before: Colony, after: Colony) -> Bool {
+  after.trails.size == before.trails.size
+    and (every on, was in before.trails {
+      after.trails[on].harvested == was.harvested and after.trails[on].delivered == was.delivered
+    })
+}
+
+spec fn changes_only(on: Size, before: Colony, after: Colony) -> Bool {
+  after.trails.size == before.trails.size
+    and (every other, was in before.trails { other == on or after.trails[other] == was })
+}
 
 pub fn Colony.new(take trails: List<Trail>) -> Colony {
   population = trails.sum(each => each.ants.size)
@@ -23,6 +58,7 @@ pub fn Colony.new(take trails: List<Trail>) -> Colony {
 
 pub fn Colony.step(edit self, on: Size) -> Handover? {
   claim tick.is_lawful((old @trails)[on], @trails[on], result)
+  claim changes_only(on, old self, self) and @jar == old @jar
 
   @trails[on].step()
 }
@@ -33,17 +69,32 @@ pub fn Colony.cover(edit self, on: Size, stretch: Stretch, ground: Ground) {
 
 pub fn Colony.ripen(edit self, on: Size, seed: Seed) { @trails[on].ripe = seed }
 
-pub fn Colony.drop_load(edit self, on: Size, index: Size) { @trails[on].drop_load(index) }
+pub fn Colony.drop_load(edit self, on: Size, index: Size) {
+  claim is_drop((old @trails)[on], @trails[on], index)
+  claim changes_only(on, old self, self) and @jar == old @jar
+
+  @trails[on].drop_load(index)
+}
 
 pub fn Colony.pluck(edit self, from: Size, index: Size) {
-  claim @jar.size == old @jar.size + 1
+  claim @jar.last() is some(captive)
+    and @jar == old @jar + [captive]
+    and captive.home == from
+    and is_pluck((old @trails)[from], @trails[from], index, captive.worker)
+  claim changes_only(from, old self, self)
 
   @jar.push(Captive { worker: @trails[from].pluck(index), home: from })
 }
 
 // Sets down the ant that went into the jar last, if there is one.
 pub fn Colony.release(edit self, onto: Size, at: Int) {
-  claim @jar.size == max(old @jar.size - 1, 0)
+  claim match (old @jar).last() {
+    none => self == old self
+    some(captive) => old @jar == @jar + [captive]
+      and is_arrival((old @trails)[onto], @trails[onto], captive.worker, at)
+  }
+
+  claim changes_only(onto, old self, self)
 
   captive = @jar.pop() else return
   @trails[onto].join(captive.worker, at)
@@ -55,6 +106,7 @@ pub data Ledger { harvested: Int = 0, carried: Int = 0, on_ground: Int = 0, deli
 pub fn Colony.ledger(self) -> Ledger {
   claim result.harvested == result.carried + result.on_ground + result.delivered
   claim result.harvested == @trails.sum(each => each.harvested.sum())
+  claim result.carried == @trails.sum(each => each.ants.count(worker => worker.load is not none))
   claim result.on_ground == @trails.sum(each => each.fallen.size)
   claim result.delivered == @trails.sum(each => each.delivered.sum())
 

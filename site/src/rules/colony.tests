@@ -26,6 +26,18 @@ test "an ant can be moved to another trail" {
     == [(Caste.large, 0), (Caste.tiny, 30_000)]
 }
 
+test "the ant that's set down is the last one plucked, with its own margin" {
+  var trail = Trail(60_000, :millet)
+  trail.join(Ant(:small, 0, fussiness: 7), 10_000)
+  trail.join(Ant(:small, 0, fussiness: 15), 20_000)
+  var colony = Colony([trail])
+  for _ in 0..2 { colony.pluck(0, 0) }
+  colony.release(0, -5)
+  colony.release(0, 70_000)
+  expect colony.trails[0].ants.map(worker => (Int(worker.fussiness), worker.at))
+    == [(15, 0), (7, 60_000)]
+}
+
 type Meddling = wait(u8) | pluck(u8) | release(u8) | cover(Stretch, Ground) | ripen(Seed)
 
 test "the books balance however the viewer meddles" (meddlings: List<Meddling>) {

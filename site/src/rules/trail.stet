@@ -1,5 +1,6 @@
 // A trail from a nest to a plant, with its crew of ants and the seeds that are on their way.
 import ./ant { Ant, Footholds, hand_over, is_fair_handover, is_same_ant, turn_ticks }
+import ./moves { is_arrival, is_drop, is_pluck }
 import ./pace { Ground, Seed, can_lift, pace }
 import ./tick
 
@@ -71,7 +72,7 @@ pub fn Trail.footholds(self, giver: Ant, taker: Ant) -> Footholds {
 // Puts an ant on the trail. It has to be empty-handed, or its seed would come from nowhere.
 pub fn Trail.join(edit self, take worker: Ant, at: Int) {
   require worker.load is none
-  claim @ants.size == old @ants.size + 1
+  claim is_arrival(old self, self, old worker, at)
 
   worker.at = at.clamp(0, @length)
   @ants.push(worker)
@@ -80,10 +81,7 @@ pub fn Trail.join(edit self, take worker: Ant, at: Int) {
 // Takes an ant off the trail. Its seed falls where it stood.
 pub fn Trail.pluck(edit self, index: Size) -> Ant {
   require index < @ants.size
-  claim @ants.size == old @ants.size - 1 and result.load is none
-  claim if (old @ants)[index].load is some(seed) {
-    @fallen.last() == Fallen { seed, at: (old @ants)[index].at }
-  }
+  claim is_pluck(old self, self, index, result)
 
   @drop_load(index)
   @ants.remove(index)
@@ -91,6 +89,7 @@ pub fn Trail.pluck(edit self, index: Size) -> Ant {
 
 pub fn Trail.drop_load(edit self, index: Size) {
   require index < @ants.size
+  claim is_drop(old self, self, index)
 
   seed = @ants[index].put_down() else return
   @fallen.push(Fallen { seed, at: @ants[index].at })
