@@ -1,7 +1,7 @@
 // The living world: the colony's rules, laid out on the map and moved on tick by tick.
 import random
 import ../rules/ant { Ant, Fussiness }
-import ../rules/colony { Colony }
+import ../rules/colony { Colony, has_same_ants, has_same_counts }
 import ../rules/pace { Ground, Seed, ticks_per_second }
 import ../rules/trail { Trail }
 import ./brush { Brush }
@@ -30,6 +30,10 @@ pub type Meadow {
   relays: List<Relay>,
   dice: random.Rng,
 }
+  claim @paths.size == @plots.size == @relays.size == @colony.trails.size
+  // These rule out going around the colony's rules by putting another colony in its place.
+  claim every method { has_same_ants(old @colony, @colony) }
+  claim every method except [step, step_trail, run_for] { has_same_counts(old @colony, @colony) }
 
 // The ants wake one by one, anywhere and in any order, and have to sort themselves out.
 pub fn Meadow.new(seed: Int) -> Meadow {

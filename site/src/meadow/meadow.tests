@@ -150,6 +150,78 @@ test "with every ant plucked, the seeds lie still, and they're gathered once the
   expect crews(meadow) == crews_before and meadow.colony.ledger().on_ground == 0
 }
 
+// Each ant as its size and its margin.
+fn names_of(ants: [Ant]) -> List<(Int, Int)> {
+  ants.map(worker => (Int(worker.caste), Int(worker.fussiness))).sorted()
+}
+
+// Each trail's ants, along with those in the jar that came from it.
+fn households(meadow: Meadow) -> List<List<(Int, Int)>> {
+  var members = meadow.colony.trails.map(trail => copy trail.ants)
+  for captive in meadow.colony.jar { members[captive.home].push(captive.worker) }
+  members.map(ants => names_of(ants))
+}
+
+fn spared_by(brush: Brush, meadow: Meadow) -> List<List<Ant>> {
+  List.filled_by(meadow.paths.size, on => {
+    meadow.colony.trails[on].ants.filter(
+      worker => (meadow.paths[on].spot_at(worker.at).at - brush.to).length() > brush.radius
+    )
+  })
+}
+
+// These all happen along a few neighboring trails, so that they meet the same ants.
+type Lane = Int where 0 <= it < 3
+type Act = wait(u8) | pluck(Lane, u8) | release(Lane, u8) | sow(Lane, Crop) | send_home | stamp
+type Acts = List<Act> where it.size <= 12
+
+fn dab_on(meadow: Meadow, lane: Lane, out: u8, radius: F32) -> Brush {
+  Brush.dab(meadow.paths[lane].spot_at(20_000 + Int(out) * 900).at, radius)
+}
+
+test "in any order, the tools move just the ants that they should" (acts: Acts) {
+  set_time_limit(2m)
+  var meadow = Meadow(1)
+  meadow.ladybird = Ladybird()
+  for act in acts {
+    (jar, crews_before) = (copy meadow.colony.jar, crews(meadow))
+    var expected = households(meadow)
+    match act {
+      :wait(ticks) => for _ in 0..Int(ticks) { meadow.step() }
+      :sow(lane, crop) => meadow.meddle(:sow(dab_on(meadow, lane, 200, 5), crop))
+      :pluck(lane, out) => {
+        brush = dab_on(meadow, lane, out, 70)
+        spared = spared_by(brush, meadow)
+        meadow.meddle(:pluck_all(brush))
+        expect meadow.colony.trails.map(trail => copy trail.ants) == spared
+      }
+      :release(lane, out) => {
+        meadow.meddle(:release(dab_on(meadow, lane, out, 4)))
+        expect meadow.colony.jar == jar[..max(jar.size - 1, 0)]
+        if jar.last() is some(captive) {
+          [name] = names_of([captive.worker]) else panic("one ant")
+          _ = expected[captive.home].remove(expected[captive.home].find(name) else panic("lost"))
+          expected[lane] = (expected[lane] + [name]).sorted()
+        }
+      }
+      :send_home => {
+        meadow.meddle(:send_home)
+        expect meadow.colony.jar.is_empty()
+        for captive in jar {
+          expect meadow.colony.trails[captive.home].ants.any(worker => worker.at == 0)
+        }
+      }
+      :stamp => {
+        meadow.meddle(:stamp)
+        expect meadow.colony.jar == jar and crews(meadow) == crews_before
+        expect meadow.colony.ledger().carried == 0
+      }
+    }
+
+    expect households(meadow) == expected
+  }
+}
+
 test "every relay of mixed sizes settles, and few of those among equals do" {
   var meadow = Meadow(1)
   meadow.run_for(180)
