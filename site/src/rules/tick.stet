@@ -23,26 +23,26 @@ pub spec fn is_same_course(before: Trail, after: Trail) -> Bool {
   after.length == before.length and after.ground == before.ground and after.ripe == before.ripe
 }
 
-pub spec fn place_after(was: Ant, trail: Trail) -> Int {
+spec fn place_after(was: Ant, trail: Trail) -> Int {
   if was.rest > 0 { return was.at }
   stride = pace(was.caste, was.load, trail.ground_at(was.at))
   if was.load is none { min(was.at + stride, trail.length) } else { max(was.at - stride, 0) }
 }
 
+// An ant only stops when it has taken or given up a seed. Stopping at other times would make it
+// slower than the pace that a handover is judged by.
+spec fn rest_after(was: Ant, now: Ant) -> Int {
+  if now.load == was.load { max(was.rest - 1, 0) } else { turn_ticks }
+}
+
+pub spec fn keeps_pace(was: Ant, now: Ant, trail: Trail) -> Bool {
+  is_same_ant(was, now) and now.at == place_after(was, trail) and now.rest == rest_after(was, now)
+}
+
 // The crew is the same, and each ant has gone just as far as its load and its ground allow.
 pub spec fn ants_keep_pace(before: Trail, after: Trail) -> Bool {
   after.ants.size == before.ants.size
-    and (every index, was in before.ants {
-      is_same_ant(was, after.ants[index]) and after.ants[index].at == place_after(was, before)
-    })
-}
-
-// What an ant does by itself, before any handover. It can't trade a seed until it has rested.
-pub spec fn is_own_turn(was: Ant, now: Ant, trail: Trail) -> Bool {
-  is_same_ant(was, now)
-    and now.at == place_after(was, trail)
-    and keeps_its_seed(was, now)
-    and (now.load == was.load or now.rest == turn_ticks)
+    and (every index, was in before.ants { keeps_pace(was, after.ants[index], before) })
 }
 
 // ## Handovers
@@ -51,7 +51,8 @@ spec fn ground_under(giver: Ant, taker: Ant, trail: Trail) -> Footholds {
   Footholds { giver: trail.ground_at(giver.at), taker: trail.ground_at(taker.at) }
 }
 
-// A handover that's reported keeps the brief's rules. If there's none, then none was due.
+// A handover that's reported keeps the brief's rules, and takes the seed toward the nest. If
+// there's none, then none was due.
 pub spec fn handover_is_fair(before: Trail, after: Trail, reported: Handover?) -> Bool {
   Handover { giver, taker } = reported else return nothing_is_due(after)
   if max(giver, taker) >= min(before.ants.size, after.ants.size) { return false }
@@ -60,6 +61,7 @@ pub spec fn handover_is_fair(before: Trail, after: Trail, reported: Handover?) -
   under = ground_under(from, to, before)
   is_fair_handover(before.ants[giver], before.ants[taker], from, to, under)
     and wants(to, from.caste, seed, under)
+    and to.at < from.at
 }
 
 pub spec fn is_due_between(giver: Size, taker: Size, trail: Trail) -> Bool {
@@ -67,7 +69,7 @@ pub spec fn is_due_between(giver: Size, taker: Size, trail: Trail) -> Bool {
   are_meeting(from, to) and is_due(from, to, ground_under(from, to, trail))
 }
 
-pub spec fn nothing_is_due(trail: Trail) -> Bool {
+spec fn nothing_is_due(trail: Trail) -> Bool {
   every giver in 0..trail.ants.size {
     every taker in 0..trail.ants.size { not is_due_between(giver, taker, trail) }
   }
@@ -91,7 +93,7 @@ pub spec fn others_keep_their_seeds(before: Trail, after: Trail, reported: Hando
 
 // ## Picking seeds up
 
-pub spec fn can_grasp(worker: Ant, lying: Fallen) -> Bool {
+spec fn can_grasp(worker: Ant, lying: Fallen) -> Bool {
   worker.at - worker.caste.reach <= lying.at <= worker.at + worker.caste.reach
     and lying.seed.weight <= worker.caste.strength
 }
@@ -143,7 +145,7 @@ pub spec fn deliveries_are_counted(before: Trail, after: Trail) -> Bool {
   }
 }
 
-pub spec fn has_harvested(was: Ant, now: Ant, trail: Trail) -> Bool {
+spec fn has_harvested(was: Ant, now: Ant, trail: Trail) -> Bool {
   was.load is none and now.load == trail.ripe and now.at == trail.length
 }
 

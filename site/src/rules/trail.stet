@@ -112,7 +112,11 @@ pub fn Trail.step(edit self) -> Handover? {
   spec before = old self
   for index in 0..@ants.size {
     invariant tick.is_same_course(before, self)
-    invariant every done in 0..index { tick.is_own_turn(before.ants[done], @ants[done], before) }
+    invariant every done in 0..index {
+      tick.keeps_pace(before.ants[done], @ants[done], before)
+        and tick.keeps_its_seed(before.ants[done], @ants[done])
+    }
+
     invariant every left in index..@ants.size { @ants[left] == before.ants[left] }
     invariant every done in 0..index {
       tick.finds_what_it_can(before.ants[done], @ants[done], before, self)
@@ -130,6 +134,9 @@ pub fn Trail.step(edit self) -> Handover? {
     @take_turn(index)
   }
 
+  // An ant whose load changed in its own turn is resting, so it takes no part in a handover.
+  prove every index, was in before.ants { @ants[index].rest > 0 or @ants[index].load == was.load }
+
   @pass_seed()
 }
 
@@ -137,7 +144,8 @@ pub fn Trail.step(edit self) -> Handover? {
 fn Trail.take_turn(edit self, index: Size) {
   require index < @ants.size
   claim @ants.size == old @ants.size
-  claim tick.is_own_turn((old @ants)[index], @ants[index], old self)
+  claim tick.keeps_pace((old @ants)[index], @ants[index], old self)
+  claim tick.keeps_its_seed((old @ants)[index], @ants[index])
   claim tick.finds_what_it_can((old @ants)[index], @ants[index], old self, self)
   claim every lying in @fallen { (old @fallen).has(lying) }
   claim every lying in old @fallen {
@@ -149,6 +157,10 @@ fn Trail.take_turn(edit self, index: Size) {
   // Seeds are only harvested at the plant, and only delivered at the nest.
   claim @harvested == old @harvested or @ants[index].at == @length
   claim @delivered == old @delivered or @ants[index].at == 0
+  claim every kind: Seed {
+    spec gain = if tick.gets_home_with(kind, (old @ants)[index], old self) { 1 } else { 0 }
+    @delivered[Int(kind)] == (old @delivered)[Int(kind)] + gain
+  }
 
   if @ants[index].rest > 0 {
     @ants[index].rest -= 1
@@ -196,11 +208,15 @@ fn Trail.pass_seed(edit self) -> Handover? {
     is_same_ant(was, @ants[index]) and @ants[index].at == was.at
   }
 
+  claim tick.handover_is_fair(old self, self, result)
   claim match result {
-    none => @ants == old @ants and tick.nothing_is_due(self)
+    none => @ants == old @ants
     some(Handover { giver, taker }) => {
       spec (from, to) = ((old @ants)[giver], (old @ants)[taker])
       is_fair_handover(from, to, @ants[giver], @ants[taker], @footholds(from, to))
+        and ant.are_meeting(from, to)
+        and @ants[giver].rest == turn_ticks
+        and @ants[taker].rest == turn_ticks
         and (every other in 0..@ants.size {
           other == giver or other == taker or @ants[other] == (old @ants)[other]
         })
