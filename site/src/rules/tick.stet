@@ -64,14 +64,11 @@ pub spec fn handover_is_fair(before: Trail, after: Trail, reported: Handover?) -
     and to.at < from.at
 }
 
-pub spec fn is_due_between(giver: Size, taker: Size, trail: Trail) -> Bool {
-  (some(from), some(to)) = (trail.ants.get(giver), trail.ants.get(taker)) else return false
-  are_meeting(from, to) and is_due(from, to, ground_under(from, to, trail))
-}
-
 spec fn nothing_is_due(trail: Trail) -> Bool {
-  every giver in 0..trail.ants.size {
-    every taker in 0..trail.ants.size { not is_due_between(giver, taker, trail) }
+  every giver in trail.ants {
+    every taker in trail.ants {
+      if are_meeting(giver, taker) { not is_due(giver, taker, ground_under(giver, taker, trail)) }
+    }
   }
 }
 

@@ -111,17 +111,14 @@ pub fn Trail.step(edit self) -> Handover? {
 
   spec before = old self
   for index in 0..@ants.size {
-    invariant tick.is_same_course(before, self)
+    // The ants before `index` have had their turns, and the rest are as they were.
     invariant every done in 0..index {
       tick.keeps_pace(before.ants[done], @ants[done], before)
         and tick.keeps_its_seed(before.ants[done], @ants[done])
+        and tick.finds_what_it_can(before.ants[done], @ants[done], before, self)
     }
 
     invariant every left in index..@ants.size { @ants[left] == before.ants[left] }
-    invariant every done in 0..index {
-      tick.finds_what_it_can(before.ants[done], @ants[done], before, self)
-    }
-
     invariant tick.fallen_seeds_lie_still(before, self)
     invariant every kind: Seed {
       @delivered[Int(kind)]
@@ -224,13 +221,7 @@ fn Trail.pass_seed(edit self) -> Handover? {
   }
 
   for giver in 0..@ants.size {
-    invariant every done in 0..giver {
-      every other in 0..@ants.size { not tick.is_due_between(done, other, self) }
-    }
-
     for taker in 0..@ants.size {
-      invariant every done in 0..taker { not tick.is_due_between(giver, done, self) }
-
       if not ant.are_meeting(@ants[giver], @ants[taker]) { continue }
       var from = @ants[giver], to = @ants[taker]
       if hand_over(edit from, edit to, @footholds(from, to)) {
