@@ -1,4 +1,6 @@
 import shading { vec2 }
+import ../rules/ant { turn_ticks }
+import ../rules/pace { Ground }
 import ./brush { Brush }
 import ./meadow { Meadow }
 
@@ -21,4 +23,21 @@ test "a slow ant that meets a fast carrier refuses once" {
   [giant, tiny] = forecast(trail, :only(:millet), 0, 0) else panic("two ants")
   expect (giant.picks_up, giant.takes, giant.refusals.size) == (1, 0, 0)
   expect (tiny.picks_up, tiny.takes) == (0, 0) and tiny.refusals == [Answer.too_slow]
+}
+
+// A tiny ant has just left the plant with a millet seed, and the worker meets it a stretch away.
+fn refusal_on(ground: Ground, take worker: Ant) -> Answer? {
+  var trail = Trail(280_000, :millet)
+  trail.ground[38] = ground
+  trail.join(Ant(:tiny, 0), 280_000)
+  for _ in 0..=turn_ticks { _ = trail.step() }
+  trail.join(worker, 270_000)
+  refusal_by(trail.ants[1], trail)
+}
+
+test "a refusal is put down to the ant's own ground or its own margin" {
+  expect refusal_on(:bare, Ant(:giant, 0)) is none
+  expect refusal_on(:straw, Ant(:giant, 0)) == some(:too_slow)
+  expect refusal_on(:bare, Ant(:tiny, 0)) is none
+  expect refusal_on(:bare, Ant(:tiny, 0, fussiness: 5)) == some(:not_worth_it)
 }

@@ -74,6 +74,30 @@ test "old husks and deliveries are forgotten" {
   expect meadow.deliveries.size == meadow.colony.ledger().delivered - delivered
 }
 
+test "the seeds that roll into each nest are the ones that were delivered there" {
+  var meadow = Meadow(1)
+  meadow.run_for(20)
+  before = copy meadow.colony.trails
+  meadow.meddle(:sow(Brush.dab(vec2(0, 0), 2000), :mixed))
+  meadow.run_for(4)
+  for nest in 0..map.clearings.size {
+    for seed in Seed.all {
+      var delivered = 0
+      for on, trail in meadow.colony.trails {
+        if meadow.paths[on].nest != nest { continue }
+        delivered += trail.delivered[Int(seed)] - before[on].delivered[Int(seed)]
+      }
+
+      expect meadow.deliveries.count(each => each.nest == nest and each.seed == seed) == delivered
+    }
+  }
+}
+
+test "most ants have no margin, and none wants more than a fifth" {
+  margins = Meadow(1).colony.trails.flat_map(trail => trail.ants.map(worker => worker.fussiness))
+  expect 100 < margins.count(margin => margin > 0) < 200 and margins.max() == 20
+}
+
 test "every trail brings seeds home" {
   var meadow = Meadow(1)
   meadow.run_for(60)
@@ -104,6 +128,17 @@ test "sunflower seeds are too heavy for the two smallest castes, so their bands 
     .map(pinch => pinch.taker)
   expect Caste.all.filter(caste => takers.has(caste)) == [Caste.large, Caste.giant]
   expect meadow.plots[84].crop == :only(:poppy)
+}
+
+test "a plant offers the new seed as soon as it's sown, and carried seeds stay as they are" {
+  var meadow = Meadow(1)
+  meadow.run_for(20)
+  before = copy meadow.colony.trails
+  meadow.meddle(:sow(whole_great_nest, :only(:wheat)))
+  for on, trail in meadow.colony.trails {
+    expect trail.ripe == if on < 84 { Seed.wheat } else { before[on].ripe }
+    expect trail.ants == before[on].ants
+  }
 }
 
 test "a mixed crop yields every kind of seed, and blurs the bands" {
