@@ -24,8 +24,9 @@ fn plans_of(outlook: Outlook) -> Text {
   var plans = List<Text>()
   if outlook.picks_up > 0 { plans.push("picks up {outlook.picks_up}") }
   if outlook.takes > 0 { plans.push("takes over {outlook.takes}") }
-  if outlook.refusals.first() is some(refusal) {
-    plans.push("refuses {outlook.refusals.size} ({reason_for(refusal)})")
+  if not outlook.refusals.is_empty() {
+    reasons = Answer.all.filter(answer => outlook.refusals.has(answer)).map(reason_for)
+    plans.push("refuses {outlook.refusals.size} ({reasons.join(", or ")})")
   }
 
   is_idle = outlook.picks_up + outlook.takes == 0

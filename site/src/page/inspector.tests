@@ -39,3 +39,10 @@ test "a tapped trail is lit up and described, and the card follows what's done t
   wait(34ms)
   expect tab.count(css("aside")) == 0
 }
+
+test "an ant that refuses seeds for different reasons has each of them given" {
+  outlook = Outlook { caste: :small, takes: 1, refusals: [:too_slow, :too_heavy, :too_slow] }
+  expect plans_of(outlook) == "takes over 1, refuses 3 (too heavy, or it would be slower)"
+  expect plans_of(Outlook { caste: :small, refusals: [:not_worth_it] })
+    == "refuses 1 (too little gain)"
+}
