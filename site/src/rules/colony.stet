@@ -51,6 +51,15 @@ spec fn changes_only(on: Size, before: Colony, after: Colony) -> Bool {
     and (every other, was in before.trails { other == on or after.trails[other] == was })
 }
 
+spec fn moves_nothing(on: Size, before: Colony, after: Colony) -> Bool {
+  (some(was), some(now)) = (before.trails.get(on), after.trails.get(on)) else return false
+  changes_only(on, before, after)
+    and after.jar == before.jar
+    and now.ants == was.ants
+    and now.fallen == was.fallen
+    and now.length == was.length
+}
+
 pub fn Colony.new(take trails: List<Trail>) -> Colony {
   population = trails.sum(each => each.ants.size)
   Colony { trails, population }
@@ -64,10 +73,20 @@ pub fn Colony.step(edit self, on: Size) -> Handover? {
 }
 
 pub fn Colony.cover(edit self, on: Size, stretch: Stretch, ground: Ground) {
+  claim moves_nothing(on, old self, self)
+  claim every other, was in (old @trails)[on].ground {
+    @trails[on].ground[other] == if other == stretch { ground } else { was }
+  }
+
   @trails[on].ground[stretch] = ground
 }
 
-pub fn Colony.ripen(edit self, on: Size, seed: Seed) { @trails[on].ripe = seed }
+pub fn Colony.ripen(edit self, on: Size, seed: Seed) {
+  claim moves_nothing(on, old self, self)
+  claim @trails[on].ripe == seed and @trails[on].ground == (old @trails)[on].ground
+
+  @trails[on].ripe = seed
+}
 
 pub fn Colony.drop_load(edit self, on: Size, index: Size) {
   claim is_drop((old @trails)[on], @trails[on], index)
