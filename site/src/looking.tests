@@ -10,9 +10,10 @@ import ./meadow/map { Spot }
 const window = vec2(880, 550)
 
 // It asks for reduced motion, so that the meadow stands just as `opening_meadow` gives it.
-pub fn open_meadow(pixel_ratio: F64 = 1.0) -> BrowserTab {
+pub fn open_meadow(pixel_ratio: F64 = 1.0, has_touch: Bool = false) -> BrowserTab {
   tab = open_blank_tab()
   tab.add_gpu()
+  if has_touch { tab.add_touch_screen() }
   tab.resize(880, 550, pixel_ratio: pixel_ratio)
   tab.set_reduced_motion(true)
   tab.visit("/")

@@ -1,4 +1,4 @@
-import test_tabs { BrowserTab, TestColor, css, open_blank_tab }
+import test_tabs { BrowserTab, TestColor, css, open_blank_tab, wait }
 import ../looking {
   color_of, open_meadow, redraw, drag_tool, has_plant, is_millet, is_sand, zoom_in,
 }
@@ -114,4 +114,24 @@ test "two fingers zoom even with a tool in hand, and so do the keys" {
 
   tab.press_in(css("canvas"), "0")
   expect tab.is_disabled("Zoom out")
+}
+
+// The first finger lands at `at`, a moment before the second.
+fn pinch(tab: BrowserTab, at: Vec2) {
+  (x, y) = (F64(at.x), F64(at.y))
+  tab.finger_down(css("canvas"), x, y)
+  wait(34ms)
+  tab.finger_down(css("canvas"), x - 60.0, y, finger: 2)
+  tab.finger_move(css("canvas"), x - 120.0, y, finger: 2)
+  tab.finger_up(finger: 2)
+  tab.finger_up()
+  wait(34ms)
+}
+
+test "a pinch plucks no ant" {
+  set_time_limit(8m)
+  tab = open_meadow(has_touch: true)
+  tab.click("Pluck")
+  pinch(tab, vec2(540, 255))
+  expect tab.is_enabled("Zoom out") and tab.texts(css(".count")).is_empty()
 }
