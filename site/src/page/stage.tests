@@ -1,6 +1,6 @@
 import test_tabs { BrowserTab, TestColor, css, open_blank_tab, wait }
 import ../looking {
-  color_of, open_meadow, redraw, drag_tool, has_plant, is_millet, is_sand, zoom_in,
+  color_of, open_meadow, redraw, drag_tool, has_plant, is_millet, is_sand, overview, zoom_in,
 }
 import ../draw/jar
 import ../meadow/pose { Pose }
@@ -134,4 +134,44 @@ test "a pinch plucks no ant" {
   tab.click("Pluck")
   pinch(tab, vec2(540, 255))
   expect tab.is_enabled("Zoom out") and tab.texts(css(".count")).is_empty()
+}
+
+// Watches a trail of the Wheat Nest, and returns where in the window one of its ants is.
+fn watch_an_ant(tab: BrowserTab) -> Vec2 {
+  (meadow, on) = (player.opening_meadow(), 170)
+  at = Pose.of(meadow.colony.trails[on], meadow.paths[on], 1).at
+  drag_tool(tab, "Look", at, at)
+  overview().to_window(at)
+}
+
+// Used on that ant in this order, each of these changes what the panels say.
+const tools_in_turn: List<Text> = ["Gravel", "Straw", "Sweep", "Sow", "Pluck", "Release"]
+
+fn panels(tab: BrowserTab) -> (List<Text>, Int, Int) {
+  (gravel, straw) = (tab.count(css(".ground-gravel")), tab.count(css(".ground-straw")))
+  (tab.texts(css("aside li, .count")), gravel, straw)
+}
+
+test "a finger uses each tool by a tap or a drag, and not by a pinch or a touch that's canceled" {
+  set_time_limit(8m)
+  slide = each(0.0, 20.0)
+  tab = open_meadow(has_touch: true)
+  at = watch_an_ant(tab)
+  (x, y) = (F64(at.x), F64(at.y))
+  for tool in tools_in_turn {
+    tab.click(tool)
+    before = panels(tab)
+    pinch(tab, at)
+    tab.press_in(css("canvas"), "0")
+    tab.finger_down(css("canvas"), x, y)
+    tab.cancel_touch()
+    wait(34ms)
+    expect panels(tab) == before
+
+    tab.finger_down(css("canvas"), x, y)
+    tab.finger_move(css("canvas"), x + slide, y)
+    tab.finger_up()
+    wait(34ms)
+    expect panels(tab) != before
+  }
 }
