@@ -17,40 +17,48 @@ var pointers = gestures.Pointers.new()
 var hover: Vec2? = none
 var last_used: Vec2? = none
 
+// Where a finger landed. It may be the first of a pinch, so its tool waits for it to move or lift.
+var undecided: Vec2? = none
+
 // With a tool in hand, two fingers or another mouse button still move the camera.
 fn press(event: PointerEvent) {
   @pointers.press(event)
-  @last_used = none
-  if tools.chosen != :look and event.button == 0 and @pointers.count() == 1 { use_tool(event) }
+  end_stroke()
+  if tools.chosen == :look or event.button != 0 or @pointers.count() > 1 { return }
+  if event.touch { @undecided = position(event) } else { use_tool(position(event)) }
 }
 
 fn move(event: PointerEvent) {
   @hover = position(event)
   motion = @pointers.move(event) else return
-  if @last_used is none { player.move_camera(motion) } else { use_tool(event) }
+  if @undecided.take() is some(landed) { use_tool(landed) }
+  if @last_used is none { player.move_camera(motion) } else { use_tool(position(event)) }
 }
 
 fn lift(event: PointerEvent) {
   is_tap = @pointers.lift(event)
-  if is_tap and tools.chosen == :look { player.meddle(:watch(brush_at(event))) }
-  @last_used = none
+  if @undecided is some(landed) { use_tool(landed) }
+  if is_tap and tools.chosen == :look { player.meddle(:watch(brush_at(position(event)))) }
+  end_stroke()
 }
 
 fn cancel(event: PointerEvent) {
   @pointers.cancel(event)
-  @last_used = none
+  end_stroke()
 }
+
+fn end_stroke() { (@undecided, @last_used) = (none, none) }
 
 fn position(event: PointerEvent) -> Vec2 { vec2(F32(event.x), F32(event.y)) }
 
 // The stroke since the tool was last used, or else a dab.
-fn brush_at(event: PointerEvent) -> Brush {
-  to = player.camera.to_meadow(position(event))
+fn brush_at(pixel: Vec2) -> Brush {
+  to = player.camera.to_meadow(pixel)
   Brush { from: @last_used else to, to, radius: @brush_radius / player.camera.scale() }
 }
 
-fn use_tool(event: PointerEvent) {
-  brush = brush_at(event)
+fn use_tool(pixel: Vec2) {
+  brush = brush_at(pixel)
   is_dragging = @last_used is not none
 
   // A drag sets ants down a little way apart, and not in a heap.
