@@ -1,24 +1,24 @@
 // The patch of the map that the pointer has swept over.
-import shading { Vec2, saturate }
+import shading { Vec2 }
 import ../rules/trail { Stretch, stretch_count }
+import ./line { Line }
 import ./map { Path }
+
+const plant_length: F32 = 24
 
 pub data Brush { from: Vec2, to: Vec2, radius: F32 }
 
 pub fn Brush.dab(at: Vec2, radius: F32) -> Brush { Brush { from: at, to: at, radius } }
 
-pub fn Brush.touches(self, at: Vec2) -> Bool {
-  stroke = @to - @from
-  along = saturate((at - @from).dot(stroke) / max(stroke.length_squared(), 0.001))
-  (at - @from.mix(@to, along)).length() <= @radius
-}
+fn Brush.stroke(self) -> Line { Line { from: @from, to: @to } }
 
+pub fn Brush.touches(self, at: Vec2) -> Bool { @stroke().distance_to(at) <= @radius }
+
+// Close up, a brush is narrower than a stretch is long, so any part of one counts.
 pub fn Brush.stretches_of(self, path: Path) -> List<Stretch> {
   var touched = List<Stretch>()
   for stretch in 0..stretch_count {
-    if @touches(path.spots[stretch].at.mix(path.spots[stretch + 1].at, 0.5)) {
-      touched.push(stretch)
-    }
+    if @stroke().gap_to(path.line_of(stretch)) <= @radius { touched.push(stretch) }
   }
 
   touched
@@ -26,5 +26,7 @@ pub fn Brush.stretches_of(self, path: Path) -> List<Stretch> {
 
 // Whether it touches a trail, or the plant just beyond its end.
 pub fn Brush.reaches(self, path: Path) -> Bool {
-  path.spots.any(spot => @touches(spot.at)) or @touches(path.plant().at + path.plant().outward * 24)
+  end = path.plant()
+  plant = Line { from: end.at, to: end.at + end.outward * plant_length }
+  not @stretches_of(path).is_empty() or @stroke().gap_to(plant) <= @radius
 }

@@ -26,7 +26,7 @@ pub fn nearest_place(brush: Brush, paths: [Path]) -> FoundPlace? {
   var found = List<FoundPlace>()
   for on, path in paths {
     for stretch in brush.stretches_of(path) {
-      from_nest = path.middle_of(stretch)
+      from_nest = path.place_in(stretch, path.line_of(stretch).share_at(brush.to))
       distance = (path.spot_at(from_nest).at - brush.to).length()
       found.push(FoundPlace { on, from_nest, distance })
     }

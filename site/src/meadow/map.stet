@@ -3,7 +3,8 @@
 import math { tau }
 import shading { Vec2, direction, mix, noise, sin, vec2 }
 import ../rules/pace { Caste, Seed }
-import ../rules/trail { stretch_count }
+import ../rules/trail { Stretch, stretch_count }
+import ./line { Line }
 
 pub const meadow_size = vec2(2400, 1500)
 
@@ -156,9 +157,15 @@ pub fn Path.spot_at(self, from_nest: Int) -> Spot {
   }
 }
 
-// How far from the nest the middle of a stretch is.
-pub fn Path.middle_of(self, stretch: Int) -> Int {
-  micrometers(@length * (F32(stretch) + 0.5) / stretch_count)
+pub fn Path.line_of(self, stretch: Stretch) -> Line {
+  Line { from: @spots[stretch].at, to: @spots[stretch + 1].at }
 }
+
+// How far from the nest a place is that's some share of the way along a stretch.
+pub fn Path.place_in(self, stretch: Int, share: F32) -> Int {
+  micrometers(@length * (F32(stretch) + share) / stretch_count)
+}
+
+pub fn Path.middle_of(self, stretch: Int) -> Int { @place_in(stretch, 0.5) }
 
 pub fn Path.plant(self) -> Spot { @spots[stretch_count] }

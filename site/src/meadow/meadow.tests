@@ -110,9 +110,11 @@ test "a stroke covers the ground along its whole length, and nowhere else" {
   meadow.meddle(:cover(Brush { from: vec2(200, -100), to: vec2(200, 100), radius: 20 }, :gravel))
   for on, path in meadow.paths {
     for stretch, ground in meadow.colony.trails[on].ground {
-      at = path.spot_at(path.middle_of(stretch)).at
-      if (at.x - 200).abs() < 19 and at.y.abs() < 100 { expect ground == :gravel }
-      if (at.x - 200).abs() > 21 or at.y.abs() > 121 { expect ground == :bare }
+      places = [F32(0), 0.5, 1].map(share => path.spot_at(path.place_in(stretch, share)).at)
+      is_under = places.any(at => (at.x - 200).abs() < 19 and at.y.abs() < 100)
+      is_clear = places.all(at => (at.x - 200).abs() > 21 or at.y.abs() > 121)
+      if is_under { expect ground == :gravel }
+      if is_clear { expect ground == :bare }
     }
   }
 }
