@@ -1,3 +1,5 @@
+import ../rules/ant { Ant }
+import ./map
 import ./meadow { Meadow }
 
 test "at every handover, the two ants touch on the map, and face each other" {
@@ -19,4 +21,13 @@ test "at every handover, the two ants touch on the map, and face each other" {
   }
 
   expect seen > 500
+}
+
+test "twenty ants that wait at a plant are all drawn at that plant" {
+  path = map.all_paths()[0]
+  var trail = Trail(map.micrometers(path.length), :sunflower)
+  for _ in 0..20 { trail.join(Ant(:small, 0), trail.length) }
+  for index in 0..20 {
+    expect (Pose.of(trail, path, index).at - path.plant().at).length() < 6.4
+  }
 }
