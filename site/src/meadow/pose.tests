@@ -1,4 +1,5 @@
 import ../rules/ant { Ant }
+import ../rules/pace { Caste }
 import ./map
 import ./meadow { Meadow }
 
@@ -30,4 +31,23 @@ test "twenty ants that wait at a plant are all drawn at that plant" {
   for index in 0..20 {
     expect (Pose.of(trail, path, index).at - path.plant().at).length() < 6.4
   }
+}
+
+// They're all within 26 mm of each other.
+test "in any crowd, an ant is drawn within its own reach of its place" (crowd: List<(Caste, u8)>) {
+  path = map.all_paths()[0]
+  var trail = Trail(map.micrometers(path.length), :millet)
+  for (caste, offset) in crowd { trail.join(Ant(caste, 0), 100_000 + Int(offset) * 100) }
+  for index, worker in trail.ants {
+    pose = Pose.of(trail, path, index)
+    expect (pose.at - path.spot_at(worker.at).at).length() < pose.reach
+  }
+}
+
+test "two ants that are level with each other are drawn side by side" (one: Caste, other: Caste) {
+  path = map.all_paths()[0]
+  var trail = Trail(map.micrometers(path.length), :millet)
+  for caste in [one, other] { trail.join(Ant(caste, 0), 100_000) }
+  (left, right) = (Pose.of(trail, path, 0), Pose.of(trail, path, 1))
+  expect (left.at - right.at).length() > (left.reach + right.reach) * 0.3
 }
