@@ -28,15 +28,18 @@ pub fn Pose.of(trail: Trail, path: Path, index: Size) -> Pose {
 pub fn Pose.jaws(self) -> Vec2 { @at + @forward * @reach }
 
 // Ants that don't trade a seed walk around each other, starting from the moment that they touch.
+// In a crowd an ant takes the average of the room that it needs, so that it stays on its trail.
 fn sidestep(trail: Trail, index: Size) -> F32 {
   worker = trail.ants[index]
-  var aside: F32 = 0
+  var aside: F32 = 0, crowding: F32 = 0
   for other_index, other in trail.ants {
     if other_index == index { continue }
     gap = F32(worker.at - other.at) / F32(worker.caste.reach + other.caste.reach)
-    room = saturate(1 - gap * gap).powi(2) * millimeters(other.caste.reach) * 0.4
+    closeness = saturate(1 - gap * gap).powi(2)
+    room = closeness * millimeters(other.caste.reach) * 0.4
     aside += if index < other_index { room } else { -room }
+    crowding += closeness
   }
 
-  aside
+  aside / max(crowding, 1)
 }
