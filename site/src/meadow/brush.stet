@@ -14,11 +14,15 @@ fn Brush.stroke(self) -> Line { Line { from: @from, to: @to } }
 
 pub fn Brush.touches(self, at: Vec2) -> Bool { @stroke().distance_to(at) <= @radius }
 
+pub fn Brush.touches_line(self, line: Line, half_width: F32 = 0) -> Bool {
+  @stroke().gap_to(line) <= @radius + half_width
+}
+
 // Close up, a brush is narrower than a stretch is long, so any part of one counts.
 pub fn Brush.stretches_of(self, path: Path) -> List<Stretch> {
   var touched = List<Stretch>()
   for stretch in 0..stretch_count {
-    if @stroke().gap_to(path.line_of(stretch)) <= @radius { touched.push(stretch) }
+    if @touches_line(path.line_of(stretch)) { touched.push(stretch) }
   }
 
   touched
@@ -28,5 +32,5 @@ pub fn Brush.stretches_of(self, path: Path) -> List<Stretch> {
 pub fn Brush.reaches(self, path: Path) -> Bool {
   end = path.plant()
   plant = Line { from: end.at, to: end.at + end.outward * plant_length }
-  not @stretches_of(path).is_empty() or @stroke().gap_to(plant) <= @radius
+  not @stretches_of(path).is_empty() or @touches_line(plant)
 }

@@ -2,19 +2,20 @@
 import ../rules/colony { Colony }
 import ./brush { Brush }
 import ./map { Path }
+import ./pose { Pose }
 
 // `on` is a trail, and `distance` is from the end of the brush's stroke.
 pub data FoundAnt { on: Size, index: Size, distance: F32 }
 pub data FoundPlace { on: Size, from_nest: Int, distance: F32 }
 
-// They're in order of trail, and then of index.
+// The ants whose bodies are drawn under the brush, in order of trail and then of index.
 pub fn ants_under(brush: Brush, colony: Colony, paths: [Path]) -> List<FoundAnt> {
   var found = List<FoundAnt>()
   for on, trail in colony.trails {
-    for index, worker in trail.ants {
-      at = paths[on].spot_at(worker.at).at
-      if brush.touches(at) {
-        found.push(FoundAnt { on, index, distance: (at - brush.to).length() })
+    for index in 0..trail.ants.size {
+      pose = Pose.of(trail, paths[on], index)
+      if brush.touches_line(pose.spine(), half_width: pose.half_width()) {
+        found.push(FoundAnt { on, index, distance: pose.spine().distance_to(brush.to) })
       }
     }
   }

@@ -103,8 +103,12 @@ fn Meadow.move_ladybird(edit self) {
   edit ladybird = @ladybird else return
   ladybird.step(edit @dice)
   if @tick % 15 != 0 { return }
-  for found in finding.ants_under(ladybird.alarm(), @colony, @paths) {
-    @colony.drop_load(found.on, found.index)
+  alarm = ladybird.alarm()
+  for on, path in @paths {
+    for index in 0..@colony.trails[on].ants.size {
+      place = path.spot_at(@colony.trails[on].ants[index].at)
+      if alarm.touches(place.at) { @colony.drop_load(on, index) }
+    }
   }
 }
 

@@ -1,5 +1,6 @@
-import shading { vec2 }
+import shading { Vec2, vec2 }
 import ../rules/pace { Caste }
+import ./pose { Pose }
 
 // The share of a clearing's radius that nine in ten of one caste's husks lie within.
 fn husk_spread(meadow: Meadow, nest: Int, taker: Caste) -> F32 {
@@ -199,11 +200,22 @@ fn households(meadow: Meadow) -> List<List<(Int, Int)>> {
   members.map(ants => names_of(ants))
 }
 
+// An ant is two reaches long, and has round ends that are 0.28 of a reach in radius.
+fn distance_to_body(pose: Pose, at: Vec2) -> F32 {
+  offset = (at - pose.at) / pose.reach
+  beyond = max(offset.dot(pose.forward).abs() - 0.72, 0)
+  (vec2(beyond, offset.cross(pose.forward)).length() - 0.28) * pose.reach
+}
+
 fn spared_by(brush: Brush, meadow: Meadow) -> List<List<Ant>> {
   List.filled_by(meadow.paths.size, on => {
-    meadow.colony.trails[on].ants.filter(
-      worker => (meadow.paths[on].spot_at(worker.at).at - brush.to).length() > brush.radius
-    )
+    var spared = List<Ant>()
+    for index, worker in meadow.colony.trails[on].ants {
+      pose = Pose.of(meadow.colony.trails[on], meadow.paths[on], index)
+      if distance_to_body(pose, brush.to) > brush.radius { spared.push(worker) }
+    }
+
+    spared
   })
 }
 

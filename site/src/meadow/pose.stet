@@ -3,6 +3,7 @@ import math { pi }
 import shading { Vec2, direction, saturate, smoothstep }
 import ../rules/ant { turn_ticks }
 import ../rules/trail { Trail }
+import ./line { Line }
 import ./map { Path, millimeters }
 
 // `forward` has length 1.0, and `reach` is in millimeters. `gait` is the angle that the legs have
@@ -26,6 +27,14 @@ pub fn Pose.of(trail: Trail, path: Path, index: Size) -> Pose {
 }
 
 pub fn Pose.jaws(self) -> Vec2 { @at + @forward * @reach }
+
+// Its body, from its jaws to its tail, is what lies within `half_width` of its `spine`.
+pub fn Pose.half_width(self) -> F32 { @reach * 0.28 }
+
+pub fn Pose.spine(self) -> Line {
+  half = @forward * (@reach - @half_width())
+  Line { from: @at - half, to: @at + half }
+}
 
 // Ants that don't trade a seed walk around each other, starting from the moment that they touch.
 // In a crowd an ant takes the average of the room that it needs, so that it stays on its trail.
