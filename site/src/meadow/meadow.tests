@@ -278,6 +278,14 @@ test "every relay of mixed sizes settles, and few of those among equals do" {
   expect List.filled_by(36, lane => meadow.verdict(214 + lane)).count(seen => seen == :settled) < 6
 }
 
+test "straw all over the Sunflower Nest breaks its rings up" {
+  var meadow = Meadow(1)
+  meadow.run_for(60)
+  meadow.meddle(:cover(Brush.dab(map.clearings[2].center, 200), :straw))
+  meadow.run_for(400)
+  expect List.filled_by(38, lane => meadow.verdict(130 + lane)).count(seen => seen == :settled) == 0
+}
+
 test "a stamp scatters the bands, and they form again" {
   var meadow = Meadow(1)
   meadow.run_for(120)
