@@ -56,3 +56,10 @@ pub proof fn larger_is_faster(smaller: Caste, larger: Caste, load: Seed?, ground
     pace(smaller, load, ground) < pace(larger, load, ground)
   }
 }
+
+// In straw it's the other way around, with any load that both can lift.
+pub proof fn larger_is_slower_in_straw(smaller: Caste, larger: Caste, load: Seed?) {
+  claim if smaller.reach < larger.reach and (load?.weight else 0) <= smaller.strength {
+    pace(larger, load, :straw) < pace(smaller, load, :straw)
+  }
+}
