@@ -35,9 +35,9 @@ table footing(ground: Ground, caste: Caste) -> Int {
   :gravel | :giant  => 66
   :straw  | :tiny   => 100
   :straw  | :small  => 62
-  :straw  | :medium => 38
-  :straw  | :large  => 26
-  :straw  | :giant  => 18
+  :straw  | :medium => 37
+  :straw  | :large  => 23
+  :straw  | :giant  => 15
 }
 
 // How far a worker goes in a tick. A load slows the weak more than the strong, and that difference

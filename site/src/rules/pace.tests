@@ -14,5 +14,5 @@ test "gravel slows every worker" (caste: Caste, load: Seed?) {
 
 test "in straw, each worker carries millet more slowly than the next smaller one" {
   paces = Caste.all.map(caste => pace(caste, some(:millet), :straw))
-  expect paces == [150, 144, 138, 133, 123]
+  expect paces == [150, 144, 134, 118, 102]
 }
