@@ -278,6 +278,15 @@ test "every relay of mixed sizes settles, and few of those among equals do" {
   expect List.filled_by(36, lane => meadow.verdict(214 + lane)).count(seen => seen == :settled) < 6
 }
 
+test "a relay whose ants were all plucked and sent home isn't called settled" {
+  var meadow = Meadow(1)
+  meadow.run_for(120)
+  expect meadow.verdict(3) == :settled
+  meadow.meddle(:pluck_all(Brush.dab(vec2(0, 0), 2000)))
+  meadow.meddle(:send_home)
+  expect meadow.verdict(3) == :shifting
+}
+
 test "straw all over the Sunflower Nest breaks its rings up" {
   var meadow = Meadow(1)
   meadow.run_for(60)
