@@ -287,6 +287,40 @@ test "a relay whose ants were all plucked and sent home isn't called settled" {
   expect meadow.verdict(3) == :shifting
 }
 
+fn verdicts(meadow: Meadow) -> List<Verdict> {
+  List.filled_by(meadow.paths.size, on => meadow.verdict(on))
+}
+
+fn places(trail: Trail) -> List<(Caste, Int)> {
+  trail.ants.map(worker => (worker.caste, worker.at))
+}
+
+test "any tools that move a trail's ants unsettle its relay, and no other" {
+  var meadow = Meadow(1)
+  meadow.run_for(100)
+  brush = Brush.dab(meadow.paths[3].spot_at(meadow.colony.trails[3].ants[2].at).at, 40)
+  (plucks, next_door) =
+    ([Meddling.pluck_nearest(brush), :pluck_all(brush)], dab_on(meadow, 0, 9, 1))
+  var turns: List<List<Meddling>> = [[:stamp]]
+  for pluck in plucks {
+    turns.extend([
+      [pluck],
+      [pluck, :send_home],
+      [pluck, :release(brush)],
+      [pluck, :release(next_door)],
+    ])
+  }
+
+  for turn in turns {
+    var after = copy meadow
+    for meddling in turn { after.meddle(meddling) }
+    for on, was in verdicts(meadow) {
+      is_moved = places(after.colony.trails[on]) != places(meadow.colony.trails[on])
+      expect after.verdict(on) == if is_moved and was == :settled { Verdict.shifting } else { was }
+    }
+  }
+}
+
 test "straw all over the Sunflower Nest breaks its rings up" {
   var meadow = Meadow(1)
   meadow.run_for(60)
