@@ -169,36 +169,44 @@ fn Meadow.sow(edit self, brush: Brush, crop: Crop) {
   }
 }
 
+// Every tool that moves an ant goes through this or `set_down`, so that its relay knows.
+fn Meadow.pluck(edit self, from: Size, index: Size) {
+  @colony.pluck(from, index)
+  @relays[from].change_crew()
+}
+
+fn Meadow.set_down(edit self, onto: Size, at: Int) {
+  if @colony.jar.is_empty() { return }
+  @colony.release(onto, at)
+  @relays[onto].change_crew()
+}
+
 fn Meadow.pluck_nearest(edit self, brush: Brush) {
   found = finding.ants_under(brush, @colony, @paths).min_by(each => each.distance) else return
-  @colony.pluck(found.on, found.index)
+  @pluck(found.on, found.index)
 }
 
 // Going backward leaves the remaining indexes as they were.
 fn Meadow.pluck_all(edit self, brush: Brush) {
-  for found in reverse finding.ants_under(brush, @colony, @paths) {
-    @colony.pluck(found.on, found.index)
-  }
+  for found in reverse finding.ants_under(brush, @colony, @paths) { @pluck(found.on, found.index) }
 }
 
 fn Meadow.release(edit self, brush: Brush) {
   place = finding.nearest_place(brush, @paths) else return
-  @colony.release(place.on, place.from_nest)
+  @set_down(place.on, place.from_nest)
 }
 
 // Each ant comes out of the nest again, on the trail that it was taken from.
 fn Meadow.send_home(edit self) {
-  while @colony.jar.last()?.home is some(home) { @colony.release(home, 0) }
+  while @colony.jar.last()?.home is some(home) { @set_down(home, 0) }
 }
 
 // Every ant drops its seed, and is thrown to some other place on its trail.
 fn Meadow.stamp(edit self) {
   for on in 0..@paths.size {
     for _ in 0..@colony.trails[on].ants.size {
-      @colony.pluck(on, 0)
-      @colony.release(on, @dice.below(@colony.trails[on].length))
+      @pluck(on, 0)
+      @set_down(on, @dice.below(@colony.trails[on].length))
     }
-
-    @relays[on] = Relay()
   }
 }

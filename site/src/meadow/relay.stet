@@ -20,6 +20,9 @@ pub fn Relay.note(edit self, taker: Size, crew_size: Size, place: Int, tick: Int
   @last_tick = tick
 }
 
+// Where the old crew's handovers were says nothing about the new one's.
+pub fn Relay.change_crew(edit self) { (@last_places, @steady_in_a_row) = ([], 0) }
+
 // It takes about two rounds of steady handovers, by the crew that's there now, to count as settled.
 pub fn Relay.verdict(self, crew_size: Size, tick: Int) -> Verdict {
   last_tick = @last_tick else return :absent
