@@ -32,3 +32,10 @@ test "rough ground is drawn where it's spread, and ants feel it just there" {
     expect trail.ground_at(level_with(piece.at, path, trail.length)) == ground
   }
 }
+
+test "gravel shows on a narrow stretch beside a small nest" {
+  var meadow = Meadow(1)
+  middle = meadow.paths[84].spot_at(meadow.paths[84].middle_of(1)).at
+  meadow.meddle(:cover(Brush.dab(middle, 0.5), :gravel))
+  expect meadow.colony.trails[84].ground[1] == :gravel and not all_pieces(meadow).is_empty()
+}
