@@ -28,6 +28,9 @@ pub fn all_pieces(meadow: Meadow) -> List<Piece> {
 }
 
 fn strew(edit pieces: List<Piece>, path: Path, stretch: Int, ground: Ground, seed: Int) {
+  // However small a stretch is, ants never feel rough ground that can't be seen.
+  claim pieces.size > old pieces.size
+
   spot = path.spot_at(path.middle_of(stretch))
   depth = path.length / stretch_count
   count = (spot.across.length() * 2 * depth / area_per_piece + random(seed)).to_int_clamped(0, 15)
