@@ -33,7 +33,7 @@ fn strew(edit pieces: List<Piece>, path: Path, stretch: Int, ground: Ground, see
 
   spot = path.spot_at(path.middle_of(stretch))
   depth = path.length / stretch_count
-  count = (spot.across.length() * 2 * depth / area_per_piece + random(seed)).to_int_clamped(0, 15)
+  count = (spot.across.length() * 2 * depth / area_per_piece + random(seed)).to_int_clamped(1, 15)
   for piece in 0..count {
     own = seed + 1 + piece * 4
     aside = (F32(piece) + random(own)) / F32(count) * 2 - 1
