@@ -73,6 +73,16 @@ test "when two pairs meet at once, their handovers are reported one tick apart" 
   expect trail.step() is none
 }
 
+// Each giant touches both carriers after one step, and would be past them after two.
+test "two pairs that meet at once both trade, before they can pass each other" {
+  var trail = trail_with([(:tiny, 280_000), (:tiny, 280_000)])
+  for _ in 0..=turn_ticks { _ = trail.step() }
+  for _ in 0..2 { trail.join(Ant(:giant, 0), 278_500) }
+  _ = trail.step()
+  _ = trail.step()
+  expect carriers(trail)[..2] == [false, false]
+}
+
 test "from any start, five sizes sort themselves and settle on four bands" (starts: [u8; 5]) {
   var trail = Trail(280_000, :millet)
   for index, caste in Caste.all { trail.join(Ant(caste, 0), Int(starts[index]) * 1098) }
