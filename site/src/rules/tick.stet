@@ -10,6 +10,7 @@ pub spec fn is_lawful(before: Trail, after: Trail, reported: Handover?) -> Bool 
   is_same_course(before, after)
     and ants_keep_pace(before, after)
     and handover_is_fair(before, after, reported)
+    and nothing_is_due(after)
     and others_keep_their_seeds(before, after, reported)
     and others_find_what_they_can(before, after, reported)
     and fallen_seeds_lie_still(before, after)
@@ -64,7 +65,8 @@ pub spec fn handover_is_fair(before: Trail, after: Trail, reported: Handover?) -
     and to.at < from.at
 }
 
-spec fn nothing_is_due(trail: Trail) -> Bool {
+// No ant is left face to face with a carrier whose seed it wants, so none can walk past one.
+pub spec fn nothing_is_due(trail: Trail) -> Bool {
   every giver in trail.ants {
     every taker in trail.ants {
       if are_meeting(giver, taker) { not is_due(giver, taker, ground_under(giver, taker, trail)) }

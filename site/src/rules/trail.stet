@@ -103,6 +103,7 @@ pub fn Trail.step(edit self) -> Handover? {
   claim tick.is_same_course(old self, self)
   claim tick.ants_keep_pace(old self, self)
   claim tick.handover_is_fair(old self, self, result)
+  claim tick.nothing_is_due(self)
   claim tick.others_keep_their_seeds(old self, self, result)
   claim tick.others_find_what_they_can(old self, self, result)
   claim tick.fallen_seeds_lie_still(old self, self)
