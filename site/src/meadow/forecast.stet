@@ -27,10 +27,10 @@ pub fn forecast(take trail: Trail, crop: Crop, on: Size, now: Int) -> List<Outlo
   for ahead in 1..=forecast_seconds * ticks_per_second {
     was_empty = trail.ants.map(worker => worker.load is none)
     trail.ripe = crop.ripe_at(on, now + ahead)
-    taker = trail.step()?.taker
+    handovers = trail.step()
     for index, edit outlook in outlooks {
       worker = trail.ants[index]
-      if taker == index {
+      if handovers.any(handover => handover.taker == index) {
         outlook.takes += 1
       } else if was_empty[index] and worker.load is not none {
         outlook.picks_up += 1

@@ -84,9 +84,9 @@ pub fn Meadow.step(edit self) {
 
 fn Meadow.step_trail(edit self, on: Size) {
   delivered_before = @colony.trails[on].delivered
-  handover = @colony.step(on)
+  handovers = @colony.step(on)
   (trail, path, time) = (@colony.trails[on], @paths[on], @seconds())
-  if handover is some(seen) {
+  for seen in handovers {
     @husks.push(Husk.of(seen, trail, path, time))
     @relays[on].note(seen.taker, trail.ants.size, husk.place_of(seen, trail), @tick)
   }

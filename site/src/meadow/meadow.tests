@@ -66,6 +66,25 @@ test "each handover leaves one husk, between the two ants and in the taker's col
   expect seen > 500
 }
 
+test "on a crowded trail, each of a tick's handovers leaves its own husk" {
+  var meadow = Meadow(1), most_at_once = 0
+  meadow.meddle(:pluck_all(Brush.dab(vec2(0, 0), 2000)))
+  for k in 0..60 { meadow.meddle(:release(dab_on(meadow, 0, u8(k * 4), 1))) }
+  for _ in 0..20 * ticks_per_second {
+    (before, husks_before) = (copy meadow.colony.trails[0].ants, meadow.husks.size)
+    meadow.step()
+    var given = 0
+    for index, now in meadow.colony.trails[0].ants {
+      if before[index].load is not none and now.load is none and now.at > 0 { given += 1 }
+    }
+
+    expect meadow.husks.size - husks_before == given
+    most_at_once = max(most_at_once, given)
+  }
+
+  expect most_at_once > 2
+}
+
 test "old husks and deliveries are forgotten" {
   var meadow = Meadow(1)
   meadow.run_for(50)

@@ -65,7 +65,7 @@ pub fn Colony.new(take trails: List<Trail>) -> Colony {
   Colony { trails, population }
 }
 
-pub fn Colony.step(edit self, on: Size) -> Handover? {
+pub fn Colony.step(edit self, on: Size) -> List<Handover> {
   claim tick.is_lawful((old @trails)[on], @trails[on], result)
   claim changes_only(on, old self, self) and @jar == old @jar
 

@@ -6,10 +6,11 @@ import ./ant {
 import ./pace { Seed, pace }
 import ./trail { Fallen, Handover, Trail }
 
-pub spec fn is_lawful(before: Trail, after: Trail, reported: Handover?) -> Bool {
+pub spec fn is_lawful(before: Trail, after: Trail, reported: [Handover]) -> Bool {
   is_same_course(before, after)
     and ants_keep_pace(before, after)
-    and handover_is_fair(before, after, reported)
+    and handovers_are_fair(before, after, reported)
+    and no_ant_trades_twice(reported)
     and nothing_is_due(after)
     and others_keep_their_seeds(before, after, reported)
     and others_find_what_they_can(before, after, reported)
@@ -52,10 +53,9 @@ spec fn ground_under(giver: Ant, taker: Ant, trail: Trail) -> Footholds {
   Footholds { giver: trail.ground_at(giver.at), taker: trail.ground_at(taker.at) }
 }
 
-// A handover that's reported keeps the brief's rules, and takes the seed toward the nest. If
-// there's none, then none was due.
-pub spec fn handover_is_fair(before: Trail, after: Trail, reported: Handover?) -> Bool {
-  Handover { giver, taker } = reported else return nothing_is_due(after)
+// A handover keeps the brief's rules, and takes the seed toward the nest.
+pub spec fn is_fair(before: Trail, after: Trail, handover: Handover) -> Bool {
+  Handover { giver, taker } = handover
   if max(giver, taker) >= min(before.ants.size, after.ants.size) { return false }
   (from, to) = (after.ants[giver], after.ants[taker])
   seed = to.load else return false
@@ -65,13 +65,26 @@ pub spec fn handover_is_fair(before: Trail, after: Trail, reported: Handover?) -
     and to.at < from.at
 }
 
+pub spec fn handovers_are_fair(before: Trail, after: Trail, reported: [Handover]) -> Bool {
+  every handover in reported { is_fair(before, after, handover) }
+}
+
+// Otherwise one seed could be given to two ants, or two seeds to one.
+pub spec fn no_ant_trades_twice(reported: [Handover]) -> Bool {
+  every later, one in reported {
+    every other in reported[..later] { one.giver != other.giver and one.taker != other.taker }
+  }
+}
+
+pub spec fn has_no_taker(giver: Ant, trail: Trail) -> Bool {
+  every taker in trail.ants {
+    if are_meeting(giver, taker) { not is_due(giver, taker, ground_under(giver, taker, trail)) }
+  }
+}
+
 // No ant is left face to face with a carrier whose seed it wants, so none can walk past one.
 pub spec fn nothing_is_due(trail: Trail) -> Bool {
-  every giver in trail.ants {
-    every taker in trail.ants {
-      if are_meeting(giver, taker) { not is_due(giver, taker, ground_under(giver, taker, trail)) }
-    }
-  }
+  every giver in trail.ants { has_no_taker(giver, trail) }
 }
 
 // A carrier holds on to its seed until it reaches the nest.
@@ -82,11 +95,12 @@ pub spec fn keeps_its_seed(was: Ant, now: Ant) -> Bool {
   }
 }
 
-// No seed leaves an ant's jaws on the way home, except by the handover that's reported.
-pub spec fn others_keep_their_seeds(before: Trail, after: Trail, reported: Handover?) -> Bool {
+// No seed leaves an ant's jaws on the way home, except by a handover that's reported.
+pub spec fn others_keep_their_seeds(before: Trail, after: Trail, reported: [Handover]) -> Bool {
   after.ants.size == before.ants.size
     and (every index, was in before.ants {
-      reported?.giver == index or keeps_its_seed(was, after.ants[index])
+      (any handover in reported { handover.giver == index })
+        or keeps_its_seed(was, after.ants[index])
     })
 }
 
@@ -109,10 +123,11 @@ pub spec fn finds_what_it_can(was: Ant, now: Ant, before: Trail, after: Trail) -
     or (any lying in before.fallen { lying.seed == seed and can_grasp(now, lying) })
 }
 
-pub spec fn others_find_what_they_can(before: Trail, after: Trail, reported: Handover?) -> Bool {
+pub spec fn others_find_what_they_can(before: Trail, after: Trail, reported: [Handover]) -> Bool {
   after.ants.size == before.ants.size
     and (every index, was in before.ants {
-      reported?.taker == index or finds_what_it_can(was, after.ants[index], before, after)
+      (any handover in reported { handover.taker == index })
+        or finds_what_it_can(was, after.ants[index], before, after)
     })
 }
 

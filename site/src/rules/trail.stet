@@ -1,5 +1,5 @@
 // A trail from a nest to a plant, with its crew of ants and the seeds that are on their way.
-import ./ant { Ant, Footholds, hand_over, is_fair_handover, is_same_ant, turn_ticks }
+import ./ant { Ant, Footholds, hand_over, is_same_ant, turn_ticks }
 import ./moves { is_arrival, is_drop, is_pluck }
 import ./pace { Ground, Seed, can_lift, pace }
 import ./tick
@@ -97,12 +97,12 @@ pub fn Trail.drop_load(edit self, index: Size) {
 
 // ## A tick
 
-// Each ant takes a step, and then a seed may change hands. If two pairs meet at once, the second
-// pair walks on, and has its chance at the next tick.
-pub fn Trail.step(edit self) -> Handover? {
+// Each ant takes a step, and then seeds change hands wherever they're due to.
+pub fn Trail.step(edit self) -> List<Handover> {
   claim tick.is_same_course(old self, self)
   claim tick.ants_keep_pace(old self, self)
-  claim tick.handover_is_fair(old self, self, result)
+  claim tick.handovers_are_fair(old self, self, result)
+  claim tick.no_ant_trades_twice(result)
   claim tick.nothing_is_due(self)
   claim tick.others_keep_their_seeds(old self, self, result)
   claim tick.others_find_what_they_can(old self, self, result)
@@ -135,10 +135,10 @@ pub fn Trail.step(edit self) -> Handover? {
   // An ant whose load changed in its own turn is resting, so it takes no part in a handover.
   prove every index, was in before.ants { @ants[index].rest > 0 or @ants[index].load == was.load }
 
-  @pass_seed()
+  @pass_seeds()
 }
 
-// An ant's own turn never touches another ant, so `pass_seed` is the only way from jaws to jaws.
+// An ant's own turn never touches another ant, so `pass_seeds` is the only way from jaws to jaws.
 fn Trail.take_turn(edit self, index: Size) {
   require index < @ants.size
   claim @ants.size == old @ants.size
@@ -200,35 +200,65 @@ fn can_gather(worker: Ant, lying: Fallen) -> Bool {
   (lying.at - worker.at).abs() <= worker.caste.reach and can_lift(worker.caste, lying.seed)
 }
 
-fn Trail.pass_seed(edit self) -> Handover? {
-  claim @ants.size == old @ants.size
-  claim every index, was in old @ants {
-    is_same_ant(was, @ants[index]) and @ants[index].at == was.at
-  }
+// Whether the two ants of a handover were meeting, and have now stopped to turn.
+spec fn has_met(before: Trail, after: Trail, handover: Handover) -> Bool {
+  Handover { giver, taker } = handover
+  tick.is_fair(before, after, handover)
+    and ant.are_meeting(before.ants[giver], before.ants[taker])
+    and after.ants[giver].rest == turn_ticks
+    and after.ants[taker].rest == turn_ticks
+}
 
-  claim tick.handover_is_fair(old self, self, result)
-  claim match result {
-    none => @ants == old @ants
-    some(Handover { giver, taker }) => {
-      spec (from, to) = ((old @ants)[giver], (old @ants)[taker])
-      is_fair_handover(from, to, @ants[giver], @ants[taker], @footholds(from, to))
-        and ant.are_meeting(from, to)
-        and @ants[giver].rest == turn_ticks
-        and @ants[taker].rest == turn_ticks
-        and (every other in 0..@ants.size {
-          other == giver or other == taker or @ants[other] == (old @ants)[other]
-        })
-    }
-  }
+spec fn stand_still(before: Trail, after: Trail) -> Bool {
+  after.ants.size == before.ants.size
+    and (every index, was in before.ants {
+      is_same_ant(was, after.ants[index]) and after.ants[index].at == was.at
+    })
+}
 
+spec fn changes_only(traders: [Handover], before: Trail, after: Trail) -> Bool {
+  every index, was in before.ants {
+    after.ants[index] == was or (any pair in traders { pair.giver == index or pair.taker == index })
+  }
+}
+
+// Two ants rest once they've traded, so one round of offers leaves nothing due.
+fn Trail.pass_seeds(edit self) -> List<Handover> {
+  claim stand_still(old self, self) and changes_only(result, old self, self)
+  claim every handover in result { has_met(old self, self, handover) }
+  claim tick.no_ant_trades_twice(result)
+  claim tick.nothing_is_due(self)
+
+  var handovers = List<Handover>()
   for giver in 0..@ants.size {
-    for taker in 0..@ants.size {
-      if not ant.are_meeting(@ants[giver], @ants[taker]) { continue }
-      var from = @ants[giver], to = @ants[taker]
-      if hand_over(edit from, edit to, @footholds(from, to)) {
-        (@ants[giver], @ants[taker]) = (from, to)
-        return Handover { giver, taker }
-      }
+    invariant stand_still(old self, self) and changes_only(handovers, old self, self)
+    invariant every handover in handovers { has_met(old self, self, handover) }
+    invariant tick.no_ant_trades_twice(handovers)
+    invariant every done in 0..giver { tick.has_no_taker(@ants[done], self) }
+
+    if @offer(giver) is some(handover) { handovers.push(handover) }
+  }
+
+  handovers
+}
+
+// Gives one ant's seed to the first nestmate that it's meeting who'll take it.
+fn Trail.offer(edit self, giver: Size) -> Handover? {
+  require giver < @ants.size
+  claim stand_still(old self, self)
+  claim match result {
+    none => @ants == old @ants and tick.has_no_taker(@ants[giver], self)
+    some(handover) => handover.giver == giver
+      and has_met(old self, self, handover)
+      and changes_only([handover], old self, self)
+  }
+
+  for taker in 0..@ants.size {
+    if not ant.are_meeting(@ants[giver], @ants[taker]) { continue }
+    var from = @ants[giver], to = @ants[taker]
+    if hand_over(edit from, edit to, @footholds(from, to)) {
+      (@ants[giver], @ants[taker]) = (from, to)
+      return Handover { giver, taker }
     }
   }
 

@@ -10,7 +10,7 @@ fn trail_with(crew: [(Caste, Int)], ripe: Seed = :millet) -> Trail {
 fn run_for(edit trail: Trail, seconds: Int) -> List<Int> {
   var places = List<Int>()
   for _ in 0..seconds * 60 {
-    if trail.step() is some(handover) { places.push(trail.ants[handover.taker].at / 1000) }
+    for handover in trail.step() { places.push(trail.ants[handover.taker].at / 1000) }
   }
 
   places
@@ -46,7 +46,7 @@ test "each stretch is a fortieth of the trail, counting from the nest" {
 }
 
 // A tiny carrier in stretch 39 meets a giant in stretch 38.
-fn meeting_by_the_plant(under_tiny: Ground, under_giant: Ground) -> Handover? {
+fn meeting_by_the_plant(under_tiny: Ground, under_giant: Ground) -> List<Handover> {
   var trail = trail_with([(:tiny, 280_000)])
   (trail.ground[39], trail.ground[38]) = (under_tiny, under_giant)
   for _ in 0..=turn_ticks { _ = trail.step() }
@@ -55,22 +55,20 @@ fn meeting_by_the_plant(under_tiny: Ground, under_giant: Ground) -> Handover? {
 }
 
 test "a giant takes a tiny ant's seed, unless either one of them stands in straw" {
-  expect meeting_by_the_plant(:bare, :bare) == Handover { giver: 0, taker: 1 }
-  expect meeting_by_the_plant(:bare, :straw) is none
-  expect meeting_by_the_plant(:straw, :bare) is none
+  expect meeting_by_the_plant(:bare, :bare) == [Handover { giver: 0, taker: 1 }]
+  expect meeting_by_the_plant(:bare, :straw).is_empty()
+  expect meeting_by_the_plant(:straw, :bare).is_empty()
 }
 
 fn carriers(trail: Trail) -> List<Bool> { trail.ants.map(worker => worker.load is not none) }
 
-test "when two pairs meet at once, their handovers are reported one tick apart" {
+test "when two pairs meet at once, both handovers are reported" {
   var trail = trail_with([(:tiny, 280_000), (:tiny, 280_000)])
   for _ in 0..=turn_ticks { _ = trail.step() }
   for _ in 0..2 { trail.join(Ant(:giant, 0), 268_000) }
-  expect trail.step() == Handover { giver: 0, taker: 2 }
-  expect carriers(trail) == [false, true, true, false]
-  expect trail.step() == Handover { giver: 1, taker: 3 }
+  expect trail.step() == [Handover { giver: 0, taker: 2 }, Handover { giver: 1, taker: 3 }]
   expect carriers(trail) == [false, false, true, true]
-  expect trail.step() is none
+  expect trail.step().is_empty()
 }
 
 // Each giant touches both carriers after one step, and would be past them after two.
