@@ -41,3 +41,21 @@ test "a refusal is put down to the ant's own ground or its own margin" {
   expect refusal_on(:bare, Ant(:tiny, 0)) is none
   expect refusal_on(:bare, Ant(:tiny, 0, fussiness: 5)) == some(:not_worth_it)
 }
+
+test "an ant that lets two carriers go by together refuses two seeds" {
+  var trail = Trail(900_000, :millet)
+  for _ in 0..2 { trail.join(Ant(:giant, 0), 900_000) }
+  trail.join(Ant(:tiny, 0), 0)
+  expect forecast(trail, :only(:millet), 0, 0)[2].refusals == [Answer.too_slow, Answer.too_slow]
+}
+
+// The two first touch while the tiny ant is still in the straw by the plant.
+test "a seed that an ant takes a moment later doesn't count as refused" {
+  var trail = Trail(28_000, :millet)
+  trail.ground[39] = :straw
+  trail.join(Ant(:tiny, 0), 28_000)
+  for _ in 0..=turn_ticks { _ = trail.step() }
+  trail.join(Ant(:giant, 0), 12_000)
+  giant = forecast(trail, :only(:millet), 0, 0)[1]
+  expect giant.takes > 0 and giant.refusals.is_empty()
+}
