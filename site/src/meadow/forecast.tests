@@ -1,6 +1,6 @@
 import shading { vec2 }
-import ../rules/ant { turn_ticks }
-import ../rules/pace { Ground }
+import ../rules/ant { Fussiness, turn_ticks }
+import ../rules/pace { Ground, Seed }
 import ./brush { Brush }
 import ./meadow { Meadow }
 
@@ -58,4 +58,34 @@ test "a seed that an ant takes a moment later doesn't count as refused" {
   trail.join(Ant(:giant, 0), 12_000)
   giant = forecast(trail, :only(:millet), 0, 0)[1]
   expect giant.takes > 0 and giant.refusals.is_empty()
+}
+
+// How many times in the forecast's span one ant comes face to face with another that has a seed.
+fn offers(take trail: Trail, giver: Size, taker: Size) -> Int {
+  var count = 0, were_meeting = false
+  for _ in 0..forecast_seconds * ticks_per_second {
+    has_traded = trail.step().any(seen => seen.giver == giver and seen.taker == taker)
+    is_meeting = are_meeting(trail.ants[giver], trail.ants[taker])
+    if (has_traded or is_meeting) and not were_meeting { count += 1 }
+    were_meeting = is_meeting
+  }
+
+  count
+}
+
+type Crew = List<(Caste, Fussiness, u8)> where it.size <= 6
+
+test "each seed that an ant is offered is counted once, as taken or as refused" (
+  crew: Crew,
+  ground: [Ground; 8],
+  seed: Seed,
+) {
+  set_time_limit(2m)
+  var trail = Trail(128_000, seed)
+  for stretch in 0..40 { trail.ground[stretch] = ground[stretch / 5] }
+  for (caste, fussiness, at) in crew { trail.join(Ant(caste, 0, fussiness), Int(at) * 500) }
+  for taker, outlook in forecast(trail, :only(seed), 0, 0) {
+    offered = List.filled_by(crew.size, giver => offers(trail, giver, taker)).sum()
+    expect outlook.takes + outlook.refusals.size == offered
+  }
 }
