@@ -10,6 +10,9 @@ const ticks_per_sample = 6
 // `out` runs from 0.0 at the nest to 1.0 at the plant.
 pub data Sample { seconds: F64, out: F64, is_laden: Bool }
 
+// An ant's answer to the carrier at `giver`, while the two are still face to face.
+pub data Refusal { giver: Size, reason: Answer }
+
 // One ant's near future. It `picks_up` seeds from the plant or the ground, and `takes` them from
 // nestmates. `refusals` has its reason for each seed that it lets go by.
 pub data Outlook {
@@ -18,7 +21,7 @@ pub data Outlook {
   picks_up: Size = 0,
   takes: Size = 0,
   refusals: List<Answer> = [],
-  is_refusing: Bool = false,
+  refusing: List<Refusal> = [],
 }
 
 // The result is in the order of the trail's ants.
@@ -30,30 +33,43 @@ pub fn forecast(take trail: Trail, crop: Crop, on: Size, now: Int) -> List<Outlo
     handovers = trail.step()
     for index, edit outlook in outlooks {
       worker = trail.ants[index]
-      if handovers.any(handover => handover.taker == index) {
+      taken_from = handovers.first_where(handover => handover.taker == index)?.giver
+      if taken_from is not none {
         outlook.takes += 1
       } else if was_empty[index] and worker.load is not none {
         outlook.picks_up += 1
       }
 
-      outlook.note(refusal_by(worker, trail))
+      outlook.note(refusals_by(worker, trail), taken_from)
       if (now + ahead) % ticks_per_sample == 0 { outlook.sample(worker, trail, ahead) }
     }
   }
 
+  for edit outlook in outlooks { outlook.note([], none) }
   outlooks
 }
 
-fn refusal_by(worker: Ant, trail: Trail) -> Answer? {
-  giver = try trail.ants.first_where(other => are_meeting(other, worker))
-  answer = worker.answer(giver.caste, try giver.load, trail.footholds(giver, worker))
-  if answer == :accepts { none } else { answer }
+fn refusals_by(worker: Ant, trail: Trail) -> List<Refusal> {
+  var found = List<Refusal>()
+  for giver, carrier in trail.ants {
+    if are_meeting(carrier, worker) and carrier.load is some(seed) {
+      reason = worker.answer(carrier.caste, seed, trail.footholds(carrier, worker))
+      if reason != :accepts { found.push(Refusal { giver, reason }) }
+    }
+  }
+
+  found
 }
 
-// Two ants take many ticks to pass each other, but that's only one refusal.
-fn Outlook.note(edit self, refusal: Answer?) {
-  if refusal is some(reason) and not @is_refusing { @refusals.push(reason) }
-  @is_refusing = refusal is not none
+// Two ants take many ticks to pass each other, and the answer may change with the ground. So a
+// refusal only counts when their meeting ends without a handover.
+fn Outlook.note(edit self, take refusing: List<Refusal>, taken_from: Size?) {
+  for earlier in @refusing {
+    is_over = not refusing.any(still => still.giver == earlier.giver)
+    if is_over and taken_from != earlier.giver { @refusals.push(earlier.reason) }
+  }
+
+  @refusing = refusing
 }
 
 fn Outlook.sample(edit self, worker: Ant, trail: Trail, ticks_ahead: Int) {

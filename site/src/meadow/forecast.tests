@@ -32,7 +32,7 @@ fn refusal_on(ground: Ground, take worker: Ant) -> Answer? {
   trail.join(Ant(:tiny, 0), 280_000)
   for _ in 0..=turn_ticks { _ = trail.step() }
   trail.join(worker, 270_000)
-  refusal_by(trail.ants[1], trail)
+  refusals_by(trail.ants[1], trail).first()?.reason
 }
 
 test "a refusal is put down to the ant's own ground or its own margin" {
