@@ -7,6 +7,9 @@ import ./crop { Crop }
 pub const forecast_seconds = 20
 const ticks_per_sample = 6
 
+// The work grows with the square of the crew, and for this many it takes a frame or two.
+pub const largest_crew = 50
+
 // `out` runs from 0.0 at the nest to 1.0 at the plant.
 pub data Sample { seconds: F64, out: F64, is_laden: Bool }
 
@@ -26,6 +29,8 @@ pub data Outlook {
 
 // The result is in the order of the trail's ants.
 pub fn forecast(take trail: Trail, crop: Crop, on: Size, now: Int) -> List<Outlook> {
+  proved require trail.ants.size <= largest_crew
+
   var outlooks = trail.ants.map(worker => Outlook { caste: worker.caste })
   for ahead in 1..=forecast_seconds * ticks_per_second {
     was_empty = trail.ants.map(worker => worker.load is none)
