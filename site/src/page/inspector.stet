@@ -4,6 +4,7 @@ import ../meadow/forecast { Outlook, forecast_seconds }
 import ../meadow/relay { Verdict }
 import ../meadow/report { TrailReport }
 import ../rules/ant { Answer }
+import ../rules/pace { Ground }
 import ./chart { Chart }
 import ./player
 import ./swatch { Swatch }
@@ -48,16 +49,24 @@ pub view Inspector(trail: TrailReport) {
       </button>
     </div>
     <p class="verdict">{describe(trail.verdict)}</p>
-    <h3>"The next {forecast_seconds} seconds, if nothing changes"</h3>
-    <Chart outlooks={trail.outlooks} ground={trail.ground}/>
-    if trail.outlooks.is_empty() { <p>"This trail has no ants."</p> }
-    <ul>
-      for index, outlook in trail.outlooks key index {
-        <li>
-          <Swatch caste={outlook.caste}/>
-          <span><b>{outlook.caste.name}</b>" {plans_of(outlook)}"</span>
-        </li>
-      }
-    </ul>
+    if trail.outlooks is some(outlooks) {
+      <Forecast outlooks={outlooks} ground={trail.ground}/>
+    } else {
+      <p>"This trail has {trail.crew_size.with_commas()} ants, which is too many to chart."</p>
+    }
   </aside>
+}
+
+view Forecast(outlooks: [Outlook], ground: [Ground]) {
+  <h3>"The next {forecast_seconds} seconds, if nothing changes"</h3>
+  <Chart outlooks={outlooks} ground={ground}/>
+  if outlooks.is_empty() { <p>"This trail has no ants."</p> }
+  <ul>
+    for index, outlook in outlooks key index {
+      <li>
+        <Swatch caste={outlook.caste}/>
+        <span><b>{outlook.caste.name}</b>" {plans_of(outlook)}"</span>
+      </li>
+    }
+  </ul>
 }

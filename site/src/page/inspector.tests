@@ -1,3 +1,4 @@
+import shading { vec2 }
 import test_tabs { css, wait }
 import ../looking { color_of, drag_tool, open_meadow, redraw }
 import ../meadow/map
@@ -38,6 +39,26 @@ test "a tapped trail is lit up and described, and the card follows what's done t
   tab.click("Close")
   wait(34ms)
   expect tab.count(css("aside")) == 0
+}
+
+test "the card charts a crew of fifty, and says so when there are too many" {
+  set_time_limit(8m)
+  tab = open_meadow()
+  for x in [F32(-200), -100] { drag_tool(tab, "Pluck", vec2(x, -200), vec2(x, 200)) }
+  at = map.all_paths()[170].spot_at(130_000).at
+  drag_tool(tab, "Look", at, at)
+  drag_tool(tab, "Release", at, at)
+  for _ in 0..45 {
+    tab.pointer_down()
+    tab.pointer_up()
+  }
+
+  wait(34ms)
+  expect tab.count(css("aside li")) == 50 and tab.count(css("path.laden")) == 50
+
+  drag_tool(tab, "Release", at, at)
+  expect tab.is_visible("This trail has 51 ants, which is too many to chart.")
+  expect tab.count(css("aside li")) == 0
 }
 
 test "an ant that refuses seeds for different reasons has each of them given" {
