@@ -175,3 +175,11 @@ test "a finger uses each tool by a tap or a drag, and not by a pinch or a touch 
     expect panels(tab) != before
   }
 }
+
+test "Enter opens the card of a trail in the middle of the window" {
+  set_time_limit(8m)
+  tab = open_meadow()
+  tab.press_in(css("canvas"), "enter")
+  wait(34ms)
+  expect tab.has_text(css("aside h2"), "Great Nest")
+}
