@@ -1,3 +1,4 @@
+import shading
 import test_tabs { BrowserTab, TestColor, css, open_blank_tab, wait }
 import ../looking {
   color_of, open_meadow, redraw, drag_tool, has_plant, is_millet, is_sand, overview, zoom_in,
@@ -182,4 +183,30 @@ test "Enter opens the card of a trail in the middle of the window" {
   tab.press_in(css("canvas"), "enter")
   wait(34ms)
   expect tab.has_text(css("aside h2"), "Great Nest")
+}
+
+test "the keys alone can aim at an ant, and use each tool on it" {
+  set_time_limit(8m)
+  (tab, meadow) = (open_meadow(), player.opening_meadow())
+  ant = overview().to_window(Pose.of(meadow.colony.trails[170], meadow.paths[170], 1).at)
+  presses = ((ant - overview().window / 2) / 8).map(shading.round)
+  tab.focus(css("canvas"))
+  for _ in 0..presses.x.to_int_clamped() + 1 { tab.press("shift+right") }
+  for _ in 0..presses.y.to_int_clamped() + 1 { tab.press("shift+down") }
+  for back in ["shift+left", "shift+up"] { tab.press(back) }
+  tab.press("space")
+  wait(34ms)
+  expect tab.texts(css("aside h2")) == ["Wheat Nest, trail 3"]
+
+  ring = tab.bounding_box(css(".aim"))
+  middle = vec2(F32(ring.x + ring.width / 2.0), F32(ring.y + ring.height / 2.0))
+  expect (middle - ant).length() < 6
+
+  for index in 0..tools_in_turn.size {
+    before = panels(tab)
+    tab.press("{index + 2}")
+    tab.press("enter")
+    wait(34ms)
+    expect panels(tab) != before
+  }
 }
