@@ -26,7 +26,10 @@ pub view Guide(on.close) {
       <details>
         <summary>"Keys"</summary>
         <shortcuts.Sheet commands={commands.all}/>
-        <p>"When the meadow has the focus, the arrows move around it, and +, - and 0 zoom."</p>
+        <p>
+          "When the meadow has the focus, the arrows move around it, and +, - and 0 zoom. Enter uses "
+          "your tool in the dashed ring, which Shift and the arrows move."
+        </p>
       </details>
       <button class="primary" autofocus on.click={on.close()}>"Back to the meadow"</button>
     </article>

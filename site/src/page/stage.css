@@ -12,6 +12,9 @@ canvas:focus-visible { outline-offset: -3px; }
   pointer-events: none;
 }
 
+.aim { display: none; border-style: dashed; }
+canvas:focus-visible + .aim { display: block; }
+
 .zoom { position: absolute; right: 0.25rem; bottom: 0.25rem; width: 10rem; }
 
 /* The toolbar needs the whole width. */

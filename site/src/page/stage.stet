@@ -20,6 +20,10 @@ var last_used: Vec2? = none
 // Where a finger landed. It may be the first of a pinch, so its tool waits for it to move or lift.
 var undecided: Vec2? = none
 
+// Where the keys use a tool, in pixels from the middle of the window.
+var aim_offset = Vec2.zero()
+live aim = (player.camera.window / 2 + @aim_offset).max(Vec2.zero()).min(player.camera.window)
+
 // With a tool in hand, two fingers or another mouse button still move the camera.
 fn press(event: PointerEvent) {
   @pointers.press(event)
@@ -37,8 +41,7 @@ fn move(event: PointerEvent) {
 
 fn lift(event: PointerEvent) {
   is_tap = @pointers.lift(event)
-  if @undecided is some(landed) { use_tool(landed) }
-  if is_tap and tools.chosen == :look { player.meddle(:watch(brush_at(position(event)))) }
+  if is_tap and (tools.chosen == :look or @undecided is not none) { tap(position(event)) }
   end_stroke()
 }
 
@@ -55,6 +58,12 @@ fn position(event: PointerEvent) -> Vec2 { vec2(F32(event.x), F32(event.y)) }
 fn brush_at(pixel: Vec2) -> Brush {
   to = player.camera.to_meadow(pixel)
   Brush { from: @last_used else to, to, radius: @brush_radius / player.camera.scale() }
+}
+
+fn tap(pixel: Vec2) {
+  end_stroke()
+  if tools.chosen == :look { player.meddle(:watch(brush_at(pixel))) } else { use_tool(pixel) }
+  end_stroke()
 }
 
 fn use_tool(pixel: Vec2) {
@@ -83,10 +92,25 @@ fn zoom_by(scale: F64) {
   player.move_camera(gestures.Motion { x: F64(middle.x), y: F64(middle.y), scale })
 }
 
-// The arrows pan, and +, - and 0 zoom.
+table aim_step(key: Str) -> Vec2? {
+  "ArrowLeft"  => vec2(-8, 0)
+  "ArrowRight" => vec2(8, 0)
+  "ArrowUp"    => vec2(0, -8)
+  "ArrowDown"  => vec2(0, 8)
+  else         => none
+}
+
+// The arrows pan, or with Shift move the aim. Enter or the space bar taps there, and +, - and 0
+// zoom.
 fn steer(event: KeyEvent) {
   window = player.camera.window
-  player.move_camera(gestures.key(event, F64(window.x), F64(window.y)) else return)
+  if event.key is "Enter" | " " {
+    tap(@aim)
+  } else if event.shift and aim_step(event.key) is some(step) {
+    @aim_offset = @aim + step - window / 2
+  } else if gestures.key(event, F64(window.x), F64(window.y)) is some(motion) {
+    player.move_camera(motion)
+  }
 }
 
 pub view Stage() {
@@ -105,14 +129,8 @@ pub view Stage() {
     on.contextmenu.prevent={}
     on.wheel.prevent={player.move_camera(gestures.wheel(event, always_zooms: true))}
   ></canvas>
-  if tools.chosen != :look and @hover is some(at) {
-    <div
-      class="brush"
-      style.left="{at.x}px"
-      style.top="{at.y}px"
-      style.width="{@brush_radius * 2}px"
-    ></div>
-  }
+  <Ring kind="aim" at={@aim}/>
+  if tools.chosen != :look and @hover is some(at) { <Ring kind="pointer" at={at}/> }
   <div class="zoom">
     <buttons.Buttons
       can_zoom_in={player.camera.zoom < closest_zoom}
@@ -120,4 +138,13 @@ pub view Stage() {
       on.zoom={zoom_by(value)}
     />
   </div>
+}
+
+view Ring(kind: Literal, at: Vec2) {
+  <div
+    class="brush {kind}"
+    style.left="{at.x}px"
+    style.top="{at.y}px"
+    style.width="{@brush_radius * 2}px"
+  ></div>
 }
