@@ -73,7 +73,7 @@ pub fn Colony.step(edit self, on: Size) -> List<Handover> {
 }
 
 pub fn Colony.cover(edit self, on: Size, stretch: Stretch, ground: Ground) {
-  claim moves_nothing(on, old self, self)
+  claim moves_nothing(on, old self, self) and @trails[on].ripe == (old @trails)[on].ripe
   claim every other, was in (old @trails)[on].ground {
     @trails[on].ground[other] == if other == stretch { ground } else { was }
   }

@@ -1,6 +1,7 @@
 // What it means to make an ant drop its seed, to pluck it and to set it down, judged from the trail
 // before and after. None of this runs. It's what those methods of `Trail` and `Colony` claim.
 import ./ant { Ant, is_same_ant }
+import ./tick { is_same_course }
 import ./trail { Fallen, Trail }
 
 // Whether the ant at `index` has let go of any seed that it had, which now lies where it stood.
@@ -15,7 +16,8 @@ spec fn has_dropped(before: Trail, after: Trail, index: Size) -> Bool {
 // The ant stays where it is, empty-handed, and the others are untouched.
 pub spec fn is_drop(before: Trail, after: Trail, index: Size) -> Bool {
   (some(was), some(now)) = (before.ants.get(index), after.ants.get(index)) else return false
-  has_dropped(before, after, index)
+  is_same_course(before, after)
+    and has_dropped(before, after, index)
     and now.load is none
     and now.at == was.at
     and is_same_ant(was, now)
@@ -25,7 +27,8 @@ pub spec fn is_drop(before: Trail, after: Trail, index: Size) -> Bool {
 // The ant that's taken away is the one that was asked for, and the others are untouched.
 pub spec fn is_pluck(before: Trail, after: Trail, index: Size, plucked: Ant) -> Bool {
   was = before.ants.get(index) else return false
-  has_dropped(before, after, index)
+  is_same_course(before, after)
+    and has_dropped(before, after, index)
     and plucked.load is none
     and is_same_ant(was, plucked)
     and after.ants == before.ants[..index] + before.ants[index + 1..]
@@ -34,7 +37,8 @@ pub spec fn is_pluck(before: Trail, after: Trail, index: Size, plucked: Ant) -> 
 // That very ant now stands at `at`, or at the nearer end, and the others are untouched.
 pub spec fn is_arrival(before: Trail, after: Trail, worker: Ant, at: Int) -> Bool {
   now = after.ants.last() else return false
-  is_same_ant(worker, now)
+  is_same_course(before, after)
+    and is_same_ant(worker, now)
     and now.load is none
     and now.at == max(0, min(at, before.length))
     and after.ants == before.ants + [now]
