@@ -1,5 +1,8 @@
 import shading { vec2 }
+import ../rules/pace { ticks_per_second }
 import ./brush { Brush }
+import ./crop { Crop }
+import ./ladybird { Ladybird }
 
 // A meadow whose first trail is watched, and has this many ants. The rest are in the jar.
 fn crowded(ant_count: Int) -> Meadow {
@@ -17,4 +20,49 @@ fn crowded(ant_count: Int) -> Meadow {
 test "ten seconds of reports take little work, even with every ant on the watched trail" {
   meadow = crowded(1010)
   for _ in 0..50 { expect Report.of(meadow).watched?.number == 1 }
+}
+
+// These reach beyond the meadow, and run from the finest brush to one that covers two nests.
+data Stroke { from: (i8, i8), to: (i8, i8), width: u8 }
+
+fn Stroke.brush(self) -> Brush {
+  (from, to) = (vec2(F32(@from.0), F32(@from.1)), vec2(F32(@to.0), F32(@to.1)))
+  Brush { from: from * 10, to: to * 10, radius: 0.5 + F32(@width) * 2 }
+}
+
+type Use =
+  | cover(Ground)
+  | sow(Crop)
+  | pluck_nearest
+  | pluck_all
+  | release
+  | send_home
+  | stamp
+  | watch
+
+type Session = List<(Use, Stroke)> where it.size <= 10
+
+test "whatever the tools do and wherever, the figures add up and nothing panics" (
+  session: Session,
+) {
+  set_time_limit(2m)
+  var meadow = Meadow(1)
+  meadow.ladybird = Ladybird()
+  for (use, stroke) in session {
+    meadow.meddle(match use {
+      :cover(ground) => :cover(stroke.brush(), ground)
+      :sow(crop) => :sow(stroke.brush(), crop)
+      :pluck_nearest => :pluck_nearest(stroke.brush())
+      :pluck_all => :pluck_all(stroke.brush())
+      :release => :release(stroke.brush())
+      :send_home => :send_home
+      :stamp => :stamp
+      :watch => :watch(stroke.brush())
+    })
+
+    for _ in 0..ticks_per_second { meadow.step() }
+    Report { ledger, ants_in_jar, .. } = Report.of(meadow)
+    expect ledger.harvested == ledger.carried + ledger.on_ground + ledger.delivered
+    expect ants_in_jar + meadow.colony.trails.sum(trail => trail.ants.size) == 1010
+  }
 }

@@ -124,6 +124,22 @@ test "a plucked carrier's seed lies there until an ant comes that can lift it" {
   expect trail.harvested == [0, 0, 0, 1] and trail.delivered == [0, 0, 0, 1]
 }
 
+// The giant always meets the tiny ant's millet before it gets as far as the sunflower seed.
+test "a heavy seed is left lying in a small ant's part of a relay, until that ant is gone" {
+  var trail = trail_with([(:giant, 280_000)], :sunflower)
+  _ = trail.step()
+  giant = trail.pluck(0)
+  trail.ripe = :millet
+  trail.join(Ant(:tiny, 0), 280_000)
+  trail.join(giant, 0)
+  _ = run_for(edit trail, 600)
+  expect trail.fallen == [Fallen { seed: :sunflower, at: 280_000 }]
+
+  _ = trail.pluck(0)
+  _ = run_for(edit trail, 60)
+  expect trail.fallen.is_empty()
+}
+
 // The seeds are put there directly, so they're counted as harvested.
 fn trail_strewn_with(fallen: [Fallen]) -> Trail {
   var harvested = [0; 4]
