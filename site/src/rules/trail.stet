@@ -121,12 +121,6 @@ pub fn Trail.step(edit self) -> List<Handover> {
 
     invariant every left in index..@ants.size { @ants[left] == before.ants[left] }
     invariant tick.fallen_seeds_lie_still(before, self)
-    invariant every kind: Seed {
-      @delivered[Int(kind)]
-        == before.delivered[Int(kind)]
-          + before.ants[..index].count(was => tick.gets_home_with(kind, was, before))
-    }
-
     invariant tick.harvests_are_counted(before, self)
 
     @take_turn(index)
@@ -233,7 +227,8 @@ fn Trail.pass_seeds(edit self) -> List<Handover> {
   for giver in 0..@ants.size {
     invariant stand_still(old self, self) and changes_only(handovers, old self, self)
     invariant every handover in handovers { has_met(old self, self, handover) }
-    invariant tick.no_ant_trades_twice(handovers)
+
+    // A later handover can't give an earlier carrier a taker, since the new empty hand is resting.
     invariant every done in 0..giver { tick.has_no_taker(@ants[done], self) }
 
     if @offer(giver) is some(handover) { handovers.push(handover) }
