@@ -1,5 +1,5 @@
 // What a trail's crew is about to do, found by running a copy of the trail.
-import ../rules/ant { Ant, Answer, are_meeting }
+import ../rules/ant { Ant, Answer, is_offering }
 import ../rules/pace { Caste, ticks_per_second }
 import ../rules/trail { Trail }
 import ./crop { Crop }
@@ -57,7 +57,7 @@ pub fn forecast(take trail: Trail, crop: Crop, on: Size, now: Int) -> List<Outlo
 fn refusals_by(worker: Ant, trail: Trail) -> List<Refusal> {
   var found = List<Refusal>()
   for giver, carrier in trail.ants {
-    if are_meeting(carrier, worker) and carrier.load is some(seed) {
+    if is_offering(carrier, worker) and carrier.load is some(seed) {
       reason = worker.answer(carrier.caste, seed, trail.footholds(carrier, worker))
       if reason != :accepts { found.push(Refusal { giver, reason }) }
     }

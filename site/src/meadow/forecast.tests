@@ -1,5 +1,5 @@
 import shading { vec2 }
-import ../rules/ant { Fussiness, turn_ticks }
+import ../rules/ant { Fussiness, are_meeting, turn_ticks }
 import ../rules/pace { Ground, Seed }
 import ./brush { Brush }
 import ./meadow { Meadow }
@@ -58,6 +58,16 @@ test "a seed that an ant takes a moment later doesn't count as refused" {
   trail.join(Ant(:giant, 0), 12_000)
   giant = forecast(trail, :only(:millet), 0, 0)[1]
   expect giant.takes > 0 and giant.refusals.is_empty()
+}
+
+test "a giant Helper passes a tiny Loner that carries millet, with no handover and no refusal" {
+  var trail = Trail(900_000, :millet)
+  trail.join(Ant(:tiny, 0), 900_000)
+  trail.teach(:loner)
+  trail.join(Ant(:giant, 0), 800_000)
+  [tiny, giant] = forecast(trail, :only(:millet), 0, 0) else panic("two ants")
+  expect tiny.samples.all(sample => sample.is_laden) and giant.picks_up == 1
+  expect giant.takes == 0 and giant.refusals.is_empty()
 }
 
 // How many times in the forecast's span one ant comes face to face with another that has a seed.

@@ -7,11 +7,15 @@ pub const turn_ticks = 24
 // How much faster than the carrier an ant has to be, in percent, before it bothers to take over.
 pub type Fussiness = Int where 0 <= it <= 100
 
+// A Loner keeps to itself, and a Helper takes any seed that it would carry as fast.
+pub type Habit = loner | helper
+
 // `at` is its distance from the nest, and `rest` is the number of ticks before it moves again. It
 // walks home while it has a load, and outward while it has none. There's only room for one seed.
 pub type Ant {
   pub readonly caste: Caste,
   pub readonly fussiness: Fussiness,
+  pub readonly habit: Habit = :helper,
   pub readonly load: Seed? = none,
   pub at: Int,
   pub rest: Size = 0,
@@ -20,15 +24,18 @@ pub type Ant {
   claim if @load is some(seed) { seed.weight <= @caste.strength }
   // Nothing changes its size or its margin.
   claim every method { @caste == old @caste and @fussiness == old @fussiness }
+  claim every method except [learn] { @habit == old @habit }
 
 pub fn Ant.new(caste: Caste, at: Int, fussiness: Fussiness = 0) -> Ant {
   Ant { caste, fussiness, at }
 }
 
-// Only its size and its margin tell one ant from another.
+// Only its size, its margin and its habit tell one ant from another.
 pub spec fn is_same_ant(was: Ant, now: Ant) -> Bool {
-  now.caste == was.caste and now.fussiness == was.fussiness
+  now.caste == was.caste and now.fussiness == was.fussiness and now.habit == was.habit
 }
+
+pub fn Ant.learn(edit self, habit: Habit) { @habit = habit }
 
 // Returns false if the ant's jaws are full, or the seed is too heavy.
 pub fn Ant.pick_up(edit self, seed: Seed) -> Bool {
@@ -64,6 +71,11 @@ pub fn are_meeting(giver: Ant, taker: Ant) -> Bool {
     and 0 < giver.at - taker.at <= giver.caste.reach + taker.caste.reach
 }
 
+// A meeting with a Loner on either side is no offer, so there's nothing to accept or refuse.
+pub fn is_offering(giver: Ant, taker: Ant) -> Bool {
+  are_meeting(giver, taker) and giver.habit != :loner and taker.habit != :loner
+}
+
 pub type Answer = accepts | too_heavy | too_slow | not_worth_it
 
 // Whether the taker would match the giver's pace plus a margin, on the ground under both of them.
@@ -82,7 +94,7 @@ pub spec fn wants(taker: Ant, giver: Caste, seed: Seed, under: Footholds) -> Boo
   seed.weight <= taker.caste.strength and keeps_up(taker.caste, giver, seed, under, taker.fussiness)
 }
 
-// What this ant says to a seed that a nestmate of the given caste holds out.
+// What this ant says to a seed that a nestmate of the given caste offers it.
 pub fn Ant.answer(self, giver: Caste, seed: Seed, under: Footholds) -> Answer {
   // The viewer is shown the reason for a refusal, so that has to be the true one.
   claim (result == :accepts) == wants(self, giver, seed, under)
@@ -116,21 +128,29 @@ pub spec fn is_fair_handover(
   is_no_slower = pace(taker.caste, seed, under.giver) >= pace(giver.caste, seed, under.giver)
     and pace(taker.caste, seed, under.taker) >= pace(giver.caste, seed, under.taker)
   can_lift_it = seed.weight <= taker.caste.strength
-  are_touching(giver_now, taker_now) and moves_one_seed and can_lift_it and is_no_slower
+  has_no_loner = giver.habit != :loner and taker.habit != :loner
+  are_touching(giver_now, taker_now)
+    and moves_one_seed
+    and can_lift_it
+    and is_no_slower
+    and has_no_loner
 }
 
-// A handover is due when two ants are meeting, and the empty-handed one wants the seed.
+// A handover is due when two ants are meeting, neither is a Loner, and the empty-handed one wants
+// the seed.
 pub spec fn is_due(giver: Ant, taker: Ant, under: Footholds) -> Bool {
   seed = giver.load else return false
+  if giver.habit == :loner or taker.habit == :loner { return false }
   are_meeting(giver, taker) and wants(taker, giver.caste, seed, under)
 }
 
-// Passes the giver's seed along, if they're meeting and the taker accepts it.
+// Passes the giver's seed along, if it's offered and the taker accepts it.
 pub fn hand_over(edit giver: Ant, edit taker: Ant, under: Footholds) -> Bool {
   claim if result { is_fair_handover(old giver, old taker, giver, taker, under) }
   claim if not result { giver == old giver and taker == old taker }
 
-  // Only the seed moves. The two ants keep their places, sizes and margins, and stop to turn.
+  // Only the seed moves. The two ants keep their places, sizes, margins and habits, and stop to
+  // turn.
   claim giver.at == old giver.at and is_same_ant(old giver, giver)
   claim taker.at == old taker.at and is_same_ant(old taker, taker)
   claim if result { giver.rest == turn_ticks and taker.rest == turn_ticks }
@@ -139,7 +159,7 @@ pub fn hand_over(edit giver: Ant, edit taker: Ant, under: Footholds) -> Bool {
   claim result == is_due(old giver, old taker, under)
 
   seed = giver.load else return false
-  if not are_meeting(giver, taker) or taker.answer(giver.caste, seed, under) != :accepts {
+  if not is_offering(giver, taker) or taker.answer(giver.caste, seed, under) != :accepts {
     return false
   }
 

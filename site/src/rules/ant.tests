@@ -37,3 +37,10 @@ test "a giant refuses a tiny ant's seed if either of them stands in straw" {
   expect giant.answer(:tiny, :millet, Footholds { giver: :bare, taker: :straw }) == :too_slow
   expect giant.answer(:tiny, :millet, Footholds { giver: :gravel, taker: :bare }) == :accepts
 }
+
+test "a seed changes hands only if neither ant is a Loner" (gives: Habit, takes: Habit) {
+  var giver = carrier(:tiny, :millet, 60_000), taker = Ant(:giant, 50_000)
+  giver.learn(gives)
+  taker.learn(takes)
+  expect hand_over(edit giver, edit taker, on_bare) == (gives != :loner and takes != :loner)
+}

@@ -1,6 +1,6 @@
 // All of the trails, and the jar that holds the ants that were plucked from them.
-import ./ant { Ant, Fussiness }
-import ./moves { is_arrival, is_drop, is_pluck }
+import ./ant { Ant, Fussiness, Habit }
+import ./moves { is_arrival, is_drop, is_lesson, is_pluck }
 import ./pace { Caste, Ground, Seed }
 import ./tick
 import ./trail { Handover, Stretch, Trail }
@@ -17,6 +17,8 @@ pub type Colony {
   claim @trails.sum(each => each.ants.size) + @jar.size == @population
   claim every captive in @jar { captive.worker.load is none }
   claim every method { has_same_ants(old self, self) }
+  // Only teaching changes a habit.
+  claim every method except [teach] { has_same_habits(old self, self) }
   // Only time can harvest or deliver a seed.
   claim every method except [step] { has_same_counts(old self, self) }
 
@@ -37,6 +39,15 @@ pub spec fn has_same_ants(before: Colony, after: Colony) -> Bool {
         after.headcount(caste, margin) == before.headcount(caste, margin)
       }
     })
+}
+
+spec fn Colony.followers(self, habit: Habit) -> Int {
+  @trails.sum(each => each.ants.count(worker => worker.habit == habit))
+    + @jar.count(captive => captive.worker.habit == habit)
+}
+
+pub spec fn has_same_habits(before: Colony, after: Colony) -> Bool {
+  every habit: Habit { after.followers(habit) == before.followers(habit) }
 }
 
 pub spec fn has_same_counts(before: Colony, after: Colony) -> Bool {
@@ -117,6 +128,14 @@ pub fn Colony.release(edit self, onto: Size, at: Int) {
 
   captive = @jar.pop() else return
   @trails[onto].join(captive.worker, at)
+}
+
+// The ants in the jar learn nothing, even if they came from this trail.
+pub fn Colony.teach(edit self, on: Size, habit: Habit) {
+  claim is_lesson((old @trails)[on], @trails[on], habit)
+  claim changes_only(on, old self, self) and @jar == old @jar
+
+  @trails[on].teach(habit)
 }
 
 pub data Ledger { harvested: Int = 0, carried: Int = 0, on_ground: Int = 0, delivered: Int = 0 }

@@ -38,6 +38,17 @@ test "the ant that's set down is the last one plucked, with its own margin" {
     == [(15, 0), (7, 60_000)]
 }
 
+test "an ant in the jar isn't taught, and one that was taught keeps its habit on another trail" {
+  var colony = two_trails()
+  colony.pluck(0, 4)
+  colony.teach(0, :loner)
+  colony.pluck(0, 0)
+  for _ in 0..2 { colony.release(1, 0) }
+  expect colony.trails[0].ants.all(worker => worker.habit == :loner)
+  expect colony.trails[1].ants.map(worker => "{worker.caste.name} {worker.habit.name}")
+    == ["large helper", "tiny loner", "giant helper"]
+}
+
 type Meddling = wait(u8) | pluck(u8) | release(u8) | cover(Stretch, Ground) | ripen(Seed)
 
 test "the books balance however the viewer meddles" (meddlings: List<Meddling>) {

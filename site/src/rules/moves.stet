@@ -1,6 +1,6 @@
-// What it means to make an ant drop its seed, to pluck it and to set it down, judged from the trail
+// What it means to make an ant drop its seed, to pluck it, to set it down and to teach it, judged from the trail
 // before and after. None of this runs. It's what those methods of `Trail` and `Colony` claim.
-import ./ant { Ant, is_same_ant }
+import ./ant { Ant, Habit, is_same_ant }
 import ./tick { is_same_course }
 import ./trail { Fallen, Trail }
 
@@ -43,4 +43,18 @@ pub spec fn is_arrival(before: Trail, after: Trail, worker: Ant, at: Int) -> Boo
     and now.at == max(0, min(at, before.length))
     and after.ants == before.ants + [now]
     and after.fallen == before.fallen
+}
+
+// The whole crew has the habit, and nothing else about an ant or a seed has changed.
+pub spec fn is_lesson(before: Trail, after: Trail, habit: Habit) -> Bool {
+  is_same_course(before, after)
+    and after.fallen == before.fallen
+    and after.ants.size == before.ants.size
+    and (every index, was in before.ants { has_learned(was, after.ants[index], habit) })
+}
+
+pub spec fn has_learned(was: Ant, now: Ant, habit: Habit) -> Bool {
+  now.habit == habit
+    and (now.caste == was.caste and now.fussiness == was.fussiness)
+    and (now.at == was.at and now.load == was.load and now.rest == was.rest)
 }

@@ -1,6 +1,6 @@
 // A trail from a nest to a plant, with its crew of ants and the seeds that are on their way.
-import ./ant { Ant, Footholds, hand_over, is_same_ant, turn_ticks }
-import ./moves { is_arrival, is_drop, is_pluck }
+import ./ant { Ant, Footholds, Habit, hand_over, is_same_ant, turn_ticks }
+import ./moves { is_arrival, is_drop, is_lesson, is_pluck }
 import ./pace { Ground, Seed, can_lift, pace }
 import ./tick
 
@@ -93,6 +93,12 @@ pub fn Trail.drop_load(edit self, index: Size) {
 
   seed = @ants[index].put_down() else return
   @fallen.push(Fallen { seed, at: @ants[index].at })
+}
+
+pub fn Trail.teach(edit self, habit: Habit) {
+  claim is_lesson(old self, self, habit)
+
+  for index in 0..@ants.size { @ants[index].learn(habit) }
 }
 
 // ## A tick
@@ -249,7 +255,7 @@ fn Trail.offer(edit self, giver: Size) -> Handover? {
   }
 
   for taker in 0..@ants.size {
-    if not ant.are_meeting(@ants[giver], @ants[taker]) { continue }
+    if not ant.is_offering(@ants[giver], @ants[taker]) { continue }
     var from = @ants[giver], to = @ants[taker]
     if hand_over(edit from, edit to, @footholds(from, to)) {
       (@ants[giver], @ants[taker]) = (from, to)

@@ -173,3 +173,14 @@ test "a heavy seed that lies by the plant doesn't stop the harvest" {
   _ = trail.step()
   expect trail.ants[0].load == some(:millet) and trail.fallen.size == 1
 }
+
+test "a Loner still harvests, drops, gathers and delivers" {
+  var trail = trail_with([(:giant, 280_000)])
+  trail.teach(:loner)
+  _ = run_for(edit trail, 3)
+  trail.drop_load(0)
+  expect trail.fallen.size == 1
+  _ = run_for(edit trail, 7)
+  expect trail.fallen.is_empty() and trail.harvested == [0, 1, 0, 0]
+  expect trail.delivered == [0, 1, 0, 0]
+}
