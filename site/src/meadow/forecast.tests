@@ -1,5 +1,5 @@
 import shading { vec2 }
-import ../rules/ant { Fussiness, are_meeting, turn_ticks }
+import ../rules/ant { Fussiness, Habit, are_meeting, turn_ticks }
 import ../rules/pace { Ground, Seed }
 import ./brush { Brush }
 import ./meadow { Meadow }
@@ -70,8 +70,10 @@ test "a giant Helper passes a tiny Loner that carries millet, with no handover a
   expect giant.takes == 0 and giant.refusals.is_empty()
 }
 
-// How many times in the forecast's span one ant comes face to face with another that has a seed.
+// How many times in the forecast's span one ant comes face to face with another that has a seed,
+// unless either is a Loner.
 fn offers(take trail: Trail, giver: Size, taker: Size) -> Int {
+  if trail.ants[giver].habit == :loner or trail.ants[taker].habit == :loner { return 0 }
   var count = 0, were_meeting = false
   for _ in 0..forecast_seconds * ticks_per_second {
     has_traded = trail.step().any(seen => seen.giver == giver and seen.taker == taker)
@@ -83,7 +85,7 @@ fn offers(take trail: Trail, giver: Size, taker: Size) -> Int {
   count
 }
 
-type Crew = List<(Caste, Fussiness, u8)> where it.size <= 6
+type Crew = List<(Caste, Fussiness, Habit, u8)> where it.size <= 6
 
 test "each seed that an ant is offered is counted once, as taken or as refused" (
   crew: Crew,
@@ -93,7 +95,12 @@ test "each seed that an ant is offered is counted once, as taken or as refused" 
   set_time_limit(2m)
   var trail = Trail(128_000, seed)
   for stretch in 0..40 { trail.ground[stretch] = ground[stretch / 5] }
-  for (caste, fussiness, at) in crew { trail.join(Ant(caste, 0, fussiness), Int(at) * 500) }
+  for (caste, fussiness, habit, at) in crew {
+    var worker = Ant(caste, 0, fussiness)
+    worker.learn(habit)
+    trail.join(worker, Int(at) * 500)
+  }
+
   for taker, outlook in forecast(trail, :only(seed), 0, 0) {
     offered = List.filled_by(crew.size, giver => offers(trail, giver, taker)).sum()
     expect outlook.takes + outlook.refusals.size == offered

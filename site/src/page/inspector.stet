@@ -18,6 +18,7 @@ table describe(verdict: Verdict) -> Str {
 table reason_for(refusal: Answer) -> Str {
   :too_heavy => "too heavy"
   :too_slow  => "it would be slower"
+  :slower_home => "slower on the way home"
   else       => "too little gain"
 }
 

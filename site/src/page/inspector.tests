@@ -66,4 +66,6 @@ test "an ant that refuses seeds for different reasons has each of them given" {
   expect plans_of(outlook) == "takes over 1, refuses 3 (too heavy, or it would be slower)"
   expect plans_of(Outlook { caste: :small, refusals: [:not_worth_it] })
     == "refuses 1 (too little gain)"
+  expect plans_of(Outlook { caste: :giant, refusals: [:slower_home] })
+    == "refuses 1 (slower on the way home)"
 }

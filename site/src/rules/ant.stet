@@ -1,5 +1,6 @@
 // One ant, and how a seed passes from one ant to another.
 import ./pace { Caste, Ground, Seed, can_lift, pace }
+import ./way { Way, needs_no_longer }
 
 // An ant stops for this long to take or give up a seed, and to turn around.
 pub const turn_ticks = 24
@@ -7,8 +8,9 @@ pub const turn_ticks = 24
 // How much faster than the carrier an ant has to be, in percent, before it bothers to take over.
 pub type Fussiness = Int where 0 <= it <= 100
 
-// A Loner keeps to itself, and a Helper takes any seed that it would carry as fast.
-pub type Habit = loner | helper
+// A Loner keeps to itself, a Helper judges the ground where it stands, and a Planner also judges
+// the whole way home.
+pub type Habit = loner | helper | planner
 
 // `at` is its distance from the nest, and `rest` is the number of ticks before it moves again. It
 // walks home while it has a load, and outward while it has none. There's only room for one seed.
@@ -51,8 +53,9 @@ pub fn Ant.put_down(edit self) -> Seed? {
   seed
 }
 
-// The ground under each of two ants that have met. They may be on either side of an edge.
-pub data Footholds { giver: Ground, taker: Ground }
+// The ground under each of two ants that have met, which may be on either side of an edge. The
+// `way_home` starts at the giver.
+pub data Footholds { giver: Ground, taker: Ground, way_home: Way }
 
 pub spec fn are_touching(one: Ant, other: Ant) -> Bool {
   (one.at - other.at).abs() <= one.caste.reach + other.caste.reach
@@ -76,7 +79,7 @@ pub fn is_offering(giver: Ant, taker: Ant) -> Bool {
   are_meeting(giver, taker) and giver.habit != :loner and taker.habit != :loner
 }
 
-pub type Answer = accepts | too_heavy | too_slow | not_worth_it
+pub type Answer = accepts | too_heavy | too_slow | not_worth_it | slower_home
 
 // Whether the taker would match the giver's pace plus a margin, on the ground under both of them.
 pub spec fn keeps_up(
@@ -90,8 +93,13 @@ pub spec fn keeps_up(
     and 100 * pace(taker, seed, under.taker) >= (100 + margin) * pace(giver, seed, under.taker)
 }
 
-pub spec fn wants(taker: Ant, giver: Caste, seed: Seed, under: Footholds) -> Bool {
+spec fn would_help(taker: Ant, giver: Caste, seed: Seed, under: Footholds) -> Bool {
   seed.weight <= taker.caste.strength and keeps_up(taker.caste, giver, seed, under, taker.fussiness)
+}
+
+pub spec fn wants(taker: Ant, giver: Caste, seed: Seed, under: Footholds) -> Bool {
+  would_help(taker, giver, seed, under)
+    and (taker.habit != :planner or needs_no_longer(taker.caste, giver, seed, under.way_home))
 }
 
 // What this ant says to a seed that a nestmate of the given caste offers it.
@@ -103,9 +111,16 @@ pub fn Ant.answer(self, giver: Caste, seed: Seed, under: Footholds) -> Answer {
     (result == :too_slow) == not keeps_up(@caste, giver, seed, under, 0)
   }
 
+  claim (result is :accepts | :slower_home) == would_help(self, giver, seed, under)
+
   if not can_lift(@caste, seed) { return :too_heavy }
   if not @outpaces(giver, seed, under, 0) { return :too_slow }
-  if @outpaces(giver, seed, under, @fussiness) { :accepts } else { :not_worth_it }
+  if not @outpaces(giver, seed, under, @fussiness) { return :not_worth_it }
+  if @habit != :planner or under.way_home.is_as_quick_for(@caste, giver, seed) {
+    :accepts
+  } else {
+    :slower_home
+  }
 }
 
 // Whether it would carry the seed at least `margin` percent faster, where each of them stands.
@@ -148,6 +163,11 @@ pub spec fn is_due(giver: Ant, taker: Ant, under: Footholds) -> Bool {
 pub fn hand_over(edit giver: Ant, edit taker: Ant, under: Footholds) -> Bool {
   claim if result { is_fair_handover(old giver, old taker, giver, taker, under) }
   claim if not result { giver == old giver and taker == old taker }
+
+  // No Planner takes a seed that it would get home later.
+  claim if result and taker.habit == :planner and taker.load is some(seed) {
+    needs_no_longer(taker.caste, giver.caste, seed, under.way_home)
+  }
 
   // Only the seed moves. The two ants keep their places, sizes, margins and habits, and stop to
   // turn.

@@ -1,4 +1,12 @@
-const on_bare = Footholds { giver: :bare, taker: :bare }
+import ./trail { Trail }
+
+const all_bare: [Ground; 40] = [:bare; 40]
+
+const on_bare = Footholds {
+  giver: :bare,
+  taker: :bare,
+  way_home: Way { from: 60_000, length: 200_000, ground: all_bare[..] },
+}
 
 fn carrier(caste: Caste, seed: Seed, at: Int) -> Ant { Ant { caste, fussiness: 0, load: seed, at } }
 
@@ -33,9 +41,9 @@ test "an ant has its own reason to refuse" {
 
 test "a giant refuses a tiny ant's seed if either of them stands in straw" {
   giant = Ant(:giant, 0)
-  expect giant.answer(:tiny, :millet, Footholds { giver: :straw, taker: :bare }) == :too_slow
-  expect giant.answer(:tiny, :millet, Footholds { giver: :bare, taker: :straw }) == :too_slow
-  expect giant.answer(:tiny, :millet, Footholds { giver: :gravel, taker: :bare }) == :accepts
+  expect giant.answer(:tiny, :millet, Footholds { ..on_bare, giver: :straw }) == :too_slow
+  expect giant.answer(:tiny, :millet, Footholds { ..on_bare, taker: :straw }) == :too_slow
+  expect giant.answer(:tiny, :millet, Footholds { ..on_bare, giver: :gravel }) == :accepts
 }
 
 test "a seed changes hands only if neither ant is a Loner" (gives: Habit, takes: Habit) {
@@ -43,4 +51,43 @@ test "a seed changes hands only if neither ant is a Loner" (gives: Habit, takes:
   giver.learn(gives)
   taker.learn(takes)
   expect hand_over(edit giver, edit taker, on_bare) == (gives != :loner and takes != :loner)
+}
+
+fn planner(caste: Caste, at: Int, fussiness: Fussiness = 0) -> Ant {
+  Ant { caste, fussiness, habit: :planner, at }
+}
+
+test "on bare ground a Planner takes a tie, and refuses for a Helper's reasons" {
+  expect planner(:medium, 0).answer(:medium, :poppy, on_bare) == :accepts
+  expect planner(:tiny, 0).answer(:giant, :millet, on_bare) == :too_slow
+  expect planner(:tiny, 0).answer(:giant, :wheat, on_bare) == :too_heavy
+  expect planner(:medium, 0, fussiness: 1).answer(:medium, :poppy, on_bare) == :not_worth_it
+}
+
+// What an ant says to a tiny Helper's millet, on 200 mm whose first 50 are straw, and whether the
+// seed moves.
+fn offer_beyond_straw(take taker: Ant, giver_at: Int) -> (Answer, Bool) {
+  var trail = Trail(200_000, :millet), giver = carrier(:tiny, :millet, giver_at)
+  for stretch in 0..10 { trail.ground[stretch] = :straw }
+  under = trail.footholds(giver, taker)
+  answer = taker.answer(:tiny, :millet, under)
+  (answer, hand_over(edit giver, edit taker, under))
+}
+
+test "a Planner refuses a seed that it would get home later, which a Helper takes" {
+  expect offer_beyond_straw(Ant(:giant, 60_000), 70_000) == (:accepts, true)
+  expect offer_beyond_straw(planner(:giant, 60_000), 70_000) == (:slower_home, false)
+  expect offer_beyond_straw(planner(:giant, 140_000), 150_000) == (:accepts, true)
+}
+
+// The two would tie from 80.1 mm.
+test "a Planner counts from the carrier's place, and without its margin" {
+  expect offer_beyond_straw(planner(:giant, 71_000, fussiness: 20), 81_000) == (:accepts, true)
+  expect offer_beyond_straw(planner(:giant, 70_000), 80_000) == (:slower_home, false)
+}
+
+test "the way home is only a Planner's reason when it has no other" {
+  expect offer_beyond_straw(planner(:giant, 45_000), 55_000) == (:too_slow, false)
+  expect offer_beyond_straw(planner(:small, 52_000, fussiness: 99), 53_000)
+    == (:not_worth_it, false)
 }

@@ -5,6 +5,7 @@ import ./ant {
 }
 import ./pace { Seed, pace }
 import ./trail { Fallen, Handover, Trail }
+import ./way { Way }
 
 pub spec fn is_lawful(before: Trail, after: Trail, reported: [Handover]) -> Bool {
   is_same_course(before, after)
@@ -50,7 +51,8 @@ pub spec fn ants_keep_pace(before: Trail, after: Trail) -> Bool {
 // ## Handovers
 
 spec fn ground_under(giver: Ant, taker: Ant, trail: Trail) -> Footholds {
-  Footholds { giver: trail.ground_at(giver.at), taker: trail.ground_at(taker.at) }
+  way_home = Way { from: giver.at, length: trail.length, ground: trail.ground[..] }
+  Footholds { giver: trail.ground_at(giver.at), taker: trail.ground_at(taker.at), way_home }
 }
 
 // A handover keeps the brief's rules, and takes the seed toward the nest.

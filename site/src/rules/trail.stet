@@ -3,6 +3,7 @@ import ./ant { Ant, Footholds, Habit, hand_over, is_same_ant, turn_ticks }
 import ./moves { is_arrival, is_drop, is_lesson, is_pluck }
 import ./pace { Ground, Seed, can_lift, pace }
 import ./tick
+import ./way { Way }
 
 // A trail is divided into equal stretches, each with its own ground.
 pub const stretch_count = 40
@@ -64,7 +65,8 @@ pub fn Trail.ground_at(self, at: Int) -> Ground {
 pub fn Trail.footholds(self, giver: Ant, taker: Ant) -> Footholds {
   claim result.giver == @ground_at(giver.at) and result.taker == @ground_at(taker.at)
 
-  Footholds { giver: @ground_at(giver.at), taker: @ground_at(taker.at) }
+  way_home = Way { from: giver.at, length: @length, ground: @ground[..] }
+  Footholds { giver: @ground_at(giver.at), taker: @ground_at(taker.at), way_home }
 }
 
 // ## Coming and going
