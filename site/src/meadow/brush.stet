@@ -28,9 +28,11 @@ pub fn Brush.stretches_of(self, path: Path) -> List<Stretch> {
   touched
 }
 
+pub fn Brush.touches_trail(self, path: Path) -> Bool { not @stretches_of(path).is_empty() }
+
 // Whether it touches a trail, or the plant just beyond its end.
 pub fn Brush.reaches(self, path: Path) -> Bool {
   end = path.plant()
   plant = Line { from: end.at, to: end.at + end.outward * plant_length }
-  not @stretches_of(path).is_empty() or @touches_line(plant)
+  @touches_trail(path) or @touches_line(plant)
 }

@@ -1,5 +1,5 @@
 // What a trail's crew is about to do, found by running a copy of the trail.
-import ../rules/ant { Ant, Answer, is_offering }
+import ../rules/ant { Ant, Answer, Habit, is_offering }
 import ../rules/pace { Caste, ticks_per_second }
 import ../rules/trail { Trail }
 import ./crop { Crop }
@@ -20,6 +20,8 @@ pub data Refusal { giver: Size, reason: Answer }
 // nestmates. `refusals` has its reason for each seed that it lets go by.
 pub data Outlook {
   caste: Caste,
+  habit: Habit = :helper,
+  margin: Int = 0,
   samples: List<Sample> = [],
   picks_up: Size = 0,
   takes: Size = 0,
@@ -31,7 +33,7 @@ pub data Outlook {
 pub fn forecast(take trail: Trail, crop: Crop, on: Size, now: Int) -> List<Outlook> {
   proved require trail.ants.size <= largest_crew
 
-  var outlooks = trail.ants.map(worker => Outlook { caste: worker.caste })
+  var outlooks = trail.ants.map(worker => Outlook { caste: worker.caste, habit: worker.habit, margin: worker.fussiness })
   for ahead in 1..=forecast_seconds * ticks_per_second {
     was_empty = trail.ants.map(worker => worker.load is none)
     trail.ripe = crop.ripe_at(on, now + ahead)

@@ -1,7 +1,7 @@
 // The living world: the colony's rules, laid out on the map and moved on tick by tick.
 import random
-import ../rules/ant { Ant, Fussiness }
-import ../rules/colony { Colony, has_same_ants, has_same_counts }
+import ../rules/ant { Ant, Fussiness, Habit }
+import ../rules/colony { Colony, has_same_ants, has_same_counts, has_same_habits }
 import ../rules/pace { Ground, Seed, ticks_per_second }
 import ../rules/trail { Trail }
 import ./brush { Brush }
@@ -34,6 +34,7 @@ pub type Meadow {
   // These rule out going around the colony's rules by putting another colony in its place.
   claim every method { has_same_ants(old @colony, @colony) }
   claim every method except [step, step_trail, run_for] { has_same_counts(old @colony, @colony) }
+  claim every method except [meddle, teach, teach_crew] { has_same_habits(old @colony, @colony) }
 
 // The ants wake one by one, anywhere and in any order, and have to sort themselves out.
 pub fn Meadow.new(seed: Int) -> Meadow {
@@ -126,24 +127,31 @@ pub fn Meadow.run_for(edit self, seconds: Int) {
 
 // ## What the viewer does
 
+// Whose crews are to be taught.
+pub type Pupils = under(Brush) | trail(Size) | nest(Size)
+
 pub type Meddling =
   | cover(Brush, Ground)
   | sow(Brush, Crop)
   | pluck_nearest(Brush)
   | pluck_all(Brush)
   | release(Brush)
+  | teach(Pupils, Habit)
   | send_home
   | stamp
   | watch(Brush)
   | stop_watching
 
 pub fn Meadow.meddle(edit self, meddling: Meddling) {
+  claim meddling is :teach(_, _) or has_same_habits(old @colony, @colony)
+
   match meddling {
     :cover(brush, ground) => @cover(brush, ground)
     :sow(brush, crop) => @sow(brush, crop)
     :pluck_nearest(brush) => @pluck_nearest(brush)
     :pluck_all(brush) => @pluck_all(brush)
     :release(brush) => @release(brush)
+    :teach(pupils, habit) => @teach(pupils, habit)
     :send_home => @send_home()
     :stamp => @stamp()
     :watch(brush) => @watched = finding.nearest_place(brush, @paths)?.on
@@ -194,6 +202,24 @@ fn Meadow.pluck_all(edit self, brush: Brush) {
 fn Meadow.release(edit self, brush: Brush) {
   place = finding.nearest_place(brush, @paths) else return
   @set_down(place.on, place.from_nest)
+}
+
+fn Meadow.teach(edit self, pupils: Pupils, habit: Habit) {
+  for on in 0..@paths.size {
+    is_chosen = match pupils {
+      :under(brush) => brush.touches_trail(@paths[on])
+      :trail(chosen) => on == chosen
+      :nest(nest) => @paths[on].nest == nest
+    }
+
+    if is_chosen { @teach_crew(on, habit) }
+  }
+}
+
+fn Meadow.teach_crew(edit self, on: Size, habit: Habit) {
+  if @colony.trails[on].ants.all(worker => worker.habit == habit) { return }
+  @colony.teach(on, habit)
+  @relays[on].change_crew()
 }
 
 // Each ant comes out of the nest again, on the trail that it was taken from.

@@ -207,13 +207,13 @@ test "with every ant plucked, the seeds lie still, and they're gathered once the
   expect crews(meadow) == crews_before and meadow.colony.ledger().on_ground == 0
 }
 
-// Each ant as its size and its margin.
-fn names_of(ants: [Ant]) -> List<(Int, Int)> {
-  ants.map(worker => (Int(worker.caste), Int(worker.fussiness))).sorted()
+// Each ant as its size, its margin and its habit.
+fn names_of(ants: [Ant]) -> List<(Int, Int, Int)> {
+  ants.map(worker => (Int(worker.caste), Int(worker.fussiness), Int(worker.habit))).sorted()
 }
 
 // Each trail's ants, along with those in the jar that came from it.
-fn households(meadow: Meadow) -> List<List<(Int, Int)>> {
+fn households(meadow: Meadow) -> List<List<(Int, Int, Int)>> {
   var members = meadow.colony.trails.map(trail => copy trail.ants)
   for captive in meadow.colony.jar { members[captive.home].push(captive.worker) }
   members.map(ants => names_of(ants))
@@ -240,7 +240,16 @@ fn spared_by(brush: Brush, meadow: Meadow) -> List<List<Ant>> {
 
 // These all happen along a few neighboring trails, so that they meet the same ants.
 type Lane = Int where 0 <= it < 3
-type Act = wait(u8) | pluck(Lane, u8) | release(Lane, u8) | sow(Lane, Crop) | send_home | stamp
+
+type Act =
+  | wait(u8)
+  | pluck(Lane, u8)
+  | release(Lane, u8)
+  | sow(Lane, Crop)
+  | teach(Lane, Habit)
+  | send_home
+  | stamp
+
 type Acts = List<Act> where it.size <= 12
 
 fn dab_on(meadow: Meadow, lane: Lane, out: u8, radius: F32) -> Brush {
@@ -271,6 +280,13 @@ test "in any order, the tools move just the ants that they should" (acts: Acts) 
           _ = expected[captive.home].remove(expected[captive.home].find(name) else panic("lost"))
           expected[lane] = (expected[lane] + [name]).sorted()
         }
+      }
+      :teach(lane, habit) => {
+        var trails = copy meadow.colony.trails
+        meadow.meddle(:teach(:under(dab_on(meadow, lane, 200, 5)), habit))
+        trails[lane].teach(habit)
+        expect meadow.colony.trails == trails and meadow.colony.jar == jar
+        expected = households(meadow)
       }
       :send_home => {
         meadow.meddle(:send_home)
@@ -338,6 +354,66 @@ test "any tools that move a trail's ants unsettle its relay, and no other" {
       expect after.verdict(on) == if is_moved and was == :settled { Verdict.shifting } else { was }
     }
   }
+}
+
+fn habits_on(meadow: Meadow, on: Size) -> List<Habit> {
+  meadow.colony.trails[on].ants.map(worker => worker.habit)
+}
+
+test "all ants start as Helpers, and a lesson reaches just the crews that it's for" {
+  var meadow = Meadow(1)
+  expect meadow.colony.trails.all(trail => trail.ants.all(worker => worker.habit == :helper))
+
+  (from, to) = (meadow.paths[10].spots[30].at, meadow.paths[13].spots[30].at)
+  meadow.meddle(:teach(:under(Brush { from, to, radius: 2 }), :loner))
+  meadow.meddle(:teach(:trail(200), :loner))
+  meadow.meddle(:teach(:nest(1), :planner))
+  for on in 0..250 {
+    expected: Habit = match on {
+      10..=13 | 200 => :loner
+      84..=129 => :planner
+      else => :helper
+    }
+
+    expect habits_on(meadow, on).all(habit => habit == expected)
+  }
+}
+
+test "teaching starts a relay's judgment afresh only where a habit really changed" {
+  var meadow = Meadow(1)
+  meadow.run_for(120)
+  var expected = verdicts(meadow)
+  meadow.meddle(:teach(:nest(0), :helper))
+  expect expected[3] == :settled and verdicts(meadow) == expected
+
+  meadow.meddle(:teach(:trail(3), :planner))
+  expected[3] = :shifting
+  expect verdicts(meadow) == expected
+
+  meadow.run_for(20)
+  expect meadow.verdict(3) == :settled
+}
+
+// Plucks the giant from the fourth trail of the Great Nest, teaches that trail Loner, sends the
+// giant home and stamps.
+pub fn mix_a_crew(edit meadow: Meadow) {
+  meadow.pluck(3, 4)
+  before = copy meadow.colony.trails[3]
+  meadow.meddle(:teach(:trail(3), :loner))
+  after = meadow.colony.trails[3]
+  expect places(after) == places(before) and after.fallen == before.fallen
+  expect after.ants.map(worker => worker.load) == before.ants.map(worker => worker.load)
+
+  meadow.meddle(:send_home)
+  meadow.meddle(:stamp)
+}
+
+test "a giant that was in the jar during a lesson comes home to a mixed crew" {
+  var meadow = Meadow(1)
+  meadow.run_for(120)
+  mix_a_crew(edit meadow)
+  expect meadow.colony.trails[3].ants.map(worker => "{worker.caste.name} {worker.habit.name}")
+    == ["tiny loner", "small loner", "medium loner", "large loner", "giant helper"]
 }
 
 test "straw all over the Sunflower Nest breaks its rings up" {

@@ -1,7 +1,8 @@
 // The figures that the page shows.
 import shading { Vec2 }
+import ../rules/ant { Ant, Habit }
 import ../rules/colony { Ledger }
-import ../rules/pace { Ground }
+import ../rules/pace { Caste, Ground }
 import ./forecast { Outlook, forecast, largest_crew }
 import ./map
 import ./meadow { Meadow }
@@ -15,8 +16,11 @@ pub data Report {
   watched: TrailReport?,
 }
 
-// `number` counts from 1 within its nest, and `at` is the middle of the trail. The `outlooks` are
-// in order of size, and there are none if the crew is too large to forecast.
+// The ants of a crew that are alike in every way.
+pub data Group { caste: Caste, habit: Habit, margin: Int, count: Size }
+
+// `number` counts from 1 within its nest, and `at` is the middle of the trail. The `groups` and
+// `outlooks` are in order of size, and there are no outlooks if the crew is too large to forecast.
 pub data TrailReport {
   nest_name: Text,
   number: Int,
@@ -24,6 +28,7 @@ pub data TrailReport {
   verdict: Verdict,
   ground: List<Ground>,
   crew_size: Size,
+  groups: List<Group>,
   outlooks: List<Outlook>?,
 }
 
@@ -47,8 +52,20 @@ fn TrailReport.of(meadow: Meadow, on: Size) -> TrailReport {
     verdict: meadow.verdict(on),
     ground: copy trail.ground[..],
     crew_size: trail.ants.size,
+    groups: groups_of(trail.ants),
     outlooks: outlooks_on(meadow, on),
   }
+}
+
+fn groups_of(crew: [Ant]) -> List<Group> {
+  var counts = Map<(Caste, Habit, Int), Size>()
+  for worker in crew {
+    counts.get_or_insert((worker.caste, worker.habit, worker.fussiness), 0) += 1
+  }
+
+  counts
+    .map(((caste, habit, margin), count) => Group { caste, habit, margin, count })
+    .sorted_by(group => (group.caste.reach, Int(group.habit), group.margin))
 }
 
 fn outlooks_on(meadow: Meadow, on: Size) -> List<Outlook>? {

@@ -22,6 +22,17 @@ test "ten seconds of reports take little work, even with every ant on the watche
   for _ in 0..50 { expect Report.of(meadow).watched?.number == 1 }
 }
 
+test "a crew's ants are grouped by size, habit and margin" {
+  var loner = Ant(:giant, 0)
+  loner.learn(:loner)
+  expect groups_of([Ant(:giant, 0), Ant(:tiny, 0, 5), loner, Ant(:giant, 9), Ant(:tiny, 0)]) == [
+    Group { caste: :tiny, habit: :helper, margin: 0, count: 1 },
+    Group { caste: :tiny, habit: :helper, margin: 5, count: 1 },
+    Group { caste: :giant, habit: :loner, margin: 0, count: 1 },
+    Group { caste: :giant, habit: :helper, margin: 0, count: 2 },
+  ]
+}
+
 // These reach beyond the meadow, and run from the finest brush to one that covers two nests.
 data Stroke { from: (i8, i8), to: (i8, i8), width: u8 }
 
@@ -36,6 +47,7 @@ type Use =
   | pluck_nearest
   | pluck_all
   | release
+  | teach(Habit)
   | send_home
   | stamp
   | watch
@@ -55,6 +67,7 @@ test "whatever the tools do and wherever, the figures add up and nothing panics"
       :pluck_nearest => :pluck_nearest(stroke.brush())
       :pluck_all => :pluck_all(stroke.brush())
       :release => :release(stroke.brush())
+      :teach(habit) => :teach(:under(stroke.brush()), habit)
       :send_home => :send_home
       :stamp => :stamp
       :watch => :watch(stroke.brush())

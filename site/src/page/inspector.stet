@@ -2,12 +2,13 @@
 import icons { Icon }
 import ../meadow/forecast { Outlook, forecast_seconds }
 import ../meadow/relay { Verdict }
-import ../meadow/report { TrailReport }
-import ../rules/ant { Answer }
+import ../meadow/report { Group, TrailReport }
+import ../rules/ant { Answer, Habit }
 import ../rules/pace { Ground }
 import ./chart { Chart }
 import ./player
 import ./swatch { Swatch }
+import ./tools
 
 table describe(verdict: Verdict) -> Str {
   :settled  => "Settled: each handover happens where it did last time."
@@ -16,10 +17,14 @@ table describe(verdict: Verdict) -> Str {
 }
 
 table reason_for(refusal: Answer) -> Str {
-  :too_heavy => "too heavy"
-  :too_slow  => "it would be slower"
+  :too_heavy   => "too heavy"
+  :too_slow    => "it would be slower"
   :slower_home => "slower on the way home"
-  else       => "too little gain"
+  else         => "too little gain"
+}
+
+fn temper_of(habit: Habit, margin: Int) -> Text {
+  if margin == 0 { "{tools.name_of(habit)}" } else { "{tools.name_of(habit)}, {margin}% margin" }
 }
 
 fn plans_of(outlook: Outlook) -> Text {
@@ -54,6 +59,7 @@ pub view Inspector(trail: TrailReport) {
       <Forecast outlooks={outlooks} ground={trail.ground}/>
     } else {
       <p>"This trail has {trail.crew_size.with_commas()} ants, which is too many to chart."</p>
+      <Groups groups={trail.groups}/>
     }
   </aside>
 }
@@ -66,7 +72,24 @@ view Forecast(outlooks: [Outlook], ground: [Ground]) {
     for index, outlook in outlooks key index {
       <li>
         <Swatch caste={outlook.caste}/>
-        <span><b>{outlook.caste.name}</b>" {plans_of(outlook)}"</span>
+        <span>
+          <b>{outlook.caste.name}</b>
+          " {temper_of(outlook.habit, outlook.margin)}: {plans_of(outlook)}"
+        </span>
+      </li>
+    }
+  </ul>
+}
+
+view Groups(groups: [Group]) {
+  <ul>
+    for index, group in groups key index {
+      <li>
+        <Swatch caste={group.caste}/>
+        <span>
+          <b>{group.caste.name}</b>
+          " {temper_of(group.habit, group.margin)}: {group.count.with_noun("ant", "ants")}"
+        </span>
       </li>
     }
   </ul>

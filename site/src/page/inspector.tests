@@ -19,9 +19,16 @@ test "a tapped trail is lit up and described, and the card follows what's done t
   expect tab.texts(css("aside h2")) == ["Wheat Nest, trail 3"]
   expect tab.texts(css(".verdict")) == ["Settled: each handover happens where it did last time."]
 
+  expect player.opening_meadow().colony.trails[170].ants.map(worker => Int(worker.fussiness))
+    == [6, 0, 0, 0]
+
   // A round takes a little over three seconds, so each ant has six or seven in twenty.
-  expect tab.texts(css("aside li"))
-    == ["small picks up 7", "medium takes over 6", "large takes over 6", "giant takes over 7"]
+  expect tab.texts(css("aside li")) == [
+    "small Helper, 6% margin: picks up 7",
+    "medium Helper: takes over 6",
+    "large Helper: takes over 6",
+    "giant Helper: takes over 7",
+  ]
   expect tab.count(css("path.laden")) == 4 and tab.count(css("aside rect")) == 0
 
   drag_tool(tab, "Straw", places[3], places[4])
@@ -58,7 +65,32 @@ test "the card charts a crew of fifty, and says so when there are too many" {
 
   drag_tool(tab, "Release", at, at)
   expect tab.is_visible("This trail has 51 ants, which is too many to chart.")
-  expect tab.count(css("aside li")) == 0
+  expect tab.count(css("path.laden")) == 0
+
+  // The ants are listed in groups instead, each with its habit and its margin.
+  groups = tab.texts(css("aside li"))
+  expect groups.all(group => group.contains(" Helper"))
+    and groups.any(group => group.contains("% margin"))
+  expect groups.sum(group => group.cut(':').1?.trim().cut(' ').0.to_int() else 0) == 51
+}
+
+test "the card gives each ant's habit and margin, and its forecast follows what's taught" {
+  set_time_limit(8m)
+  (tab, meadow) = (open_meadow(), player.opening_meadow())
+  on = meadow.colony.trails.find_where(trail => trail.ants[4].fussiness > 0)
+    else panic("no fussy giant")
+  (at, margin) = (meadow.paths[on].spots[30].at, meadow.colony.trails[on].ants[4].fussiness)
+  drag_tool(tab, "Look", at, at)
+  expect tab.texts(css("aside li"))[4].starts_with("giant Helper, {margin}% margin: takes over")
+
+  tab.click("Teach")
+  tab.click("Loner")
+  drag_tool(tab, "Teach", at, at)
+  crew = tab.texts(css("aside li"))
+  expect crew[4].starts_with("giant Loner, {margin}% margin: picks up")
+  expect crew.all(
+    line => line.contains(" Loner") and not line.contains("takes") and not line.contains("refuses")
+  )
 }
 
 test "an ant that refuses seeds for different reasons has each of them given" {

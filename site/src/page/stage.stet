@@ -9,7 +9,7 @@ import ./player
 import ./tools
 
 // In CSS pixels, so that zooming in gives finer work.
-live brush_radius: F32 = if tools.chosen is :pluck | :release { 16 } else { 32 }
+live brush_radius: F32 = if tools.chosen is :pluck | :release | :teach { 16 } else { 32 }
 
 var pointers = gestures.Pointers.new()
 
@@ -84,6 +84,7 @@ fn use_tool(pixel: Vec2) {
     :sow => player.meddle(:sow(brush, tools.packet.crop))
     :pluck => player.meddle(if is_dragging { :pluck_all(brush) } else { :pluck_nearest(brush) })
     :release => player.meddle(:release(Brush.dab(brush.to, brush.radius)))
+    :teach => player.meddle(:teach(:under(brush), tools.habit))
   }
 }
 

@@ -97,7 +97,8 @@ test "an ant can be moved to another trail, one for each tap" {
   drag_tool(tab, "Look", target, target)
   expect tab.texts(css("aside h2")) == ["Sunflower Nest, trail 11"]
   expect tab.texts(css("aside b")) == ["tiny", "medium", "large", "giant"]
-  expect tab.texts(css("aside li"))[0] == "tiny refuses 1 (too heavy), waits for a lighter seed"
+  expect tab.texts(css("aside li"))[0]
+    == "tiny Helper: refuses 1 (too heavy), waits for a lighter seed"
 }
 
 test "two fingers zoom even with a tool in hand, and so do the keys" {
@@ -146,7 +147,7 @@ fn watch_an_ant(tab: BrowserTab) -> Vec2 {
 }
 
 // Used on that ant in this order, each of these changes what the panels say.
-const tools_in_turn: List<Text> = ["Gravel", "Straw", "Sweep", "Sow", "Pluck", "Release"]
+const tools_in_turn: List<Text> = ["Gravel", "Straw", "Sweep", "Sow", "Pluck", "Release", "Teach"]
 
 fn panels(tab: BrowserTab) -> (List<Text>, Int, Int) {
   (gravel, straw) = (tab.count(css(".ground-gravel")), tab.count(css(".ground-straw")))

@@ -34,6 +34,6 @@ button {
 button :global(svg) { width: 1.25rem; height: 1.25rem; }
 button[aria-pressed="true"] { background: var(--gold); color: #2a1c05; }
 
-@media (max-width: 480px) {
-  button { min-width: 3.05rem; font-size: 0.7rem; }
+@media (max-width: 720px) {
+  button { min-width: min(2.9rem, 10vw); padding-inline: 0.15rem; font-size: 0.7rem; }
 }

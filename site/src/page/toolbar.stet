@@ -1,5 +1,6 @@
 // The bar of tools at the bottom of the window.
 import icons { Icon }
+import ../rules/ant { Habit }
 import ./commands
 import ./player
 import ./tools { Packet, Tool }
@@ -10,6 +11,7 @@ pub view Toolbar() {
   <footer>
     <p class="hint" role="status">{tools.hint}</p>
     if tools.chosen == :sow { <Packets/> }
+    if tools.chosen == :teach { <Habits/> }
     if tools.chosen is :pluck | :release and @ants_in_jar > 0 { <Jar/> }
     <div class="panel bar">
       <div role="group" aria-label="Tools">
@@ -60,6 +62,16 @@ view Packets() {
         on.click={tools.choose_packet(packet)}
       >
         {packet.label}
+      </button>
+    }
+  </div>
+}
+
+view Habits() {
+  <div class="panel bar choices" role="group" aria-label="Habits">
+    for habit in Habit.all {
+      <button class="ghost" aria-pressed={habit == tools.habit} on.click={tools.choose_habit(habit)}>
+        {tools.name_of(habit)}
       </button>
     }
   </div>
