@@ -5,6 +5,7 @@ import ../rules/colony { Colony, has_same_ants, has_same_counts, has_same_habits
 import ../rules/pace { Ground, Seed, ticks_per_second }
 import ../rules/trail { Trail }
 import ./brush { Brush }
+import ./comparison { Comparison, can_compare }
 import ./crop { Crop }
 import ./finding
 import ./husk { Delivery, Husk }
@@ -17,6 +18,7 @@ pub data Plot { crop: Crop, sown: F32 }
 
 // `paths`, `plots` and `relays` have an item for each of the colony's trails, in the same order.
 // `groundworks` counts the changes to the ground, and `watched` is the trail that the viewer chose.
+// A `comparison` is always of that trail.
 pub type Meadow {
   pub readonly paths: List<Path>,
   pub readonly plots: List<Plot>,
@@ -26,6 +28,7 @@ pub type Meadow {
   pub readonly deliveries: List<Delivery> = [],
   pub readonly groundworks: Size = 0,
   pub readonly watched: Size? = none,
+  pub readonly comparison: Comparison? = none,
   pub ladybird: Ladybird? = none,
   relays: List<Relay>,
   dice: random.Rng,
@@ -141,6 +144,7 @@ pub type Meddling =
   | stamp
   | watch(Brush)
   | stop_watching
+  | compare
 
 pub fn Meadow.meddle(edit self, meddling: Meddling) {
   claim meddling is :teach(_, _) or has_same_habits(old @colony, @colony)
@@ -154,14 +158,28 @@ pub fn Meadow.meddle(edit self, meddling: Meddling) {
     :teach(pupils, habit) => @teach(pupils, habit)
     :send_home => @send_home()
     :stamp => @stamp()
-    :watch(brush) => @watched = finding.nearest_place(brush, @paths)?.on
-    :stop_watching => @watched = none
+    :watch(brush) => @watch(finding.nearest_place(brush, @paths)?.on)
+    :stop_watching => @watch(none)
+    :compare => @compare()
   }
 }
 
+fn Meadow.watch(edit self, chosen: Size?) {
+  if chosen != @watched { (@watched, @comparison) = (chosen, none) }
+}
+
+// Each tool calls this for each trail whose ground, crop, ants or habits it has really changed.
+fn Meadow.note_change(edit self, on: Size) {
+  if @watched == on { @comparison = none }
+}
+
 fn Meadow.cover(edit self, brush: Brush, ground: Ground) {
-  for on, path in @paths {
-    for stretch in brush.stretches_of(path) { @colony.cover(on, stretch, ground) }
+  for on in 0..@paths.size {
+    for stretch in brush.stretches_of(@paths[on]) {
+      if @colony.trails[on].ground[stretch] == ground { continue }
+      @colony.cover(on, stretch, ground)
+      @note_change(on)
+    }
   }
 
   @groundworks += 1
@@ -174,6 +192,7 @@ fn Meadow.sow(edit self, brush: Brush, crop: Crop) {
     if @plots[on].crop == crop or not brush.reaches(@paths[on]) { continue }
     @plots[on] = Plot { crop, sown: @seconds() }
     @ripen(on)
+    @note_change(on)
   }
 }
 
@@ -181,12 +200,14 @@ fn Meadow.sow(edit self, brush: Brush, crop: Crop) {
 fn Meadow.pluck(edit self, from: Size, index: Size) {
   @colony.pluck(from, index)
   @relays[from].change_crew()
+  @note_change(from)
 }
 
 fn Meadow.set_down(edit self, onto: Size, at: Int) {
   if @colony.jar.is_empty() { return }
   @colony.release(onto, at)
   @relays[onto].change_crew()
+  @note_change(onto)
 }
 
 fn Meadow.pluck_nearest(edit self, brush: Brush) {
@@ -220,6 +241,7 @@ fn Meadow.teach_crew(edit self, on: Size, habit: Habit) {
   if @colony.trails[on].ants.all(worker => worker.habit == habit) { return }
   @colony.teach(on, habit)
   @relays[on].change_crew()
+  @note_change(on)
 }
 
 // Each ant comes out of the nest again, on the trail that it was taken from.
@@ -235,4 +257,21 @@ fn Meadow.stamp(edit self) {
       @set_down(on, @dice.below(@colony.trails[on].length))
     }
   }
+}
+
+// ## Comparing habits
+
+fn Meadow.compare(edit self) {
+  claim identical(self, Meadow { ..old self, comparison: @comparison })
+
+  on = @watched else return
+  trail = @colony.trails[on]
+  if can_compare(trail.ants.size) { @comparison = Comparison(trail, @plots[on].crop, on, @tick) }
+}
+
+// Call this once a frame. It isn't part of `step`, since it goes on while time stands still.
+pub fn Meadow.go_on_comparing(edit self) {
+  claim identical(self, Meadow { ..old self, comparison: @comparison })
+
+  if edit @comparison is some(started) { started.work() }
 }
