@@ -33,7 +33,12 @@ pub data Outlook {
 pub fn forecast(take trail: Trail, crop: Crop, on: Size, now: Int) -> List<Outlook> {
   proved require trail.ants.size <= largest_crew
 
-  var outlooks = trail.ants.map(worker => Outlook { caste: worker.caste, habit: worker.habit, margin: worker.fussiness })
+  var outlooks = trail.ants.map(worker => Outlook {
+    caste: worker.caste,
+    habit: worker.habit,
+    margin: worker.fussiness,
+  })
+
   for ahead in 1..=forecast_seconds * ticks_per_second {
     was_empty = trail.ants.map(worker => worker.load is none)
     trail.ripe = crop.ripe_at(on, now + ahead)

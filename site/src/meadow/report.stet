@@ -3,6 +3,7 @@ import shading { Vec2 }
 import ../rules/ant { Ant, Habit }
 import ../rules/colony { Ledger }
 import ../rules/pace { Caste, Ground }
+import ./comparison { Progress }
 import ./forecast { Outlook, forecast, largest_crew }
 import ./map
 import ./meadow { Meadow }
@@ -22,6 +23,7 @@ pub data Group { caste: Caste, habit: Habit, margin: Int, count: Size }
 // `number` counts from 1 within its nest, and `at` is the middle of the trail. The `groups` and
 // `outlooks` are in order of size, and there are no outlooks if the crew is too large to forecast.
 pub data TrailReport {
+  on: Size,
   nest_name: Text,
   number: Int,
   at: Vec2,
@@ -30,6 +32,7 @@ pub data TrailReport {
   crew_size: Size,
   groups: List<Group>,
   outlooks: List<Outlook>?,
+  comparison: Progress?,
 }
 
 pub fn Report.of(meadow: Meadow) -> Report {
@@ -46,6 +49,7 @@ pub fn Report.of(meadow: Meadow) -> Report {
 fn TrailReport.of(meadow: Meadow, on: Size) -> TrailReport {
   (trail, path) = (meadow.colony.trails[on], meadow.paths[on])
   TrailReport {
+    on,
     nest_name: map.clearings[path.nest].name,
     number: meadow.paths[..=on].count(other => other.nest == path.nest),
     at: path.spot_at(trail.length / 2).at,
@@ -54,6 +58,7 @@ fn TrailReport.of(meadow: Meadow, on: Size) -> TrailReport {
     crew_size: trail.ants.size,
     groups: groups_of(trail.ants),
     outlooks: outlooks_on(meadow, on),
+    comparison: meadow.comparison?.progress(),
   }
 }
 

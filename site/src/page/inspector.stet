@@ -1,11 +1,13 @@
 // The card that shows one trail's relay: how it's doing, and what each of its ants will decide.
 import icons { Icon }
+import ../meadow/comparison { can_compare }
 import ../meadow/forecast { Outlook, forecast_seconds }
 import ../meadow/relay { Verdict }
 import ../meadow/report { Group, TrailReport }
 import ../rules/ant { Answer, Habit }
 import ../rules/pace { Ground }
 import ./chart { Chart }
+import ./lessons { Compare }
 import ./player
 import ./swatch { Swatch }
 import ./tools
@@ -55,6 +57,7 @@ pub view Inspector(trail: TrailReport) {
       </button>
     </div>
     <p class="verdict">{describe(trail.verdict)}</p>
+    if can_compare(trail.crew_size) { <Compare on={trail.on} progress={trail.comparison}/> }
     if trail.outlooks is some(outlooks) {
       <Forecast outlooks={outlooks} ground={trail.ground}/>
     } else {

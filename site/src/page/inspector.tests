@@ -40,7 +40,7 @@ test "a tapped trail is lit up and described, and the card follows what's done t
   expect tab.has_text(css("aside ul"), "(it would be slower)")
 
   drag_tool(tab, "Pluck", path.spots[0].at, path.plant().at)
-  expect tab.is_visible("This trail has no ants.")
+  expect tab.is_visible("This trail has no ants.") and not tab.is_visible("Compare habits")
   expect tab.texts(css(".verdict")) == ["No relay: no seed has changed hands lately."]
 
   tab.click("Close")
@@ -62,10 +62,11 @@ test "the card charts a crew of fifty, and says so when there are too many" {
 
   wait(34ms)
   expect tab.count(css("aside li")) == 50 and tab.count(css("path.laden")) == 50
+  expect tab.is_visible("Compare habits")
 
   drag_tool(tab, "Release", at, at)
   expect tab.is_visible("This trail has 51 ants, which is too many to chart.")
-  expect tab.count(css("path.laden")) == 0
+  expect tab.count(css("path.laden")) == 0 and not tab.is_visible("Compare habits")
 
   // The ants are listed in groups instead, each with its habit and its margin.
   groups = tab.texts(css("aside li"))

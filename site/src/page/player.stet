@@ -84,6 +84,7 @@ task play {
       ticks_due -= 1.0
     }
 
+    meadow.go_on_comparing()
     if has_changed or now >= next_report {
       @report = Report.of(meadow)
       next_report = now + report_gap_ms

@@ -70,7 +70,11 @@ view Packets() {
 view Habits() {
   <div class="panel bar choices" role="group" aria-label="Habits">
     for habit in Habit.all {
-      <button class="ghost" aria-pressed={habit == tools.habit} on.click={tools.choose_habit(habit)}>
+      <button
+        class="ghost"
+        aria-pressed={habit == tools.habit}
+        on.click={tools.choose_habit(habit)}
+      >
         {tools.name_of(habit)}
       </button>
     }

@@ -11,7 +11,7 @@ pub table Tool | label: Str | icon: icons.Drawing     | hint: Str {
   sow          | "Sow"      | icons.sprout            | "Drag across trails to change their seeds."
   pluck        | "Pluck"    | icons.pipette           | "Tap an ant to put it in the jar, or drag to take many."
   release      | "Release"  | icons.arrow_down_to_dot | "Tap or drag to set the jar's ants down on any trail."
-  teach | "Teach" | icons.graduation_cap | "Tap or drag to teach each trail's crew."
+  teach        | "Teach"    | icons.graduation_cap    | "Tap or drag to teach each trail's crew."
 }
 
 pub table Packet | label: Str  | crop: Crop        | hint: Str {
@@ -23,14 +23,14 @@ pub table Packet | label: Str  | crop: Crop        | hint: Str {
 }
 
 pub table name_of(habit: Habit) -> Str {
-  :loner => "Loner"
-  :helper => "Helper"
+  :loner   => "Loner"
+  :helper  => "Helper"
   :planner => "Planner"
 }
 
 table hint_for(habit: Habit) -> Str {
-  :loner => "Loners neither take nor give a seed."
-  :helper => "Helpers take a seed if they're as fast where they meet."
+  :loner   => "Loners neither take nor give a seed."
+  :helper  => "Helpers take a seed if they're as fast where they meet."
   :planner => "Planners also have to be as fast over the way home."
 }
 

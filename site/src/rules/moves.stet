@@ -1,5 +1,6 @@
-// What it means to make an ant drop its seed, to pluck it, to set it down and to teach it, judged from the trail
-// before and after. None of this runs. It's what those methods of `Trail` and `Colony` claim.
+// What it means to make an ant drop its seed, to pluck it, to set it down and to teach it, judged
+// from the trail before and after. None of this runs. It's what those methods of `Trail` and
+// `Colony` claim.
 import ./ant { Ant, Habit, is_same_ant }
 import ./tick { is_same_course }
 import ./trail { Fallen, Trail }

@@ -1,0 +1,55 @@
+// The parts of a card that say something of each habit, and offer to teach it.
+import ../meadow/comparison { Progress, Score, compared_minutes }
+import ../meadow/meadow { Pupils }
+import ../rules/ant { Habit }
+import ./player
+import ./tools
+
+table signed(percent: Int) -> Text {
+  1..  => "+{percent}%"
+  else => "{percent}%"
+}
+
+pub view Compare(on: Size, progress: Progress?) {
+  // A lesson takes the results away, and the focus then stays here.
+  <section aria-label="Comparison" tabindex="-1">
+    <button class="small" on.click={player.meddle(:compare)}>"Compare habits"</button>
+    match progress {
+      none => {}
+      some(:working(percent)) => <progress
+        aria-label="Comparing"
+        max="100"
+        value={percent}
+      ></progress>
+      some(:done(scores)) => <Scores on={on} scores={scores}/>
+    }
+  </section>
+}
+
+view Scores(on: Size, scores: [Score]) {
+  <p role="status">
+    "Seeds in the next {compared_minutes} minutes, had the crew learned it when you asked"
+  </p>
+  <div class="tiles">
+    for score in scores key score.habit {
+      <Tile habit={score.habit} pupils={:trail(on)} is_best={score.is_best}>
+        {score.seeds.with_commas()}
+        if score.gain is some(gain) { <small>" ({signed(gain)})"</small> }
+      </Tile>
+    }
+  </div>
+}
+
+view Tile(habit: Habit, pupils: Pupils, is_best: Bool = false, children: view()) {
+  name = tools.name_of(habit)
+
+  <div class="tile" class.best={is_best} role="group" aria-label={name}>
+    <span class="name">
+      {name} if is_best { <mark>" best"</mark> }
+    </span>
+    <strong>children()</strong>
+    <button class="small" aria-label="Teach {name}" on.click={player.meddle(:teach(pupils, habit))}>
+      "Teach"
+    </button>
+  </div>
+}

@@ -1,0 +1,62 @@
+import test_tabs { BrowserTab, becomes_true, css, wait }
+import ../looking { drag_tool, open_meadow }
+import ../meadow/map
+import ../meadow/meadow { Meadow }
+
+with test_tabs
+
+test signed {
+  26 => "+26%"
+  0  => "0%"
+  -4 => "-4%"
+}
+
+pub fn compare(tab: BrowserTab) {
+  tab.click("Compare habits")
+  wait(34ms)
+  expect becomes_true(5s, () => tab.count(css(".tile")) == 3)
+}
+
+fn delivered_as(habit: Habit, take meadow: Meadow, on: Size) -> Int {
+  meadow.ladybird = none
+  meadow.meddle(:teach(:trail(on), habit))
+  before = meadow.colony.trails[on].delivered.sum()
+  meadow.run_for(300)
+  meadow.colony.trails[on].delivered.sum() - before
+}
+
+test "the card shows what each habit would bring, marks the best, and teaches the one that's chosen" {
+  set_time_limit(8m)
+  (tab, meadow) = (open_meadow(), player.opening_meadow())
+  at = meadow.paths[170].spots[30].at
+  drag_tool(tab, "Look", at, at)
+  compare(tab)
+  expect Habit.all.map(habit => delivered_as(habit, meadow, 170)) == [90, 96, 96]
+  expect tab.texts(css(".tile strong")) == ["90", "96 (+7%)", "96 (+7%)"]
+  expect tab.texts(css(".tile .name")) == ["Loner", "Helper best", "Planner best"]
+
+  tab.click("Teach Helper")
+  wait(34ms)
+  expect tab.count(css(".tile")) == 3 and tab.has_text(css(".verdict"), "Settled:")
+
+  tab.click("Teach Planner")
+  wait(34ms)
+  expect tab.count(css(".tile")) == 0 and tab.has_text(css(".verdict"), "Not settled:")
+  expect tab.texts(css("aside li")).count(line => line.contains(" Planner")) == 4
+}
+
+test "the ants go on working during a comparison, and choosing another trail ends it" {
+  set_time_limit(8m)
+  (tab, paths) = (open_meadow(), map.all_paths())
+  drag_tool(tab, "Look", paths[3].spots[30].at, paths[3].spots[30].at)
+  before = tab.texts(css("header dd"))
+  tab.click("Pause")
+  tab.click("Compare habits")
+  wait(300ms)
+  expect tab.count(css("progress")) == 1 and tab.texts(css("header dd")) != before
+
+  drag_tool(tab, "Look", paths[5].spots[30].at, paths[5].spots[30].at)
+  expect tab.count(css("progress")) == 0
+  wait(1s)
+  expect tab.count(css(".tile")) == 0 and tab.is_visible("Compare habits")
+}
