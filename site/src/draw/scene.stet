@@ -45,7 +45,7 @@ pub fn Scene.draw(edit self, canvas: HTMLCanvasElement, meadow: Meadow, camera: 
     pass.camera = shown
     soil.draw(edit pass, @painted_soil, look)
     rubble.draw(edit pass, @rough, look)
-    if meadow.watched is some(on) { soil.highlight(edit pass, meadow.paths[on]) }
+    if meadow.watched is some(:trail(on)) { soil.highlight(edit pass, meadow.paths[on]) }
     husks.draw(edit pass, meadow.husks, look)
     traffic.draw(edit pass, meadow, look)
     grass.draw(edit pass, @blades, look)

@@ -180,6 +180,7 @@ test "results, finished or not, go just when another trail is chosen or this one
   ]
   changes: List<Meddling> = [
     :watch(next_door),
+    :watch_nest(0),
     :stop_watching,
     :cover(here, :gravel),
     :sow(here, :mixed),

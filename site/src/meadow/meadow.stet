@@ -9,6 +9,7 @@ import ./comparison { Comparison, can_compare }
 import ./crop { Crop }
 import ./finding
 import ./husk { Delivery, Husk }
+import ./intake { Intake }
 import ./ladybird { Ladybird }
 import ./map { Path }
 import ./relay { Relay, Verdict }
@@ -16,18 +17,22 @@ import ./relay { Relay, Verdict }
 // What grows at the end of a trail, and the time when it was sown.
 pub data Plot { crop: Crop, sown: F32 }
 
-// `paths`, `plots` and `relays` have an item for each of the colony's trails, in the same order.
-// `groundworks` counts the changes to the ground, and `watched` is the trail that the viewer chose.
-// A `comparison` is always of that trail.
+// What the viewer has chosen to see the card of.
+pub type Subject = trail(Size) | nest(Size)
+
+// `paths`, `plots` and `relays` have an item for each of the colony's trails, in the same order,
+// and `intakes` has one for each nest. `groundworks` counts the changes to the ground. A
+// `comparison` is always of the trail that's `watched`.
 pub type Meadow {
   pub readonly paths: List<Path>,
   pub readonly plots: List<Plot>,
+  pub readonly intakes: List<Intake> = List.filled(map.clearings.size, Intake()),
   pub readonly colony: Colony,
   pub readonly tick: Size = 0,
   pub readonly husks: List<Husk> = [],
   pub readonly deliveries: List<Delivery> = [],
   pub readonly groundworks: Size = 0,
-  pub readonly watched: Size? = none,
+  pub readonly watched: Subject? = none,
   pub readonly comparison: Comparison? = none,
   pub ladybird: Ladybird? = none,
   relays: List<Relay>,
@@ -83,7 +88,10 @@ pub fn Meadow.step(edit self) {
   }
 
   @move_ladybird()
-  if is_new_second { @tidy() }
+  if is_new_second {
+    @tidy()
+    @count_intakes()
+  }
 }
 
 fn Meadow.step_trail(edit self, on: Size) {
@@ -122,6 +130,12 @@ fn Meadow.tidy(edit self) {
   @deliveries.retain(delivery => now - delivery.time < husk.rolling_seconds)
 }
 
+fn Meadow.count_intakes(edit self) {
+  var totals = List.filled(@intakes.size, 0)
+  for on, path in @paths { totals[path.nest] += @colony.trails[on].delivered.sum() }
+  for nest, edit each in @intakes { each.start_second(totals[nest]) }
+}
+
 fn Meadow.ripen(edit self, on: Size) { @colony.ripen(on, @plots[on].crop.ripe_at(on, @tick)) }
 
 pub fn Meadow.run_for(edit self, seconds: Int) {
@@ -143,6 +157,7 @@ pub type Meddling =
   | send_home
   | stamp
   | watch(Brush)
+  | watch_nest(Size)
   | stop_watching
   | compare
 
@@ -158,19 +173,22 @@ pub fn Meadow.meddle(edit self, meddling: Meddling) {
     :teach(pupils, habit) => @teach(pupils, habit)
     :send_home => @send_home()
     :stamp => @stamp()
-    :watch(brush) => @watch(finding.nearest_place(brush, @paths)?.on)
+    :watch(brush) =>
+      @watch(finding.nearest_place(brush, @paths).map(place => Subject.trail(place.on)))
+    :watch_nest(nest) => @watch(Subject.nest(nest))
     :stop_watching => @watch(none)
     :compare => @compare()
   }
 }
 
-fn Meadow.watch(edit self, chosen: Size?) {
+fn Meadow.watch(edit self, chosen: Subject?) {
   if chosen != @watched { (@watched, @comparison) = (chosen, none) }
 }
 
 // Each tool calls this for each trail whose ground, crop, ants or habits it has really changed.
 fn Meadow.note_change(edit self, on: Size) {
-  if @watched == on { @comparison = none }
+  @intakes[@paths[on].nest].mark()
+  if @watched == Subject.trail(on) { @comparison = none }
 }
 
 fn Meadow.cover(edit self, brush: Brush, ground: Ground) {
@@ -264,7 +282,7 @@ fn Meadow.stamp(edit self) {
 fn Meadow.compare(edit self) {
   claim identical(self, Meadow { ..old self, comparison: @comparison })
 
-  on = @watched else return
+  some(:trail(on)) = @watched else return
   trail = @colony.trails[on]
   if can_compare(trail.ants.size) { @comparison = Comparison(trail, @plots[on].crop, on, @tick) }
 }

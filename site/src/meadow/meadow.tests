@@ -1,6 +1,7 @@
 import shading { Vec2, vec2 }
 import ../rules/pace { Caste }
 import ./pose { Pose }
+import ./report { Report }
 
 // The share of a clearing's radius that nine in ten of one caste's husks lie within.
 fn husk_spread(meadow: Meadow, nest: Int, taker: Caste) -> F32 {
@@ -394,9 +395,9 @@ test "teaching starts a relay's judgment afresh only where a habit really change
   expect meadow.verdict(3) == :settled
 }
 
-// Plucks the giant from the fourth trail of the Great Nest, teaches that trail Loner, sends the
-// giant home and stamps.
-pub fn mix_a_crew(edit meadow: Meadow) {
+test "a giant that was in the jar during a lesson comes home to a mixed crew, as the cards say" {
+  var meadow = Meadow(1)
+  meadow.run_for(120)
   meadow.pluck(3, 4)
   before = copy meadow.colony.trails[3]
   meadow.meddle(:teach(:trail(3), :loner))
@@ -404,16 +405,17 @@ pub fn mix_a_crew(edit meadow: Meadow) {
   expect places(after) == places(before) and after.fallen == before.fallen
   expect after.ants.map(worker => worker.load) == before.ants.map(worker => worker.load)
 
-  meadow.meddle(:send_home)
-  meadow.meddle(:stamp)
-}
+  for meddling in [Meddling.send_home, :stamp, :watch(Brush.dab(meadow.paths[3].spots[30].at, 1))] {
+    meadow.meddle(meddling)
+  }
 
-test "a giant that was in the jar during a lesson comes home to a mixed crew" {
-  var meadow = Meadow(1)
-  meadow.run_for(120)
-  mix_a_crew(edit meadow)
-  expect meadow.colony.trails[3].ants.map(worker => "{worker.caste.name} {worker.habit.name}")
+  crew = Report.of(meadow).watched?.outlooks else panic("no card")
+  expect crew.map(outlook => "{outlook.caste.name} {outlook.habit.name}")
     == ["tiny loner", "small loner", "medium loner", "large loner", "giant helper"]
+
+  meadow.meddle(:watch_nest(0))
+  Report { watched, watched_nest, .. } = Report.of(meadow)
+  expect watched is none and watched_nest is some(card) and card.headcounts == [4, 416, 0]
 }
 
 test "straw all over the Sunflower Nest breaks its rings up" {

@@ -5,16 +5,28 @@ import ../rules/colony { Ledger }
 import ../rules/pace { Caste, Ground }
 import ./comparison { Progress }
 import ./forecast { Outlook, forecast, largest_crew }
+import ./intake { Reading }
 import ./map
 import ./meadow { Meadow }
 import ./relay { Verdict }
 
+// `last_minute` has the seeds that each nest received.
 pub data Report {
   ledger: Ledger,
   settled: Size,
   trail_count: Size,
   ants_in_jar: Size,
+  last_minute: List<Int>,
   watched: TrailReport?,
+  watched_nest: NestReport?,
+}
+
+// `headcounts` has the number of ants on its trails for each habit.
+pub data NestReport {
+  nest: Size,
+  last_minute: Int,
+  readings: List<Reading>,
+  headcounts: List<Size>,
 }
 
 // The ants of a crew that are alike in every way.
@@ -42,8 +54,25 @@ pub fn Report.of(meadow: Meadow) -> Report {
     settled: verdicts.count(verdict => verdict == :settled),
     trail_count: verdicts.size,
     ants_in_jar: meadow.colony.jar.size,
-    watched: meadow.watched.map(on => TrailReport.of(meadow, on)),
+    last_minute: meadow.intakes.map(intake => intake.last_minute()),
+    watched: if meadow.watched is some(:trail(on)) { TrailReport.of(meadow, on) } else { none },
+    watched_nest: if meadow.watched is some(:nest(nest)) {
+      NestReport.of(meadow, nest)
+    } else {
+      none
+    },
   }
+}
+
+fn NestReport.of(meadow: Meadow, nest: Size) -> NestReport {
+  var headcounts = List.filled(Habit.all.size, Size(0))
+  for on, trail in meadow.colony.trails {
+    if meadow.paths[on].nest != nest { continue }
+    for worker in trail.ants { headcounts[Int(worker.habit)] += 1 }
+  }
+
+  intake = meadow.intakes[nest]
+  NestReport { nest, last_minute: intake.last_minute(), readings: intake.readings(), headcounts }
 }
 
 fn TrailReport.of(meadow: Meadow, on: Size) -> TrailReport {

@@ -51,6 +51,8 @@ type Use =
   | send_home
   | stamp
   | watch
+  | watch_nest
+  | compare
 
 type Session = List<(Use, Stroke)> where it.size <= 10
 
@@ -71,8 +73,11 @@ test "whatever the tools do and wherever, the figures add up and nothing panics"
       :send_home => :send_home
       :stamp => :stamp
       :watch => :watch(stroke.brush())
+      :watch_nest => :watch_nest(Int(stroke.width) % 5)
+      :compare => :compare
     })
 
+    meadow.go_on_comparing()
     for _ in 0..ticks_per_second { meadow.step() }
     Report { ledger, ants_in_jar, .. } = Report.of(meadow)
     expect ledger.harvested == ledger.carried + ledger.on_ground + ledger.delivered

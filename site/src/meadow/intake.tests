@@ -1,0 +1,95 @@
+import shading { vec2 }
+import ./brush { Brush }
+import ./ladybird { Ladybird }
+import ./map
+import ./meadow { Meadow, Meddling }
+
+test "the readings cover five minutes or as much as has passed, and old marks go with them" {
+  var intake = Intake()
+  expect intake.readings() == [Reading { seeds: 0, is_marked: false }]
+
+  // In its nth second, this nest receives n seeds.
+  for now in 1..=500 {
+    intake.start_second(now * (now + 1) / 2)
+    if now is 30 | 200 { intake.mark() }
+
+    var expected = List<Reading>()
+    for second in max(now - 300, 0)..=now {
+      var seeds = 0
+      for earlier in max(second - 59, 1)..=second { seeds += earlier }
+      expected.push(Reading { seeds, is_marked: second is 30 | 200 })
+    }
+
+    expect intake.readings() == expected and intake.last_minute() == expected.last()?.seeds
+  }
+}
+
+fn figures(meadow: Meadow) -> List<Int> { meadow.intakes.map(intake => intake.last_minute()) }
+
+test "at each whole second the nests add up to the last minute's deliveries, and hold until the next" {
+  var meadow = Meadow(1), delivered: List<Int> = [0]
+  meadow.ladybird = Ladybird()
+  for second in 1..=400 {
+    held = figures(meadow)
+    for _ in 0..59 { meadow.step() }
+    expect figures(meadow) == held
+
+    meadow.step()
+    delivered.push(meadow.colony.ledger().delivered)
+    expect figures(meadow).sum() == delivered[second] - delivered[max(second - 60, 0)]
+  }
+}
+
+test "a nest whose ants are all in the jar comes down to 0, and the others go on" {
+  var meadow = Meadow(1)
+  meadow.run_for(70)
+  for _ in 0..30 { meadow.step() }
+  meadow.meddle(:pluck_all(Brush.dab(map.clearings[1].center, 235)))
+  expect meadow.colony.jar.size == 46 * 4
+  meadow.run_for(59)
+  expect figures(meadow)[1] > 0
+  meadow.run_for(2)
+  expect figures(meadow).map(seeds => seeds > 0) == [true, false, true, true, true]
+}
+
+// The nests whose charts get a mark.
+fn marked_by(meddling: Meddling, take meadow: Meadow) -> List<Int> {
+  meadow.meddle(meddling)
+  meadow.run_for(2)
+  [0, 1, 2, 3, 4].filter(nest => {
+    readings = meadow.intakes[nest].readings()
+    readings[readings.size - 3].is_marked
+  })
+}
+
+test "a nest's chart is marked just when the viewer really changes one of its trails" {
+  var meadow = Meadow(1)
+  meadow.ladybird = Ladybird()
+  meadow.run_for(20)
+  expect meadow.intakes.all(intake => not intake.readings().any(reading => reading.is_marked))
+
+  meadow.meddle(:pluck_nearest(Brush.dab(meadow.paths[100].spots[30].at, 40)))
+  meadow.run_for(1)
+  (wheat, grass) = (Brush.dab(meadow.paths[170].spots[20].at, 40), Brush.dab(vec2(0, 700), 30))
+  changes: List<Meddling> = [
+    :cover(wheat, :straw),
+    :sow(wheat, :mixed),
+    :pluck_nearest(wheat),
+    :pluck_all(wheat),
+    :release(wheat),
+    :teach(:under(wheat), :planner),
+  ]
+  for meddling in changes { expect marked_by(meddling, meadow) == [3] }
+  expect marked_by(:send_home, meadow) == [1] and marked_by(:stamp, meadow) == [0, 1, 2, 3, 4]
+
+  harmless: List<Meddling> = [
+    :cover(wheat, :bare),
+    :sow(wheat, :only(:wheat)),
+    :pluck_all(grass),
+    :release(grass),
+    :teach(:under(wheat), :helper),
+    :watch(wheat),
+    :compare,
+  ]
+  for meddling in harmless { expect marked_by(meddling, meadow).is_empty() }
+}
