@@ -1,9 +1,10 @@
 import shading { Vec2, direction, vec2 }
 import test_tabs { css, open_tab, role, wait }
+import ./draw/bars { Area }
 import ./draw/seeds { Grain }
 import ./looking {
   is_millet, is_shown, zoom_in, color_of, drag_tool, has_plant, is_dark, is_green, is_sand,
-  open_meadow, tint_of,
+  open_meadow, tint_of, areas_of, overview, redraw,
 }
 import ./meadow/map
 import ./meadow/pose { Pose }
@@ -109,6 +110,63 @@ test "on a phone, every panel is in the window and clear of the others" {
   for index, panel in panels {
     expect panel.x >= 0.0 and panel.x + panel.width <= 390.0 and panel.y + panel.height <= 800.0
     expect not panels[..index].any(other => other.overlaps(panel))
+  }
+}
+
+test "on a phone, Show all shows all five nests, and no control covers one" {
+  set_time_limit(8m)
+  (tab, camera) = (open_meadow(), overview(size: vec2(390, 800)))
+
+  // The smallest holes are two CSS pixels wide, so it takes a phone's fine screen to show them.
+  tab.resize(390, 800, pixel_ratio: 2.0)
+  wait(34ms)
+  for button in ["Teach", "Zoom in", "Zoom in", "Show all"] { tab.click(button) }
+  redraw(tab)
+  controls = areas_of(tab, "h1, .panel, .hint, .zoom button, footer button")
+  expect controls.all(control => control.from.x >= 0 and control.to.x <= 390)
+  for clearing in map.clearings {
+    expect is_dark(color_of(tab, clearing.center, camera))
+    around = List.filled_by(12, k => clearing.center + direction(F32(k)) * (clearing.radius * 0.6))
+    expect around.count(at => color_of(tab, at, camera).r > 150) >= 8
+
+    half = vec2(1.1, 1.1) * clearing.radius
+    nest = Area {
+      from: camera.to_window(clearing.center - half),
+      to: camera.to_window(clearing.center + half),
+    }
+
+    expect nest.from.x > 0
+      and nest.to.x < 390
+      and not controls.any(control => control.overlaps(nest))
+  }
+
+  // There's grass right to the top and the bottom of the window.
+  for y in [4.0, 796.0] {
+    row = List.filled_by(60, k => tab.color_at(css("canvas"), F64(k) * 6.0 + 9.0, y))
+    expect row.all(is_green) and row.count(color => color.g > 50) > 4
+  }
+}
+
+test "the controls are where the camera and the labels take them to be" {
+  set_time_limit(8m)
+  tab = open_meadow()
+  for (width, height) in [
+    (320, 568), (390, 800), (600, 900), (844, 390), (960, 600), (961, 600), (1120, 700),
+    (1440, 900),
+  ] {
+    tab.resize(width, height)
+    window = vec2(F32(width), F32(height))
+    for (found, expected) in [
+      (areas_of(tab, "h1, header .panel"), bars.masthead(window)),
+      (areas_of(tab, "footer > *"), bars.toolbar(window)),
+      (areas_of(tab, ".zoom button"), bars.zoom_buttons(window)),
+    ] {
+      expect not found.is_empty()
+      for area in found {
+        expect (window, Area { from: area.from.min(expected.from), to: area.to.max(expected.to) })
+          == (window, expected)
+      }
+    }
   }
 }
 

@@ -2,6 +2,7 @@
 import shading { Vec2, round, vec2 }
 import test_tabs { BrowserTab, TestColor, css, open_blank_tab, wait }
 import extra/gestures
+import ./draw/bars { Area }
 import ./draw/camera { Camera }
 import ./rules/pace { Caste, Seed }
 import ./meadow/map { Spot }
@@ -21,10 +22,17 @@ pub fn open_meadow(pixel_ratio: F64 = 1.0, has_touch: Bool = false) -> BrowserTa
   tab
 }
 
-pub fn overview() -> Camera {
+pub fn overview(size: Vec2 = window) -> Camera {
   var camera = Camera()
-  camera.window = window
+  camera.window = size
   camera
+}
+
+pub fn areas_of(tab: BrowserTab, selector: Literal) -> List<Area> {
+  tab.bounding_boxes(css(selector)).map(box => Area {
+    from: vec2(F32(box.x), F32(box.y)),
+    to: vec2(F32(box.x + box.width), F32(box.y + box.height)),
+  })
 }
 
 // Drags a place to the middle of the window and zooms in, and returns the view that should give.

@@ -3,7 +3,7 @@ import gpu
 import graphics { RenderPass }
 import math { tau }
 import shading { Quad, Rgb, Rgba, Vec2, abs, direction, noise, random, sin, smoothstep, srgb, vec2 }
-import ../meadow/map { Path, Spot, meadow_size }
+import ../meadow/map { Path, Spot }
 import ./light { Look }
 
 const tuft_spacing: F32 = 36
@@ -21,8 +21,8 @@ pub fn wind(at: Vec2, time: F32) -> Vec2 {
 }
 
 // Low blades come first, so that the tall ones of every tuft lie over them.
-pub fn all_blades(paths: [Path]) -> List<Blade> {
-  tufts = wild_tufts() + paths.map(path => leaves_under(path.plant()))
+pub fn all_blades(paths: [Path], size: Vec2) -> List<Blade> {
+  tufts = wild_tufts(size) + paths.map(path => leaves_under(path.plant()))
   var blades = List<Blade>()
   for layer in 0..blades_per_tuft {
     for index, tuft in tufts {
@@ -39,14 +39,14 @@ fn leaves_under(end: Spot) -> Tuft {
   Tuft { at: end.at + end.outward * 27, size: 27, color: srgb(0x6fa548) }
 }
 
-fn wild_tufts() -> List<Tuft> {
-  columns = (meadow_size.x / tuft_spacing).to_int_clamped() + 1
-  rows = (meadow_size.y / tuft_spacing).to_int_clamped() + 1
+fn wild_tufts(size: Vec2) -> List<Tuft> {
+  columns = (size.x / tuft_spacing).to_int_clamped() + 1
+  rows = (size.y / tuft_spacing).to_int_clamped() + 1
   var found = List<Tuft>()
   for cell in 0..columns * rows {
     within =
       vec2(F32(cell % columns) + random(cell * 2), F32(cell / columns) + random(cell * 2 + 1))
-    at = within * tuft_spacing - meadow_size / 2
+    at = within * tuft_spacing - size / 2
     from_sand = -map.depth_in_any_clearing(at)
     if from_sand < 20 { continue }
 

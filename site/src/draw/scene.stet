@@ -2,7 +2,7 @@
 import browser
 import gpu
 import graphics as g
-import shading
+import shading { Vec2 }
 import ../meadow/meadow { Meadow }
 import ./camera { Camera }
 import ./grass
@@ -19,14 +19,16 @@ import ./traffic
 pub type Scene {
   painted_soil: g.Texture,
   blades: gpu.Buffer<grass.Blade>,
+  grass_size: Vec2,
   rough: gpu.Buffer<rubble.Piece>,
   groundworks_seen: Size,
 }
 
-pub fn Scene.new(meadow: Meadow) -> Scene {
+pub fn Scene.new(meadow: Meadow, camera: Camera) -> Scene {
   Scene {
     painted_soil: soil.paint(meadow.paths),
-    blades: gpu.Buffer.of(grass.all_blades(meadow.paths)),
+    blades: gpu.Buffer.of(grass.all_blades(meadow.paths, camera.grass_size())),
+    grass_size: camera.grass_size(),
     rough: gpu.Buffer.of(rubble.all_pieces(meadow)),
     groundworks_seen: meadow.groundworks,
   }
@@ -36,6 +38,11 @@ pub fn Scene.draw(edit self, canvas: HTMLCanvasElement, meadow: Meadow, camera: 
   if @groundworks_seen != meadow.groundworks {
     @rough = gpu.Buffer.of(rubble.all_pieces(meadow))
     @groundworks_seen = meadow.groundworks
+  }
+
+  if @grass_size != camera.grass_size() {
+    @grass_size = camera.grass_size()
+    @blades = gpu.Buffer.of(grass.all_blades(meadow.paths, @grass_size))
   }
 
   frame = g.Frame.new(canvas)

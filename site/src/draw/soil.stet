@@ -95,7 +95,10 @@ fn color_at(pixel: g.Fragment, painted: g.Texture, look: Look) -> Rgb {
   (coarse, fine) = (at.rotate(vec2(0.4, 0.3)), at.rotate(vec2(0.9, 1.4)))
   relief = (noise(coarse) - noise(coarse - vec2(0.1, 0.4))) * 0.13 * smoothstep(3, 0.8, look.pixel)
   grains = (noise(fine) - noise(fine + vec2(0.1, -0.45))) * 0.26 * smoothstep(0.8, 0.15, look.pixel)
-  pixel.sample(painted, at / meadow_size + vec2(0.5, 0.5)).rgb() * (1 + relief + grains)
+
+  // A phone sees beyond what's painted, where the undergrowth goes on.
+  uv = (at / meadow_size + vec2(0.5, 0.5)).max(Vec2.zero()).min(vec2(1, 1))
+  pixel.sample(painted, uv).rgb() * (1 + relief + grains)
 }
 
 // ## Nests

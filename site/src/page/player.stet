@@ -91,7 +91,7 @@ task play {
     }
 
     fit_to_window(canvas)
-    if replace(edit @is_gpu_new, false) { scene = Scene(meadow) }
+    if replace(edit @is_gpu_new, false) { scene = Scene(meadow, @camera) }
     if edit scene is some(ready) { ready.draw(canvas, meadow, @camera) }
   }
 }

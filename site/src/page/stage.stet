@@ -3,7 +3,6 @@ import browser
 import shading { Vec2, vec2 }
 import extra/gestures
 import extra/zoomable/buttons
-import ../draw/camera { closest_zoom }
 import ../meadow/brush { Brush }
 import ./player
 import ./tools
@@ -89,7 +88,7 @@ fn use_tool(pixel: Vec2) {
 }
 
 fn zoom_by(scale: F64) {
-  middle = player.camera.window / 2
+  middle = player.camera.focus()
   player.move_camera(gestures.Motion { x: F64(middle.x), y: F64(middle.y), scale })
 }
 
@@ -134,7 +133,7 @@ pub view Stage() {
   if tools.chosen != :look and @hover is some(at) { <Ring kind="pointer" at={at}/> }
   <div class="zoom">
     <buttons.Buttons
-      can_zoom_in={player.camera.zoom < closest_zoom}
+      can_zoom_in={player.camera.zoom < player.camera.closest_zoom()}
       can_zoom_out={player.camera.zoom > 1}
       on.zoom={zoom_by(value)}
     />
