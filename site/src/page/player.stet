@@ -76,12 +76,15 @@ task play {
     last_frame = now
     if @has_gpu != true { continue }
 
-    has_changed = not @pending.is_empty()
+    var has_changed = not @pending.is_empty()
     for meddling in replace(edit @pending, []) { meadow.meddle(meddling) }
     ticks_due += seconds * @speed * ticks_per_second
     while ticks_due >= 1.0 {
       meadow.step()
       ticks_due -= 1.0
+
+      // The nests' labels change at each whole second, even in a hurry.
+      if meadow.tick % ticks_per_second == 0 { has_changed = true }
     }
 
     meadow.go_on_comparing()

@@ -13,7 +13,7 @@ canvas:focus-visible { outline-offset: -3px; }
 }
 
 .aim { display: none; border-style: dashed; }
-canvas:focus-visible + .aim { display: block; }
+canvas:focus-visible ~ .aim { display: block; }
 
 .zoom { position: absolute; right: 0.25rem; bottom: 0.25rem; width: 10rem; }
 

@@ -4,6 +4,7 @@ import shading { Vec2, vec2 }
 import extra/gestures
 import extra/zoomable/buttons
 import ../meadow/brush { Brush }
+import ./labels { Labels }
 import ./player
 import ./tools
 
@@ -129,6 +130,7 @@ pub view Stage() {
     on.contextmenu.prevent={}
     on.wheel.prevent={player.move_camera(gestures.wheel(event, always_zooms: true))}
   ></canvas>
+  if player.report is some(report) { <Labels last_minute={report.last_minute}/> }
   <Ring kind="aim" at={@aim}/>
   if tools.chosen != :look and @hover is some(at) { <Ring kind="pointer" at={at}/> }
   <div class="zoom">

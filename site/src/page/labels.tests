@@ -1,0 +1,58 @@
+import test_tabs { BrowserTab, css, wait }
+import ../looking { areas_of, open_meadow }
+
+with test_tabs
+
+fn figures(tab: BrowserTab, selector: Literal) -> List<Int> {
+  tab.texts(css(selector)).map(text => text.replace(",", "").to_int() else panic("not a number"))
+}
+
+test "each nest's label has its name and its last minute's seeds, which follow Hurry and hold in a pause" {
+  set_time_limit(8m)
+  tab = open_meadow()
+  var meadow = player.opening_meadow()
+  expect tab.texts(css(".nest-label > :first-child"))
+    == ["Great Nest", "Poppy Nest", "Sunflower Nest", "Wheat Nest", "Nest of Equals"]
+
+  // The page opens a minute in, so that's all the seeds so far.
+  firsts = [0, 84, 130, 168, 214, 250]
+  expect figures(tab, ".nest-label b") == List.filled_by(
+    5,
+    nest => meadow.colony.trails[firsts[nest]..firsts[nest + 1]].sum(
+      trail => trail.delivered.sum()
+    ),
+  )
+  expect figures(tab, ".nest-label b").sum() == figures(tab, "header dd:not(:last-child > *)")[3]
+
+  // In a hurry, a second takes 200 ms. These readings are a third of the way into each.
+  tab.click("Hurry")
+  wait(67ms)
+  for _ in 0..8 {
+    wait(200ms)
+    meadow.run_for(1)
+    expect figures(tab, ".nest-label b") == meadow.intakes.map(intake => intake.last_minute())
+  }
+
+  tab.click("Pause")
+  wait(2s)
+  expect figures(tab, ".nest-label b") == meadow.intakes.map(intake => intake.last_minute())
+}
+
+test "a brush works through a label, and so does the wheel" {
+  set_time_limit(8m)
+  tab = open_meadow()
+  label = areas_of(tab, ".nest-label")[3]
+  middle = ((label.from + label.to) / 2).to_f64()
+  nest = looking.overview().to_window(map.clearings[3].center).to_f64()
+  tab.click("Pluck")
+  tab.point_at(css("canvas"), middle.x, middle.y)
+  tab.pointer_down()
+  tab.point_at(css("canvas"), nest.x, nest.y)
+  tab.pointer_up()
+  wait(34ms)
+  expect tab.count(css(".count")) == 1 and tab.count(css("aside")) == 0
+
+  tab.click("Look")
+  tab.scroll_by(css(".nest-label", showing: "Wheat Nest"), 0.0, -200.0)
+  expect tab.is_enabled("Zoom out")
+}
