@@ -1,7 +1,7 @@
 // The page: a canvas that fills the window, with the controls floating over it.
 import widgets/tooltips { Tooltips }
 import ./page/commands
-import ./page/inspector { Inspector }
+import ./page/inspector { Inspector, NestInspector }
 import ./page/masthead { Masthead }
 import ./page/player
 import ./page/stage { Stage }
@@ -12,6 +12,7 @@ view Page() {
     <Stage/>
     <Masthead/>
     if player.report?.watched is some(trail) { <Inspector trail={trail}/> }
+    if player.report?.watched_nest is some(nest) { <NestInspector nest={nest}/> }
     <Toolbar/>
     <Tooltips/>
     if player.has_gpu == false {

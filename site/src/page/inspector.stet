@@ -1,13 +1,17 @@
-// The card that shows one trail's relay: how it's doing, and what each of its ants will decide.
+// The cards. A trail's shows how its relay is doing, and what each of its ants will decide. A
+// nest's shows what all of its trails bring in.
 import icons { Icon }
+import shading { Vec2 }
 import ../meadow/comparison { can_compare }
 import ../meadow/forecast { Outlook, forecast_seconds }
+import ../meadow/map
 import ../meadow/relay { Verdict }
-import ../meadow/report { Group, TrailReport }
+import ../meadow/report { Group, NestReport, TrailReport }
 import ../rules/ant { Answer, Habit }
 import ../rules/pace { Ground }
 import ./chart { Chart }
-import ./lessons { Compare }
+import ./intake_chart { IntakeChart }
+import ./lessons { Compare, Headcounts }
 import ./player
 import ./swatch { Swatch }
 import ./tools
@@ -43,19 +47,35 @@ fn plans_of(outlook: Outlook) -> Text {
   if plans.is_empty() { "walks on" } else { plans.join(", ") }
 }
 
-// The card keeps to the other side of the window from its trail.
-pub view Inspector(trail: TrailReport) {
+// A card keeps to the other side of the window from the place that it's `about`.
+view Card(kind: Str, title: Str, about: Vec2, children: view()) {
   <aside
     class="panel"
-    class.left={player.camera.to_window(trail.at).x > player.camera.window.x / 2}
-    aria-label="Trail"
+    class.left={player.camera.to_window(about).x > player.camera.window.x / 2}
+    aria-label={kind}
   >
     <div class="title">
-      <h2>"{trail.nest_name}, trail {trail.number}"</h2>
+      <h2>{title}</h2>
       <button class="ghost icon small" aria-label="Close" on.click={player.meddle(:stop_watching)}>
         <Icon name={icons.x}/>
       </button>
     </div>
+    children()
+  </aside>
+}
+
+pub view NestInspector(nest: NestReport) {
+  clearing = map.clearings[nest.nest]
+
+  <Card kind="Nest" title={clearing.name} about={clearing.center}>
+    <p class="verdict">"{nest.last_minute.with_noun("seed", "seeds")} in the last minute"</p>
+    <IntakeChart readings={nest.readings}/>
+    <Headcounts nest={nest.nest} headcounts={nest.headcounts}/>
+  </Card>
+}
+
+pub view Inspector(trail: TrailReport) {
+  <Card kind="Trail" title="{trail.nest_name}, trail {trail.number}" about={trail.at}>
     <p class="verdict">{describe(trail.verdict)}</p>
     if can_compare(trail.crew_size) { <Compare on={trail.on} progress={trail.comparison}/> }
     if trail.outlooks is some(outlooks) {
@@ -64,7 +84,7 @@ pub view Inspector(trail: TrailReport) {
       <p>"This trail has {trail.crew_size.with_commas()} ants, which is too many to chart."</p>
       <Groups groups={trail.groups}/>
     }
-  </aside>
+  </Card>
 }
 
 view Forecast(outlooks: [Outlook], ground: [Ground]) {

@@ -40,6 +40,17 @@ view Scores(on: Size, scores: [Score]) {
   </div>
 }
 
+pub view Headcounts(nest: Size, headcounts: [Size]) {
+  <section aria-label="Habits">
+    <p>"Its ants by habit. Teach gives that habit to them all."</p>
+    <div class="tiles">
+      for habit in Habit.all {
+        <Tile habit={habit} pupils={:nest(nest)}>{headcounts[Int(habit)].with_commas()}</Tile>
+      }
+    </div>
+  </section>
+}
+
 view Tile(habit: Habit, pupils: Pupils, is_best: Bool = false, children: view()) {
   name = tools.name_of(habit)
 

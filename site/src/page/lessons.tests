@@ -11,7 +11,7 @@ test signed {
   -4 => "-4%"
 }
 
-pub fn compare(tab: BrowserTab) {
+fn compare(tab: BrowserTab) {
   tab.click("Compare habits")
   wait(34ms)
   expect becomes_true(5s, () => tab.count(css(".tile")) == 3)
@@ -59,4 +59,41 @@ test "the ants go on working during a comparison, and choosing another trail end
   expect tab.count(css("progress")) == 0
   wait(1s)
   expect tab.count(css(".tile")) == 0 and tab.is_visible("Compare habits")
+}
+
+test "a nest's card takes the trail's place, charts its seeds, marks real changes and teaches all" {
+  set_time_limit(8m)
+  tab = open_meadow()
+  at = map.all_paths()[170].spots[30].at
+  drag_tool(tab, "Look", at, at)
+  tab.click("Compare habits")
+  tab.click(css(".nest-label", showing: "Great Nest"))
+  wait(34ms)
+  expect tab.texts(css("aside h2")) == ["Great Nest"]
+  expect tab.texts(css(".verdict")) == ["1,050 seeds in the last minute"]
+  expect tab.texts(css("aside text")) == ["1,100 seeds a minute", "1:00 ago", "now"]
+  expect tab.attribute(css("path.seeds"), "d") is some(line)
+    and line.starts_with("M0.0 100.0L")
+    and line.ends_with("L280.0 4.5")
+  expect tab.texts(css(".tile .name")) == ["Loner", "Helper", "Planner"]
+  expect tab.texts(css(".tile strong")) == ["0", "420", "0"]
+
+  tab.click("Teach Helper")
+  wait(34ms)
+  expect tab.count(css("path.change")) == 0
+
+  tab.click("Teach Planner")
+  wait(34ms)
+  expect tab.attribute(css("path.change"), "d") == "M280.0 0V100"
+  expect tab.texts(css(".tile strong")) == ["0", "0", "420"]
+
+  tab.press_in(css(".nest-label", showing: "Poppy Nest"), "enter")
+  wait(34ms)
+  expect tab.texts(css("aside h2")) == ["Poppy Nest"] and tab.count(css("path.change")) == 0
+  expect tab.texts(css(".tile strong")) == ["0", "184", "0"]
+
+  beside_card = map.all_paths()[84].spots[30].at
+  drag_tool(tab, "Look", beside_card, beside_card)
+  expect tab.texts(css("aside h2")) == ["Poppy Nest, trail 1"]
+  expect tab.count(css(".tile, progress")) == 0
 }
