@@ -1,14 +1,17 @@
 import shading { Vec2, direction, vec2 }
-import test_tabs { css, open_tab, role, wait }
+import test_tabs { TestColor, css, open_tab, role, wait }
 import ./draw/bars { Area }
 import ./draw/seeds { Grain }
 import ./looking {
   is_millet, is_shown, zoom_in, color_of, drag_tool, has_plant, is_dark, is_green, is_sand,
   open_meadow, tint_of, areas_of, overview, redraw,
 }
+import ./meadow/brush { Brush }
 import ./meadow/map
 import ./meadow/pose { Pose }
 import ./page/player { opening_meadow }
+import ./page/tools
+import ./rules/ant { Ant, Habit }
 import ./rules/pace { Caste }
 
 with test_tabs
@@ -84,6 +87,48 @@ test "close up, ants have their colors and their seeds, and delivered seeds are 
   for delivery in meadow.deliveries.filter(each => each.nest == 0).reversed()[20..30] {
     at = Grain.rolling(delivery, meadow.seconds()).at
     expect at.length() < 45 and is_millet(color_of(tab, at, camera))
+  }
+}
+
+fn is_white(color: TestColor) -> Bool { color.b > 190 }
+
+test "close up, each habit has its own mark, and an ant's color still gives its size" {
+  set_time_limit(8m)
+  tab = open_meadow(pixel_ratio: 2.0)
+  var meadow = opening_meadow()
+  camera = zoom_in(tab, vec2(150, 0))
+  for (habit, y) in [(Habit.loner, F32(-45)), (Habit.planner, F32(45))] {
+    (from, to) = (vec2(100, y), vec2(100, y * 2))
+    tab.click("Teach")
+    tab.click(tools.name_of(habit))
+    drag_tool(tab, "Teach", from, to, camera: camera)
+    meadow.meddle(:teach(:under(Brush { from, to, radius: 8 }), habit))
+  }
+
+  redraw(tab)
+  var crowd = List<(Ant, Pose)>()
+  for on, trail in meadow.colony.trails[..84] {
+    for index, worker in trail.ants {
+      crowd.push((worker, Pose.of(trail, meadow.paths[on], index)))
+    }
+  }
+
+  // An ant that's close to another may be under it, or under its seed.
+  in_plain_view = crowd.filter(
+    ((worker, pose)) => worker.caste is :large | :giant
+      and is_shown(pose.at, camera)
+      and crowd.count(((_, other)) => (other.at - pose.at).length() < 14) == 1
+  )
+  for habit in Habit.all {
+    expect in_plain_view.count(((worker, _)) => worker.habit == habit) >= 3
+  }
+
+  for (worker, pose) in in_plain_view {
+    [abdomen, back, head] = [F32(-0.63), 0.13, 0.68].map(
+      ahead => color_of(tab, pose.at + pose.forward * (pose.reach * ahead), camera)
+    ) else panic("three places")
+    expect (is_white(back), is_white(head)) == (worker.habit == :loner, worker.habit == :planner)
+    expect tint_of(abdomen) == worker.caste
   }
 }
 

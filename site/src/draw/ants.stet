@@ -5,9 +5,10 @@ import shading {
   Quad, Rgb, Rgba, Vec2, abs, cos, rgb, saturate, sign, sin, smoothstep, vec2, white,
 }
 import ../meadow/pose { Pose }
+import ../rules/ant { Habit }
 import ./light { Look, distance_to_line }
 
-pub data Figure { pose: Pose, color: Rgb }
+pub data Figure { pose: Pose, color: Rgb, habit: Habit }
 
 const chitin = rgb(0.03, 0.011, 0.008)
 
@@ -47,7 +48,18 @@ fn Figure.color_at(self, at: Vec2, look: Look) -> Rgba {
   color = @add_part(color, here - vec2(0.13, 0), vec2(0.27, 0.145), dark, close_up)
   color = @add_part(color, here - vec2(0.58, 0), head, dark, close_up)
   stripes = 0.36 + 0.14 * smoothstep(-0.9, -0.3, cos(here.x * 30 + here.y * here.y * 26))
-  @add_part(color, here - vec2(-0.63, 0), vec2(0.39, 0.28), @color * stripes, close_up)
+  color = @add_part(color, here - vec2(-0.63, 0), vec2(0.39, 0.28), @color * stripes, close_up)
+  light.over(color, white, close_up.coverage(distance_to_mark(here, @habit)))
+}
+
+// A habit is a dab of white paint, which leaves the abdomen's color clear. A Loner has a dot on its
+// back, and a Planner has an arrowhead on its head.
+fn distance_to_mark(at: Vec2, habit: Habit) -> F32 {
+  match habit {
+    :helper => 100
+    :loner => (at - vec2(0.13, 0)).length() - 0.14
+    :planner => distance_to_line(vec2(at.x, abs(at.y)), vec2(0.68, 0), vec2(0.46, 0.17)) - 0.06
+  }
 }
 
 // Lays a glossy oval over what's there.

@@ -41,16 +41,16 @@ pub fn center_in(window: Vec2) -> Vec2 {
 pub fn figures(captives: [Captive], center: Vec2, time: F32) -> List<Figure> {
   var shown = List<Figure>()
   for index in max(captives.size - most_shown, 0)..captives.size {
-    caste = captives[index].worker.caste
+    worker = captives[index].worker
     at = wander(index, time)
     pose = Pose {
       at: center + at,
       forward: (wander(index, time + 0.1) - at).normalize_or_zero(),
-      reach: millimeters(caste.reach) * magnification,
+      reach: millimeters(worker.caste.reach) * magnification,
       gait: time * 22 + F32(index),
     }
 
-    shown.push(Figure { pose, color: palette.caste_color(caste) })
+    shown.push(Figure { pose, color: palette.caste_color(worker.caste), habit: worker.habit })
   }
 
   shown

@@ -37,7 +37,7 @@ fn Traffic.add_loose_seeds(edit self, trail: Trail, path: Path) {
 fn Traffic.add_ants(edit self, trail: Trail, path: Path) {
   for index, worker in trail.ants {
     pose = Pose.of(trail, path, index)
-    @figures.push(Figure { pose, color: palette.caste_color(worker.caste) })
+    @figures.push(Figure { pose, color: palette.caste_color(worker.caste), habit: worker.habit })
     seed = worker.load else continue
     crosswise = pose.forward.perpendicular()
     @grains.push(Grain { seed, at: pose.jaws() + pose.forward, lengthwise: crosswise, height: 1.6 })
