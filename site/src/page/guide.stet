@@ -23,6 +23,19 @@ pub view Guide(on.close) {
         "that order the handovers close in on fixed places, and the husks form sharp rings. The "
         "ants of the top right nest are all one size, so they have no such order, and no rings."
       </p>
+      <h3>"Habits"</h3>
+      <p>
+        "All ants start as " <b>"Helpers"</b> ", which judge only the ground where the two stand. A "
+        <b>"Loner"</b> " neither takes a nestmate's seed nor hands over its own. A " <b>"Planner"</b>
+        " accepts only where a Helper would, and only if it needs no longer than the carrier to get "
+        "the seed all the way home. Close up, a Loner has a white dot on its back, and a Planner has "
+        "a white arrowhead on its head."
+      </p>
+      <p>
+        "Teach gives a habit to the crew of each trail that you brush, and an ant keeps it wherever it "
+        "goes. To see which habit pays, tap a trail with Look and choose Compare habits. Each nest's "
+        "label has the seeds that it received in the last minute, and opens a chart of them."
+      </p>
       <details>
         <summary>"Keys"</summary>
         <shortcuts.Sheet commands={commands.all}/>

@@ -26,12 +26,14 @@ test "the figures are the colony's own, and plucking moves seeds from carried to
   expect dropped > 10 and figures[1] == "{ledger.carried - dropped}"
 }
 
-test "the guide explains the colors and lists the keys" {
+test "the guide explains the colors and the habits, and lists the keys" {
   tab = open_tab("/")
   tab.click("How it works")
   expect tab.texts(css("dialog li")) == ["tiny", "small", "medium", "large", "giant"]
   expect tab.has_text(css("dialog"), "can lift the seed and carry it at least as fast")
+  expect tab.texts(css("dialog b")) == ["Helpers", "Loner", "Planner"]
   tab.click(css("summary"))
+  expect tab.has_text(css("dl.shortcuts"), "Teach")
   expect tab.has_text(css("dl.shortcuts"), "Stamp")
   tab.click("Back to the meadow")
   expect tab.count(css("dialog")) == 0
