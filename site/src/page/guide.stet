@@ -25,8 +25,12 @@ pub view Guide(on.close) {
       </p>
       <h3>"Habits"</h3>
       <p>
-        "All ants start as " <b>"Helpers"</b> ", which judge only the ground where the two stand. A "
-        <b>"Loner"</b> " neither takes a nestmate's seed nor hands over its own. A " <b>"Planner"</b>
+        "All ants start as "
+        <b>"Helpers"</b>
+        ", which judge only the ground where the two stand. A "
+        <b>"Loner"</b>
+        " neither takes a nestmate's seed nor hands over its own. A "
+        <b>"Planner"</b>
         " accepts only where a Helper would, and only if it needs no longer than the carrier to get "
         "the seed all the way home. Close up, a Loner has a white dot on its back, and a Planner has "
         "a white arrowhead on its head."

@@ -2,7 +2,7 @@
 import ../meadow/intake { Reading }
 
 const width = 280.0
-const height = 100.0
+const height = 64.0
 
 // The readings are a second apart, and fill the chart's width however few there are.
 fn x_of(index: Int, count: Int) -> Text {
@@ -42,9 +42,9 @@ pub view IntakeChart(readings: [Reading]) {
       }
       <path class="seeds" d={line_through(readings)}/>
       <text y="-4">"{ceiling_of(readings).with_commas()} seeds a minute"</text>
+      <text class="key" x={width} y="-4" text-anchor="end">"| your changes"</text>
       <text y={height + 11.0}>{ago(readings.size - 1)}</text>
       <text x={width} y={height + 11.0} text-anchor="end">"now"</text>
     </svg>
-    <figcaption>"A red line is when you changed something on its trails."</figcaption>
   </figure>
 }

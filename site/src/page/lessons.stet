@@ -27,9 +27,7 @@ pub view Compare(on: Size, progress: Progress?) {
 }
 
 view Scores(on: Size, scores: [Score]) {
-  <p role="status">
-    "Seeds in the next {compared_minutes} minutes, had the crew learned it when you asked"
-  </p>
+  <p role="status">"Seeds in the {compared_minutes} minutes from when you asked"</p>
   <div class="tiles">
     for score in scores key score.habit {
       <Tile habit={score.habit} pupils={:trail(on)} is_best={score.is_best}>

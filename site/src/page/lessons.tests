@@ -71,10 +71,11 @@ test "a nest's card takes the trail's place, charts its seeds, marks real change
   wait(34ms)
   expect tab.texts(css("aside h2")) == ["Great Nest"]
   expect tab.texts(css(".verdict")) == ["1,050 seeds in the last minute"]
-  expect tab.texts(css("aside text")) == ["1,100 seeds a minute", "1:00 ago", "now"]
+  expect tab.texts(css("aside text"))
+    == ["1,100 seeds a minute", "| your changes", "1:00 ago", "now"]
   expect tab.attribute(css("path.seeds"), "d") is some(line)
-    and line.starts_with("M0.0 100.0L")
-    and line.ends_with("L280.0 4.5")
+    and line.starts_with("M0.0 64.0L")
+    and line.ends_with("L280.0 2.9")
   expect tab.texts(css(".tile .name")) == ["Loner", "Helper", "Planner"]
   expect tab.texts(css(".tile strong")) == ["0", "420", "0"]
 
@@ -84,7 +85,7 @@ test "a nest's card takes the trail's place, charts its seeds, marks real change
 
   tab.click("Teach Planner")
   wait(34ms)
-  expect tab.attribute(css("path.change"), "d") == "M280.0 0V100"
+  expect tab.attribute(css("path.change"), "d") == "M280.0 0V64"
   expect tab.texts(css(".tile strong")) == ["0", "0", "420"]
 
   tab.press_in(css(".nest-label", showing: "Poppy Nest"), "enter")
