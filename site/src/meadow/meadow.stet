@@ -2,6 +2,7 @@
 import random
 import ../rules/ant { Ant, Fussiness, Habit }
 import ../rules/colony { Colony, has_same_ants, has_same_counts, has_same_habits }
+import ../rules/moves { is_lesson }
 import ../rules/pace { Ground, Seed, ticks_per_second }
 import ../rules/trail { Trail }
 import ./brush { Brush }
@@ -244,6 +245,12 @@ fn Meadow.release(edit self, brush: Brush) {
 }
 
 fn Meadow.teach(edit self, pupils: Pupils, habit: Habit) {
+  // No ant and no seed moves, and the ants in the jar learn nothing.
+  claim @colony.jar == (old @colony).jar
+  claim every on, was in (old @colony).trails {
+    @colony.trails[on] == was or is_lesson(was, @colony.trails[on], habit)
+  }
+
   for on in 0..@paths.size {
     is_chosen = match pupils {
       :under(brush) => brush.touches_trail(@paths[on])
