@@ -9,7 +9,8 @@ pub const compared_minutes = 5
 const compared_ticks = compared_minutes * 60 * ticks_per_second
 
 // How many times the ants of one copy may look at a nestmate or a fallen seed in one spell of work.
-const looks_per_spell = 40_000
+// This many take two or three milliseconds.
+const looks_per_spell = 400_000
 
 // `gain` is in percent, against Loner.
 pub data Score { habit: Habit, seeds: Int, gain: Int?, is_best: Bool }
@@ -51,9 +52,9 @@ pub fn Comparison.work(edit self) {
   }
 }
 
-// An ant's own step costs about as much as ten looks.
+// An ant's own step costs about as much as forty looks.
 fn looks_per_tick(trail: Trail) -> Int {
-  trail.ants.size * (10 + trail.ants.size + trail.fallen.size)
+  trail.ants.size * (40 + trail.ants.size + trail.fallen.size)
 }
 
 pub fn Comparison.progress(self) -> Progress {

@@ -50,14 +50,16 @@ test "the ants go on working during a comparison, and choosing another trail end
   (tab, paths) = (open_meadow(), map.all_paths())
   drag_tool(tab, "Look", paths[3].spots[30].at, paths[3].spots[30].at)
   before = tab.texts(css("header dd"))
+  tab.set_frame_rate(10)
   tab.click("Pause")
   tab.click("Compare habits")
   wait(300ms)
   expect tab.count(css("progress")) == 1 and tab.texts(css("header dd")) != before
 
   drag_tool(tab, "Look", paths[5].spots[30].at, paths[5].spots[30].at)
+  wait(100ms)
   expect tab.count(css("progress")) == 0
-  wait(1s)
+  wait(2s)
   expect tab.count(css(".tile")) == 0 and tab.is_visible("Compare habits")
 }
 
