@@ -8,7 +8,8 @@ import ./swatch { Swatch }
 pub view Guide(on.close) {
   <Dialog aria-label="How it works" on.close={on.close()}>
     <article class="stack">
-      <h2>"How it works"</h2>
+      // With the focus at the end, a short window would open it scrolled to there.
+      <h2 tabindex="-1" autofocus>"How it works"</h2>
       <p>
         "Each trail has its own crew. An ant carries a seed toward the nest until it meets an "
         "empty-handed nestmate, and then turns back for another. The nestmate accepts only if it "
@@ -48,7 +49,7 @@ pub view Guide(on.close) {
           "your tool in the dashed ring, which Shift and the arrows move."
         </p>
       </details>
-      <button class="primary" autofocus on.click={on.close()}>"Back to the meadow"</button>
+      <button class="primary" on.click={on.close()}>"Back to the meadow"</button>
     </article>
   </Dialog>
 }

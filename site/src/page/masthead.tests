@@ -38,3 +38,10 @@ test "the guide explains the colors and the habits, and lists the keys" {
   tab.click("Back to the meadow")
   expect tab.count(css("dialog")) == 0
 }
+
+test "on a phone, the guide opens at its top" {
+  tab = open_tab("/")
+  tab.resize(390, 600)
+  tab.click("How it works")
+  expect tab.bounding_box(css("dialog h2")).y > 0.0
+}
