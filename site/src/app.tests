@@ -1,6 +1,7 @@
 import shading { Vec2, direction, vec2 }
 import test_tabs { TestColor, css, open_tab, role, wait }
 import ./draw/bars { Area }
+import ./draw/jar
 import ./draw/seeds { Grain }
 import ./looking {
   is_millet, is_shown, zoom_in, color_of, drag_tool, has_plant, is_dark, is_green, is_sand,
@@ -184,6 +185,15 @@ test "on a phone, Show all shows all five nests, and no control covers one" {
       and nest.to.x < 390
       and not controls.any(control => control.overlaps(nest))
   }
+
+  // The jar keeps below the nests and their labels.
+  drag_tool(tab, "Pluck", vec2(200, 0), vec2(200, 0), camera: camera)
+  redraw(tab)
+  middle = jar.center_in(camera.window).to_f64()
+  labels = areas_of(tab, ".nest-label")
+  label_bottom = F64(labels[2].to.y)
+  expect labels.size == 5 and tab.color_at(css("canvas"), middle.x, middle.y).b > 215
+  expect is_green(tab.color_at(css("canvas"), middle.x, label_bottom)) and middle.y > label_bottom
 
   // There's grass right to the top and the bottom of the window.
   for y in [4.0, 796.0] {

@@ -21,9 +21,10 @@ const most_shown = 120
 
 pub fn draw(edit pass: RenderPass, captives: [Captive], camera: Camera, in_meadow: Look) {
   if captives.is_empty() { return }
-  pass.camera = Camera2d { top_left: Vec2.zero(), size: camera.window }
-  look = Look { time: in_meadow.time, pixel: in_meadow.pixel * camera.scale() }
-  center = center_in(camera.window)
+  scale = scale_in(camera.window)
+  pass.camera = Camera2d { top_left: Vec2.zero(), size: camera.window / scale }
+  look = Look { time: in_meadow.time, pixel: in_meadow.pixel * camera.scale() / scale }
+  center = center_in(camera.window) / scale
   pass.draw_quads(
     gpu.Buffer.of([center]),
     :premultiplied,
@@ -33,9 +34,15 @@ pub fn draw(edit pass: RenderPass, captives: [Captive], camera: Camera, in_meado
   ants.draw(edit pass, figures(captives, center, look.time), look)
 }
 
+// In an upright window it's smaller, so that it fits below the nests and their labels.
+fn scale_in(window: Vec2) -> F32 {
+  if window.x < window.y { 0.6 } else { 1 }
+}
+
 // In a narrow window it sits above the toolbar.
 pub fn center_in(window: Vec2) -> Vec2 {
-  vec2(radius + 16, window.y - radius - (if window.x < 1100 { 215 } else { 16 }))
+  shown_radius = radius * scale_in(window)
+  vec2(shown_radius + 16, window.y - shown_radius - (if window.x < 1100 { 215 } else { 16 }))
 }
 
 pub fn figures(captives: [Captive], center: Vec2, time: F32) -> List<Figure> {
