@@ -1,6 +1,6 @@
 // All of the trails, and the jar that holds the ants that were plucked from them.
 import ./ant { Ant, Fussiness, Habit }
-import ./moves { is_arrival, is_drop, is_lesson, is_pluck }
+import ./moves { is_arrival, is_drop, is_lesson, is_pluck, is_reversal }
 import ./pace { Caste, Ground, Seed }
 import ./tick
 import ./trail { Handover, Stretch, Trail }
@@ -136,6 +136,13 @@ pub fn Colony.teach(edit self, on: Size, habit: Habit) {
   claim changes_only(on, old self, self) and @jar == old @jar
 
   @trails[on].teach(habit)
+}
+
+pub fn Colony.reverse_order(edit self, on: Size) {
+  claim is_reversal((old @trails)[on], @trails[on])
+  claim changes_only(on, old self, self) and @jar == old @jar
+
+  @trails[on].reverse_order()
 }
 
 pub data Ledger { harvested: Int = 0, carried: Int = 0, on_ground: Int = 0, delivered: Int = 0 }

@@ -1,7 +1,8 @@
-// What it means to make an ant drop its seed, to pluck it, to set it down and to teach it, judged
-// from the trail before and after. None of this runs. It's what those methods of `Trail` and
-// `Colony` claim.
+// What it means to make an ant drop its seed, to pluck it, to set it down, to teach it and to
+// reverse its crew, judged from the trail before and after. None of this runs. It's what those
+// methods of `Trail` and `Colony` claim.
 import ./ant { Ant, Habit, is_same_ant }
+import ./order { is_opposite_order }
 import ./tick { is_same_course }
 import ./trail { Fallen, Trail }
 
@@ -58,4 +59,32 @@ pub spec fn has_learned(was: Ant, now: Ant, habit: Habit) -> Bool {
   now.habit == habit
     and (now.caste == was.caste and now.fussiness == was.fussiness)
     and (now.at == was.at and now.load == was.load and now.rest == was.rest)
+}
+
+// The crew stands on the same places in the opposite order, and no seed has gone anywhere.
+pub spec fn is_reversal(before: Trail, after: Trail) -> Bool {
+  places = after.ants.map(worker => worker.at)
+  is_same_course(before, after)
+    and is_opposite_order(before.ants, places)
+    and (every index, was in before.ants { has_stayed_or_moved(was, after.ants[index]) })
+    and after.fallen == before.fallen + seeds_left(before.ants, places, before.ants.size)
+}
+
+// An ant that has moved is empty-handed, and ready to gather what lies in its new place.
+pub spec fn has_stayed_or_moved(was: Ant, now: Ant) -> Bool {
+  if now.at == was.at {
+    now == was
+  } else {
+    is_same_ant(was, now) and now.load is none and now.rest == 0
+  }
+}
+
+// What the first `count` ants leave behind when they go to their `places`.
+pub spec fn seeds_left(crew: [Ant], places: [Int], count: Int) -> [Fallen] {
+  range_list(0, count).flat_map(index => seed_left(crew[index], places[index]))
+}
+
+spec fn seed_left(was: Ant, place_now: Int) -> [Fallen] {
+  seed = was.load else return []
+  if place_now == was.at { [] } else { [Fallen { seed, at: was.at }] }
 }

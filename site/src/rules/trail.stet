@@ -1,6 +1,7 @@
 // A trail from a nest to a plant, with its crew of ants and the seeds that are on their way.
 import ./ant { Ant, Footholds, Habit, hand_over, is_same_ant, turn_ticks }
-import ./moves { is_arrival, is_drop, is_lesson, is_pluck }
+import ./moves { is_arrival, is_drop, is_lesson, is_pluck, is_reversal }
+import ./order { reversed_places }
 import ./pace { Ground, Seed, can_lift, pace }
 import ./tick
 import ./way { Way }
@@ -101,6 +102,29 @@ pub fn Trail.teach(edit self, habit: Habit) {
   claim is_lesson(old self, self, habit)
 
   for index in 0..@ants.size { @ants[index].learn(habit) }
+}
+
+// Seeds are left on the ground for the ants that arrive to gather. Putting them straight into those
+// ants' jaws would get around the rules for a handover, and one may be too heavy to lift.
+pub fn Trail.reverse_order(edit self) {
+  claim is_reversal(old self, self)
+
+  spec before = old self
+  places = reversed_places(@ants)
+  for index, at in places {
+    invariant every done in 0..index {
+      @ants[done].at == places[done] and moves.has_stayed_or_moved(before.ants[done], @ants[done])
+    }
+
+    invariant every left in index..@ants.size { @ants[left] == before.ants[left] }
+    invariant @fallen == before.fallen + moves.seeds_left(before.ants, places, index)
+
+    if at == @ants[index].at { continue }
+    @drop_load(index)
+    (@ants[index].at, @ants[index].rest) = (at, 0)
+  }
+
+  prove @ants.map(worker => worker.at) == places
 }
 
 // ## A tick

@@ -184,3 +184,134 @@ test "a Loner still harvests, drops, gathers and delivers" {
   expect trail.fallen.is_empty() and trail.harvested == [0, 1, 0, 0]
   expect trail.delivered == [0, 1, 0, 0]
 }
+
+// ## Reversing a crew
+
+// Places are in millimeters. The seeds are put there directly, so they're counted as harvested.
+fn trail_carrying(crew: [(Caste, Int, Seed?)], fallen: [Fallen] = []) -> Trail {
+  var harvested = trail_strewn_with(fallen).harvested, ants = List<Ant>()
+  for (caste, millimeters, load) in crew {
+    var worker = Ant(caste, millimeters * 1000)
+    if load is some(seed) and worker.pick_up(seed) { harvested[Int(seed)] += 1 }
+    worker.rest = 0
+    ants.push(worker)
+  }
+
+  Trail { length: 280_000, ripe: :millet, ants, fallen: copy fallen, harvested }
+}
+
+fn places_on(trail: Trail) -> List<Int> { trail.ants.map(worker => worker.at) }
+fn loads_on(trail: Trail) -> List<Seed?> { trail.ants.map(worker => worker.load) }
+
+test "five ants swap places around the middle one, keep what they are, and swap back" {
+  var trail = trail_with([]), giant = Ant(:giant, 0)
+  giant.learn(:planner)
+  trail.join(giant, 20_000)
+  trail.join(Ant(:large, 0), 70_000)
+  trail.join(Ant(:medium, 0), 130_000)
+  trail.join(Ant(:small, 0, fussiness: 10), 200_000)
+  trail.join(Ant(:tiny, 0), 260_000)
+  before = copy trail
+
+  trail.reverse_order()
+  expect trail.ants.map(ant => "{ant.caste.name} {ant.at / 1000} {ant.habit.name} {ant.fussiness}")
+    == [
+      "giant 260 planner 0",
+      "large 200 helper 0",
+      "medium 130 helper 0",
+      "small 70 helper 10",
+      "tiny 20 helper 0",
+    ]
+
+  trail.reverse_order()
+  expect trail == before
+}
+
+test "of two ants in one place, the larger counts as nearer, whichever joined first" {
+  var trail = trail_with([(:giant, 40_000), (:small, 40_000), (:tiny, 150_000)])
+  trail.reverse_order()
+  expect places_on(trail) == [150_000, 40_000, 40_000]
+
+  trail = trail_with([(:small, 40_000), (:giant, 40_000), (:tiny, 150_000)])
+  trail.reverse_order()
+  expect places_on(trail) == [40_000, 150_000, 40_000]
+}
+
+test "a reversal leaves the middle ant its seed, and a fallen seed where it lies" {
+  poppy = Fallen { seed: :poppy, at: 60_000 }
+  var trail = trail_carrying(
+    [(:giant, 30, none), (:medium, 100, :millet), (:tiny, 170, none)],
+    fallen: [poppy],
+  )
+  trail.reverse_order()
+  expect places_on(trail) == [170_000, 100_000, 30_000]
+  expect loads_on(trail) == [none, some(Seed.millet), none] and trail.fallen == [poppy]
+}
+
+test "the ant that arrives carries on with the seed, and that's no handover" {
+  var trail = trail_carrying([(:tiny, 150, :millet), (:giant, 50, none)])
+  trail.reverse_order()
+  for _ in 0..30 { expect trail.step().is_empty() }
+  expect loads_on(trail) == [none, some(Seed.millet)] and trail.fallen.is_empty()
+
+  // The giant took a step of 1,000 to gather it, 24 ticks to turn, and five steps of 684 home.
+  expect places_on(trail) == [50_000 + 30 * 600, 151_000 - 5 * 684]
+}
+
+test "two carriers each go on with the other's seed, whatever their habit, even in a turn" (
+  habit: Habit,
+) {
+  var trail = trail_carrying([(:tiny, 150, :poppy), (:giant, 50, :millet)])
+  trail.teach(habit)
+  trail.ants[0].rest = turn_ticks
+  trail.reverse_order()
+  expect trail.step().is_empty() and loads_on(trail) == [some(Seed.millet), some(Seed.poppy)]
+}
+
+test "a seed that's too heavy for the ant that arrives lies there until a stronger one comes" {
+  var trail = trail_carrying([(:tiny, 150, none), (:giant, 50, :sunflower)])
+  trail.reverse_order()
+  _ = run_for(edit trail, 1)
+  expect loads_on(trail) == [none, none]
+  expect trail.fallen == [Fallen { seed: :sunflower, at: 50_000 }]
+
+  _ = run_for(edit trail, 30)
+  expect trail.fallen.is_empty() and trail.delivered[Int(Seed.sunflower)] == 1
+}
+
+test "reversing does nothing to a crew in one place, or of one ant or none" {
+  crew: List<(Caste, Int, Seed?)> = [(:tiny, 90, :millet), (:giant, 90, :wheat), (:small, 90, none)]
+  before = trail_carrying(crew[..each(0..4)])
+  var trail = copy before
+  trail.reverse_order()
+  expect trail == before
+}
+
+// There are few places, so that ants often share one.
+type Spot = Int where 0 <= it < 6
+
+test "any crew is reversed as if the nearest and the farthest were picked out, pair by pair" (
+  crew: List<(Caste, Spot, Seed?)>,
+) {
+  var trail = trail_carrying(crew.map(((caste, spot, load)) => (caste, spot * 50, load)))
+  var left = copy trail.ants, expected = List<(Int, Int)>()
+  while left.min_by(worker => worker.at * 5 - Int(worker.caste)) is some(found) {
+    first = left.remove(left.find(found) else panic("it's there"))
+    farthest = left.max_by(worker => worker.at * 5 - Int(worker.caste)) else first
+    expected.push((Int(first.caste), farthest.at))
+    if left.find(farthest) is some(index) {
+      expected.push((Int(left.remove(index).caste), first.at))
+    }
+  }
+
+  seeds_before = seeds_on(trail)
+  trail.reverse_order()
+  expect trail.ants.map(worker => (Int(worker.caste), worker.at)).sorted() == expected.sorted()
+  expect seeds_on(trail) == seeds_before
+}
+
+// The kind and the place of each seed, carried or not.
+fn seeds_on(trail: Trail) -> List<(Int, Int)> {
+  carried = trail.ants.filter_map(worker => worker.load.map(seed => (Int(seed), worker.at)))
+  (carried + trail.fallen.map(lying => (Int(lying.seed), lying.at))).sorted()
+}
