@@ -152,7 +152,7 @@ pub fn Path.spot_at(self, from_nest: Int) -> Spot {
   (inner, outer, part) = (@spots[index], @spots[index + 1], stretches - F32(index))
   Spot {
     at: inner.at.mix(outer.at, part),
-    outward: inner.outward.mix(outer.outward, part),
+    outward: inner.outward.mix(outer.outward, part).normalize_or_zero(),
     across: inner.across.mix(outer.across, part),
   }
 }

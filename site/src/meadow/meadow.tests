@@ -307,6 +307,15 @@ test "in any order, the tools move just the ants that they should" (acts: Acts) 
   }
 }
 
+// A giant on trail 80 is a hundredth of a millimeter outside this brush.
+test "a brush spares an ant on a bend that's only just beyond it" {
+  var meadow = Meadow(1)
+  brush = dab_on(meadow, 0, 178, 70)
+  spared = spared_by(brush, meadow)
+  meadow.meddle(:pluck_all(brush))
+  expect meadow.colony.trails.map(trail => copy trail.ants) == spared
+}
+
 test "every relay of mixed sizes settles, and few of those among equals do" {
   var meadow = Meadow(1)
   meadow.run_for(180)
