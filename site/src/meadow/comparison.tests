@@ -2,7 +2,7 @@ import shading { vec2 }
 import ../rules/ant { Ant }
 import ../rules/pace { Caste, Ground, Seed }
 import ./brush { Brush }
-import ./meadow { Meadow, Meddling }
+import ./meadow { Meadow, Meddling, Subject }
 
 fn trail_at_dawn(millimeters: Int, seed: Seed, crew: [Caste]) -> Trail {
   var trail = Trail(millimeters * 1000, seed)
@@ -176,6 +176,8 @@ test "results, finished or not, go just when another trail is chosen or this one
     :sow(next_door, :mixed),
     :release(next_door),
     :teach(:trail(4), :loner),
+    :reverse_order(:trail(4)),
+    :reverse_order(:nest(1)),
     :send_home,
   ]
   changes: List<Meddling> = [
@@ -190,6 +192,8 @@ test "results, finished or not, go just when another trail is chosen or this one
     :stamp,
     :teach(:under(here), :planner),
     :teach(:nest(0), :loner),
+    :reverse_order(:trail(3)),
+    :reverse_order(:nest(0)),
   ]
   for meddling in harmless + changes {
     var after = copy meadow
@@ -197,4 +201,24 @@ test "results, finished or not, go just when another trail is chosen or this one
     after.run_for(1)
     expect after.comparison == if harmless.has(meddling) { copy meadow.comparison } else { none }
   }
+}
+
+test "reversing crews that all stand at the nest changes nothing, so the results stay" {
+  subject = each(Subject.trail(3), Subject.nest(0))
+  var meadow = Meadow(1)
+  meadow.run_for(20)
+  everywhere = Brush.dab(vec2(0, 0), 2000)
+  for meddling in [
+    Meddling.pluck_all(everywhere),
+    :send_home,
+    :watch(dab_on(meadow, 3, 35)),
+    :compare,
+  ] {
+    meadow.meddle(meddling)
+  }
+
+  _ = finish_comparing(edit meadow)
+  before = copy meadow
+  meadow.meddle(:reverse_order(subject))
+  expect meadow.comparison == before.comparison and meadow.colony == before.colony
 }

@@ -78,6 +78,8 @@ test "a nest's chart is marked just when the viewer really changes one of its tr
     :pluck_all(wheat),
     :release(wheat),
     :teach(:under(wheat), :planner),
+    :reverse_order(:trail(170)),
+    :reverse_order(:nest(3)),
   ]
   for meddling in changes { expect marked_by(meddling, meadow) == [3] }
   expect marked_by(:send_home, meadow) == [1] and marked_by(:stamp, meadow) == [0, 1, 2, 3, 4]
@@ -92,4 +94,21 @@ test "a nest's chart is marked just when the viewer really changes one of its tr
     :compare,
   ]
   for meddling in harmless { expect marked_by(meddling, meadow).is_empty() }
+}
+
+test "reversing crews that are waiting at their plants leaves no mark" {
+  var meadow = Meadow(1)
+  meadow.meddle(:pluck_all(Brush.dab(vec2(0, 0), 2000)))
+  meadow.meddle(:sow(Brush.dab(vec2(0, 0), 2000), :only(:sunflower)))
+  place = Brush.dab(meadow.paths[0].spots[20].at, 1)
+  while meadow.colony.trails[0].ants.size < 2 {
+    is_weak = meadow.colony.jar.last()?.worker.caste is some(:tiny | :small)
+    meadow.meddle(
+      :release(if is_weak { place } else { Brush.dab(meadow.paths[100].spots[20].at, 1) })
+    )
+  }
+
+  meadow.run_for(20)
+  expect meadow.colony.trails[0].ants.all(worker => worker.at == meadow.colony.trails[0].length)
+  expect marked_by(:reverse_order(:nest(0)), meadow).is_empty()
 }

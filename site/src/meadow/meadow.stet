@@ -2,7 +2,7 @@
 import random
 import ../rules/ant { Ant, Fussiness, Habit }
 import ../rules/colony { Colony, has_same_ants, has_same_counts, has_same_habits }
-import ../rules/moves { is_lesson }
+import ../rules/moves { is_lesson, is_reversal }
 import ../rules/pace { Ground, Seed, ticks_per_second }
 import ../rules/trail { Trail }
 import ./brush { Brush }
@@ -155,6 +155,7 @@ pub type Meddling =
   | pluck_all(Brush)
   | release(Brush)
   | teach(Pupils, Habit)
+  | reverse_order(Subject)
   | send_home
   | stamp
   | watch(Brush)
@@ -172,6 +173,7 @@ pub fn Meadow.meddle(edit self, meddling: Meddling) {
     :pluck_all(brush) => @pluck_all(brush)
     :release(brush) => @release(brush)
     :teach(pupils, habit) => @teach(pupils, habit)
+    :reverse_order(subject) => @reverse_order(subject)
     :send_home => @send_home()
     :stamp => @stamp()
     :watch(brush) =>
@@ -215,7 +217,8 @@ fn Meadow.sow(edit self, brush: Brush, crop: Crop) {
   }
 }
 
-// Every tool that moves an ant goes through this or `set_down`, so that its relay knows.
+// Every tool that moves an ant goes through this, `set_down` or `reverse_crew`, so that its relay
+// knows.
 fn Meadow.pluck(edit self, from: Size, index: Size) {
   @colony.pluck(from, index)
   @relays[from].change_crew()
@@ -265,6 +268,44 @@ fn Meadow.teach(edit self, pupils: Pupils, habit: Habit) {
 fn Meadow.teach_crew(edit self, on: Size, habit: Habit) {
   if @colony.trails[on].ants.all(worker => worker.habit == habit) { return }
   @colony.teach(on, habit)
+  @relays[on].change_crew()
+  @note_change(on)
+}
+
+// Of the first `count` trails, the subject's are reversed. All of the others are as they were.
+spec fn Meadow.has_reversed(self, subject: Subject, before: Colony, count: Int) -> Bool {
+  every on, was in before.trails {
+    if on < count and (subject == :trail(on) or subject == :nest(@paths[on].nest)) {
+      is_reversal(was, @colony.trails[on])
+    } else {
+      @colony.trails[on] == was
+    }
+  }
+}
+
+fn Meadow.reverse_order(edit self, subject: Subject) {
+  claim @colony.jar == (old @colony).jar and identical(@husks, old @husks)
+  claim @has_reversed(subject, old @colony, @paths.size)
+
+  for on in 0..@paths.size {
+    invariant @has_reversed(subject, old @colony, on)
+
+    is_chosen = match subject {
+      :trail(chosen) => on == chosen
+      :nest(nest) => @paths[on].nest == nest
+    }
+
+    if is_chosen { @reverse_crew(on) }
+  }
+}
+
+// A crew that's all in one place is its own reverse, so that's no change.
+fn Meadow.reverse_crew(edit self, on: Size) {
+  claim is_reversal((old @colony).trails[on], @colony.trails[on])
+
+  crew = @colony.trails[on].ants
+  if crew.all(worker => worker.at == crew[0].at) { return }
+  @colony.reverse_order(on)
   @relays[on].change_crew()
   @note_change(on)
 }

@@ -248,6 +248,7 @@ type Act =
   | release(Lane, u8)
   | sow(Lane, Crop)
   | teach(Lane, Habit)
+  | reverse_order(Lane)
   | send_home
   | stamp
 
@@ -288,6 +289,12 @@ test "in any order, the tools move just the ants that they should" (acts: Acts) 
         trails[lane].teach(habit)
         expect meadow.colony.trails == trails and meadow.colony.jar == jar
         expected = households(meadow)
+      }
+      :reverse_order(lane) => {
+        var trails = copy meadow.colony.trails
+        meadow.meddle(:reverse_order(:trail(lane)))
+        trails[lane].reverse_order()
+        expect meadow.colony.trails == trails and meadow.colony.jar == jar
       }
       :send_home => {
         meadow.meddle(:send_home)
@@ -346,7 +353,11 @@ test "any tools that move a trail's ants unsettle its relay, and no other" {
   brush = Brush.dab(meadow.paths[3].spot_at(meadow.colony.trails[3].ants[2].at).at, 40)
   (plucks, next_door) =
     ([Meddling.pluck_nearest(brush), :pluck_all(brush)], dab_on(meadow, 0, 9, 1))
-  var turns: List<List<Meddling>> = [[:stamp]]
+  var turns: List<List<Meddling>> = [
+    [:stamp],
+    [:reverse_order(:trail(3))],
+    [:reverse_order(:nest(1))],
+  ]
   for pluck in plucks {
     turns.extend([
       [pluck],
@@ -446,6 +457,40 @@ test "a stamp scatters the bands, and they form again" {
   expect husk_spread(meadow, 0, :giant) > 0.2
   meadow.run_for(150)
   expect husk_spread(meadow, 0, :giant) < 0.04
+}
+
+fn is_marked(meadow: Meadow, nest: Size) -> Bool {
+  meadow.intakes[nest].readings().any(reading => reading.is_marked)
+}
+
+test "reversing the Great Nest unsettles and marks it alone, and it settles again in three minutes" {
+  var meadow = Meadow(1)
+  meadow.run_for(180)
+  before = copy meadow
+  expect verdicts(before)[..84].all(seen => seen == :settled)
+
+  meadow.meddle(:reverse_order(:nest(0)))
+  expect verdicts(meadow) == List.filled(84, Verdict.shifting) + verdicts(before)[84..]
+  expect [0, 1, 2, 3, 4].filter(nest => is_marked(meadow, nest)) == [0]
+
+  // Each crew is listed from the smallest up, and now that's the order from the nest.
+  for on, trail in meadow.colony.trails[..84] {
+    expect trail.ants.map(worker => worker.at)
+      == before.colony.trails[on].ants.map(worker => worker.at).sorted()
+  }
+
+  // A tick later, each seed is in the jaws of the ant that arrived at its place.
+  meadow.step()
+  for on, trail in meadow.colony.trails[..84] {
+    for index in [0, 1, 3, 4] {
+      if before.colony.trails[on].ants[4 - index].load is not none {
+        expect trail.ants[index].load == some(:millet)
+      }
+    }
+  }
+
+  meadow.run_for(180)
+  expect verdicts(meadow)[..84].all(seen => seen == :settled)
 }
 
 test "the ladybird makes carriers drop seeds where it walks, and they're all picked up again" {

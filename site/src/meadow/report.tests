@@ -22,6 +22,13 @@ test "ten seconds of reports take little work, even with every ant on the watche
   for _ in 0..50 { expect Report.of(meadow).watched?.number == 1 }
 }
 
+// This also fails by running out of steps.
+test "reversing takes little work, even with every ant on one trail" {
+  var meadow = crowded(1010)
+  for _ in 0..50 { meadow.meddle(:reverse_order(:nest(0))) }
+  expect Report.of(meadow).watched?.crew_size == 1010
+}
+
 test "a crew's ants are grouped by size, habit and margin" {
   var loner = Ant(:giant, 0)
   loner.learn(:loner)
@@ -48,6 +55,7 @@ type Use =
   | pluck_all
   | release
   | teach(Habit)
+  | reverse_order
   | send_home
   | stamp
   | watch
@@ -70,6 +78,7 @@ test "whatever the tools do and wherever, the figures add up and nothing panics"
       :pluck_all => :pluck_all(stroke.brush())
       :release => :release(stroke.brush())
       :teach(habit) => :teach(:under(stroke.brush()), habit)
+      :reverse_order => :reverse_order(meadow.watched else :nest(Int(stroke.width) % 5))
       :send_home => :send_home
       :stamp => :stamp
       :watch => :watch(stroke.brush())
