@@ -24,6 +24,11 @@ pub view Guide(on.close) {
         "that order the handovers close in on fixed places, and the husks form sharp rings. The "
         "ants of the top right nest are all one size, so they have no such order, and no rings."
       </p>
+      <p>
+        "To put one relay the wrong way round, tap its trail with Look and choose Reverse order. The "
+        "ants swap places, nearest with farthest, and each seed stays for the ant that arrives, if it "
+        "can lift it. On a nest's card, the same button reverses each of the nest's trails."
+      </p>
       <h3>"Habits"</h3>
       <p>
         "All ants start as "

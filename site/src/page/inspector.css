@@ -15,6 +15,9 @@ h2 { margin: 0; font: italic 600 1.2rem var(--serif); }
 h3 { margin: 0.6rem 0 0.25rem; color: #bfcab8; font-size: 0.75rem; font-weight: normal; }
 p { margin: 0; }
 .verdict { color: var(--gold); font-size: 0.85rem; }
+.summary { display: flex; align-items: start; justify-content: space-between; gap: 0.5rem; margin-block: 0.15rem 0.3rem; }
+.summary .verdict { align-self: center; line-height: 1.25; }
+.summary button { flex: none; }
 ul { margin: 0.5rem 0 0; padding: 0; list-style: none; font-size: 0.85rem; }
 li { display: flex; align-items: baseline; gap: 0.5rem; margin: 0; }
 b { text-transform: capitalize; }

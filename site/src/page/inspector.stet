@@ -5,6 +5,7 @@ import shading { Vec2 }
 import ../meadow/comparison { can_compare }
 import ../meadow/forecast { Outlook, forecast_seconds }
 import ../meadow/map
+import ../meadow/meadow { Subject }
 import ../meadow/relay { Verdict }
 import ../meadow/report { Group, NestReport, TrailReport }
 import ../rules/ant { Answer, Habit }
@@ -64,11 +65,18 @@ view Card(kind: Str, title: Str, about: Vec2, children: view()) {
   </aside>
 }
 
+view Reverse(subject: Subject) {
+  <button class="small" on.click={player.meddle(:reverse_order(subject))}>"Reverse order"</button>
+}
+
 pub view NestInspector(nest: NestReport) {
   clearing = map.clearings[nest.nest]
 
   <Card kind="Nest" title={clearing.name} about={clearing.center}>
-    <p class="verdict">"{nest.last_minute.with_noun("seed", "seeds")} in the last minute"</p>
+    <div class="summary">
+      <p class="verdict">"{nest.last_minute.with_noun("seed", "seeds")} in the last minute"</p>
+      <Reverse subject={:nest(nest.nest)}/>
+    </div>
     <IntakeChart readings={nest.readings}/>
     <Headcounts nest={nest.nest} headcounts={nest.headcounts}/>
   </Card>
@@ -76,7 +84,10 @@ pub view NestInspector(nest: NestReport) {
 
 pub view Inspector(trail: TrailReport) {
   <Card kind="Trail" title="{trail.nest_name}, trail {trail.number}" about={trail.at}>
-    <p class="verdict">{describe(trail.verdict)}</p>
+    <div class="summary">
+      <p class="verdict">{describe(trail.verdict)}</p>
+      if trail.crew_size >= 2 { <Reverse subject={:trail(trail.on)}/> }
+    </div>
     if can_compare(trail.crew_size) { <Compare on={trail.on} progress={trail.comparison}/> }
     if trail.outlooks is some(outlooks) {
       <Forecast outlooks={outlooks} ground={trail.ground}/>

@@ -1,7 +1,9 @@
 import shading { vec2 }
-import test_tabs { css, wait }
+import test_tabs { becomes_true, css, wait }
 import ../looking { color_of, drag_tool, open_meadow, redraw }
+import ../meadow/brush { Brush }
 import ../meadow/map
+import ../meadow/report { Report }
 
 with test_tabs
 
@@ -73,6 +75,16 @@ test "the card charts a crew of fifty, and says so when there are too many" {
   expect groups.all(group => group.contains(" Helper"))
     and groups.any(group => group.contains("% margin"))
   expect groups.sum(group => group.cut(':').1?.trim().cut(' ').0.to_int() else 0) == 51
+
+  // A crew can be reversed however large it is.
+  for _ in 0..9 {
+    tab.pointer_down()
+    tab.pointer_up()
+  }
+
+  wait(34ms)
+  expect tab.is_visible("This trail has 60 ants, which is too many to chart.")
+  expect tab.is_visible("Reverse order")
 }
 
 test "the card gives each ant's habit and margin, and its forecast follows what's taught" {
@@ -101,4 +113,80 @@ test "an ant that refuses seeds for different reasons has each of them given" {
     == "refuses 1 (too little gain)"
   expect plans_of(Outlook { caste: :giant, refusals: [:slower_home] })
     == "refuses 1 (slower on the way home)"
+}
+
+// ## Reversing
+
+test "while paused, a mouse, a finger and the keys each reverse the card's trail" {
+  set_time_limit(8m)
+  tab = open_meadow(has_touch: true)
+  var meadow = player.opening_meadow()
+  at = meadow.paths[170].spots[30].at
+  drag_tool(tab, "Look", at, at)
+  meadow.meddle(:watch(Brush.dab(at, 1)))
+  tab.click("Compare habits")
+  expect becomes_true(5s, () => tab.count(css(".tile")) == 3)
+
+  for way in ["mouse", "finger", "enter", "space"] {
+    before = tab.texts(css("aside li"))
+    match way {
+      "mouse" => tab.click("Reverse order")
+      "finger" => tab.tap("Reverse order")
+      else => tab.press_in("Reverse order", way)
+    }
+
+    wait(34ms)
+    meadow.meddle(:reverse_order(:trail(170)))
+    outlooks = Report.of(meadow).watched?.outlooks else panic("no card")
+    crew = tab.texts(css("aside li"))
+    expect crew != before
+    for index, outlook in outlooks { expect crew[index].ends_with(plans_of(outlook)) }
+    expect tab.texts(css(".verdict")) == ["Not settled: the handovers are still moving."]
+    expect tab.count(css(".tile")) == 0
+  }
+
+  expect tab.is_focused("Reverse order")
+}
+
+test "it takes two ants to have the button, and it does nothing to a crew that's all at the nest" {
+  set_time_limit(8m)
+  tab = open_meadow()
+  path = map.all_paths()[170]
+  at = path.spots[30].at
+  drag_tool(tab, "Look", at, at)
+  drag_tool(tab, "Pluck", path.spots[0].at, path.plant().at)
+  for crew_size in 0..=2 {
+    expect tab.count(css("aside li")) == crew_size
+    expect tab.is_visible("Reverse order") == (crew_size == 2)
+    drag_tool(tab, "Release", at, at)
+  }
+
+  drag_tool(tab, "Pluck", path.spots[0].at, path.plant().at)
+  tab.click("Send them home")
+  wait(34ms)
+  tab.click("Compare habits")
+  expect becomes_true(5s, () => tab.count(css(".tile")) == 3)
+  tab.click("Reverse order")
+  wait(300ms)
+  expect tab.count(css(".tile")) == 3
+}
+
+test "a nest's button unsettles each of its trails, and marks its chart alone" {
+  set_time_limit(8m)
+  (tab, meadow) = (open_meadow(), player.opening_meadow())
+  settled = List.filled_by(250, on => meadow.verdict(on) == :settled)
+  elsewhere = (settled[..168] + settled[214..]).count(is_settled => is_settled)
+  tab.click(css(".nest-label", showing: "Wheat Nest"))
+  wait(34ms)
+  expect tab.count(css("path.change")) == 0
+    and tab.texts(css("header dd"))[4] != "{elsewhere} of 250"
+
+  tab.click("Reverse order")
+  wait(34ms)
+  expect tab.count(css("path.change")) == 1
+    and tab.texts(css("header dd"))[4] == "{elsewhere} of 250"
+
+  tab.press_in(css(".nest-label", showing: "Great Nest"), "enter")
+  wait(34ms)
+  expect tab.texts(css("aside h2")) == ["Great Nest"] and tab.count(css("path.change")) == 0
 }

@@ -26,11 +26,13 @@ test "the figures are the colony's own, and plucking moves seeds from carried to
   expect dropped > 10 and figures[1] == "{ledger.carried - dropped}"
 }
 
-test "the guide explains the colors and the habits, and lists the keys" {
+test "the guide explains the colors, reversing and the habits, and lists the keys" {
   tab = open_tab("/")
   tab.click("How it works")
   expect tab.texts(css("dialog li")) == ["tiny", "small", "medium", "large", "giant"]
   expect tab.has_text(css("dialog"), "can lift the seed and carry it at least as fast")
+  expect tab.has_text(css("dialog"), "choose Reverse order")
+  expect tab.has_text(css("dialog"), "On a nest's card, the same button")
   expect tab.texts(css("dialog b")) == ["Helpers", "Loner", "Planner"]
   tab.click(css("summary"))
   expect tab.has_text(css("dl.shortcuts"), "Teach")
