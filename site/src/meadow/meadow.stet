@@ -13,7 +13,7 @@ import ./husk { Delivery, Husk }
 import ./intake { Intake }
 import ./ladybird { Ladybird }
 import ./map { Path }
-import ./relay { Relay, Verdict }
+import ./relay { Relay, Verdict, is_stopped_by_loners }
 
 // What grows at the end of a trail, and the time when it was sown.
 pub data Plot { crop: Crop, sown: F32 }
@@ -73,7 +73,8 @@ fn temperament(edit dice: random.Rng) -> Fussiness {
 }
 
 pub fn Meadow.verdict(self, on: Size) -> Verdict {
-  @relays[on].verdict(@colony.trails[on].ants.size, @tick)
+  crew = @colony.trails[on].ants
+  if is_stopped_by_loners(crew) { :loners } else { @relays[on].verdict(crew.size, @tick) }
 }
 
 // ## Time

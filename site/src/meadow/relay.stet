@@ -1,11 +1,18 @@
-// Judges whether a trail's relay has settled, from nothing but where its handovers happen.
+// Judges whether a trail's relay has settled, from where its handovers happen.
+import ../rules/ant { Ant }
 import ../rules/pace { ticks_per_second }
 
 // A handover is steady if it's within this many micrometers of the same ant's last one.
 const steady_within = 4000
 const given_up_ticks = 30 * ticks_per_second
 
-pub type Verdict = settled | shifting | absent
+pub type Verdict = settled | shifting | absent | loners
+
+// It takes two ants that aren't Loners to pass a seed, so there's no need to wait and see.
+pub fn is_stopped_by_loners(crew: [Ant]) -> Bool {
+  loners = crew.count(worker => worker.habit == :loner)
+  loners > 0 and crew.size - loners < 2
+}
 
 // `last_places` has the place where each ant of the crew last took a seed.
 pub type Relay { last_places: List<Int?> = [], steady_in_a_row: Size = 0, last_tick: Int? = none }

@@ -1,3 +1,5 @@
+import ../rules/ant { Habit }
+
 fn after(places: [Int]) -> Relay {
   var relay = Relay()
   for tick, place in places { relay.note(1, 2, place, tick) }
@@ -20,4 +22,17 @@ test "a verdict doesn't outlast the crew or the handovers" {
   expect steady.verdict(3, 9) == :shifting
   expect steady.verdict(1, 9) == :absent
   expect steady.verdict(2, 31 * 60) == :absent
+}
+
+fn is_stopped(habits: [Habit]) -> Bool {
+  var crew = List.filled(habits.size, Ant(:small, 0))
+  for index, edit worker in crew { worker.learn(habits[index]) }
+  is_stopped_by_loners(crew)
+}
+
+test "Loners stop a relay if there's one of them, and fewer than two other ants" {
+  expect is_stopped([:loner]) and is_stopped([:loner, :loner, :loner])
+  expect is_stopped([:helper, :loner]) and is_stopped([:loner, :loner, :planner])
+  expect not is_stopped([]) and not is_stopped([:helper])
+  expect not is_stopped([:helper, :loner, :planner])
 }

@@ -21,6 +21,7 @@ table describe(verdict: Verdict) -> Str {
   :settled  => "Settled: each handover happens where it did last time."
   :shifting => "Not settled: the handovers are still moving."
   :absent   => "No relay: no seed has changed hands lately."
+  :loners   => "No relay: Loners don't pass seeds."
 }
 
 table reason_for(refusal: Answer) -> Str {

@@ -106,6 +106,26 @@ test "the card gives each ant's habit and margin, and its forecast follows what'
   )
 }
 
+test "a crew that learns Loner has no relay at once, until two other ants have joined it" {
+  set_time_limit(8m)
+  tab = open_meadow()
+  at = map.all_paths()[170].spots[30].at
+  drag_tool(tab, "Pluck", vec2(200, -50), vec2(200, 50))
+  drag_tool(tab, "Look", at, at)
+  expect tab.has_text(css(".verdict"), "Settled:")
+
+  tab.click("Teach")
+  tab.click("Loner")
+  for tool in ["Teach", "Release"] {
+    drag_tool(tab, tool, at, at)
+    expect tab.texts(css(".verdict")) == ["No relay: Loners don't pass seeds."]
+  }
+
+  drag_tool(tab, "Release", at, at)
+  expect tab.texts(css("aside li")).count(line => line.contains(" Helper")) == 2
+  expect tab.texts(css(".verdict")) == ["Not settled: the handovers are still moving."]
+}
+
 test "an ant that refuses seeds for different reasons has each of them given" {
   outlook = Outlook { caste: :small, takes: 1, refusals: [:too_slow, :too_heavy, :too_slow] }
   expect plans_of(outlook) == "takes over 1, refuses 3 (too heavy, or it would be slower)"
