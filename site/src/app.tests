@@ -1,6 +1,7 @@
 import shading { Vec2, direction, vec2 }
-import test_tabs { TestColor, css, open_tab, role, wait }
+import test_tabs { BrowserTab, TestColor, becomes_true, css, open_tab, role, wait }
 import ./draw/bars { Area }
+import ./draw/camera { Camera, OpenCard }
 import ./draw/jar
 import ./draw/seeds { Grain }
 import ./looking {
@@ -202,19 +203,69 @@ test "on a phone, Show all shows all five nests, and no control covers one" {
   }
 }
 
+// Whether the nest is drawn where the camera has it, with nothing over its sand or its plants.
+fn is_in_sight(tab: BrowserTab, nest: Size, camera: Camera) -> Bool {
+  clearing = map.clearings[nest]
+  half = vec2(1.1, 1.1) * clearing.radius + vec2(30, 30)
+  area = Area {
+    from: camera.to_window(clearing.center - half),
+    to: camera.to_window(clearing.center + half),
+  }
+
+  around = List.filled_by(12, k => clearing.center + direction(F32(k)) * (clearing.radius * 0.6))
+  is_dark(color_of(tab, clearing.center, camera))
+    and around.count(at => color_of(tab, at, camera).r > 150) >= 8
+    and not areas_of(tab, "h1, .panel, .hint, .zoom button").any(cover => cover.overlaps(area))
+}
+
+test "on a phone, the nest that a card is about stays in sight, and closing it brings back all five" {
+  set_time_limit(8m)
+  tab = open_meadow()
+  var camera = overview(size: vec2(390, 800))
+  tab.resize(390, 800, pixel_ratio: 2.0)
+  wait(34ms)
+  labels_before = areas_of(tab, ".nest-label")
+
+  tab.click(css(".nest-label", showing: "Poppy Nest"))
+  wait(34ms)
+  redraw(tab)
+  camera.card = OpenCard { nest: 1, about: map.clearings[1].center }
+  expect tab.texts(css("aside h2")) == ["Poppy Nest"] and is_in_sight(tab, 1, camera)
+
+  // The tools follow the picture.
+  at = map.all_paths()[31].spots[30].at
+  drag_tool(tab, "Look", at, at, camera: camera)
+  tab.click("Compare habits")
+  expect becomes_true(5s, () => tab.count(css(".tile")) == 3)
+  redraw(tab)
+  camera.card = OpenCard { nest: 0, about: at }
+  expect tab.texts(css("aside h2")) == ["Great Nest, trail 32"] and is_in_sight(tab, 0, camera)
+
+  tab.click("Close")
+  wait(34ms)
+  redraw(tab)
+  camera.card = none
+  expect areas_of(tab, ".nest-label") == labels_before
+  for nest in 0..5 { expect is_in_sight(tab, nest, camera) }
+}
+
 test "the controls are where the camera and the labels take them to be" {
   set_time_limit(8m)
   tab = open_meadow()
+  at = map.all_paths()[170].spots[30].at
+  drag_tool(tab, "Look", at, at)
   for (width, height) in [
     (320, 568), (390, 800), (600, 900), (844, 390), (960, 600), (961, 600), (1120, 700),
     (1440, 900),
   ] {
     tab.resize(width, height)
+    wait(34ms)
     window = vec2(F32(width), F32(height))
     for (found, expected) in [
       (areas_of(tab, "h1, header .panel"), bars.masthead(window)),
       (areas_of(tab, "footer > *"), bars.toolbar(window)),
       (areas_of(tab, ".zoom button"), bars.zoom_buttons(window)),
+      (areas_of(tab, "aside"), bars.card(window, true)),
     ] {
       expect not found.is_empty()
       for area in found {

@@ -23,3 +23,13 @@ pub fn zoom_buttons(window: Vec2) -> Area {
   to = window - vec2(0, if window.x <= 960 { 256 } else { 0 })
   Area { from: to - vec2(120, 46), to }
 }
+
+// The most that a card can cover. In a narrow window it has the whole width.
+pub fn card(window: Vec2, is_left: Bool) -> Area {
+  if window.x <= 540 {
+    return Area { from: vec2(0, 100), to: vec2(window.x, 104 + window.y * 0.35) }
+  }
+
+  (left, top) = (if is_left { 0 } else { window.x - 340 }, if window.x <= 960 { F32(100) } else { 72 })
+  Area { from: vec2(left, top), to: vec2(left + 340, top + window.y - 188) }
+}

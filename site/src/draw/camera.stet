@@ -1,8 +1,9 @@
 // Which part of the meadow the window shows.
-import shading { Camera2d, Vec2, clamp, vec2 }
+import shading { Camera2d, Vec2, clamp, saturate, vec2 }
 import extra/gestures
 import ../meadow/map { meadow_size }
-import ./bars
+import ./bars { Area }
+import ./jar
 
 // All five clearings fit in this, with room for the bars above and below.
 const overview = vec2(1760, 1100)
@@ -17,8 +18,16 @@ const longest_view: F32 = 5400
 // In CSS pixels.
 const label_room: F32 = 40
 
+// An open card is `about` a place on the map, which is in the clearing of this `nest`.
+pub data OpenCard { nest: Size, about: Vec2 }
+
 // `window` is in CSS pixels, and a `zoom` of 1.0 is the widest view.
-pub type Camera { pub window: Vec2 = overview, pub readonly zoom: F32 = 1, center: Vec2 = home }
+pub type Camera {
+  pub window: Vec2 = overview,
+  pub card: OpenCard? = none,
+  pub readonly zoom: F32 = 1,
+  center: Vec2 = home,
+}
 
 pub fn Camera.new() -> Camera { Camera {} }
 
@@ -46,12 +55,14 @@ fn Camera.widest_scale(self) -> F32 {
   if not @is_cramped() { return @usual_scale() }
   (top, bottom) = @room()
   fitted = min(@window.x / overview.x, (bottom - top) / clearings_height)
-  max(fitted, @window.max_abs_component() / longest_view)
+  max(fitted, @smallest_scale())
 }
+
+fn Camera.smallest_scale(self) -> F32 { @window.max_abs_component() / longest_view }
 
 // Where in the window the widest view has the clearings. It's the middle, unless they need to be
 // higher.
-pub fn Camera.focus(self) -> Vec2 {
+fn Camera.focus(self) -> Vec2 {
   if not @is_cramped() { return @window / 2 }
   (top, bottom) = @room()
   lowest = max(bottom - clearings_height / 2 * @widest_scale(), (top + bottom) / 2)
@@ -60,7 +71,7 @@ pub fn Camera.focus(self) -> Vec2 {
 
 // All that can be seen by panning. In a cramped window that's just the widest view, so that zooming
 // out always shows every nest.
-fn Camera.bounds(self) -> Camera2d {
+fn Camera.usual_bounds(self) -> Camera2d {
   if not @is_cramped() {
     return Camera2d { top_left: meadow_size / -2, size: meadow_size }
   }
@@ -68,18 +79,92 @@ fn Camera.bounds(self) -> Camera2d {
   Camera2d { top_left: home - @focus() / @widest_scale(), size: @window / @widest_scale() }
 }
 
-// How much grass has to grow around the middle of the meadow for its edge not to show. It goes up
-// in steps, so that it seldom changes.
-pub fn Camera.grass_size(self) -> Vec2 {
-  Camera2d { top_left, size } = @bounds()
-  (((-top_left).max(top_left + size) / 150).map(steps => steps.ceil()) * 300).max(meadow_size)
+// A phone is cramped whichever way it's held, so a nest can't be dragged out from under its card.
+fn Camera.is_phone(self) -> Bool { @window.x <= 540 or @window.y <= 480 }
+
+fn Camera.phone_card(self) -> OpenCard? {
+  if @is_phone() { @card } else { none }
 }
+
+// What an open card may cover on a phone.
+pub fn Camera.card_area(self) -> Area? {
+  card = try @phone_card()
+  bars.card(@window, @to_window(card.about).x > @window.x / 2)
+}
+
+// The part of a phone's window that the card, the controls and the jar leave free.
+fn Camera.room_beside(self, card: OpenCard) -> Area {
+  is_left = card.about.x > home.x
+  covered = bars.card(@window, is_left)
+  var from = vec2(jar.right_edge_in(@window), bars.masthead(@window).to.y)
+  var to = vec2(bars.zoom_buttons(@window).from.x, bars.toolbar(@window).from.y)
+  if @window.x <= 540 {
+    from.y = covered.to.y
+  } else if is_left {
+    from.x = covered.to.x
+  } else {
+    to.x = covered.from.x
+  }
+
+  Area { from, to }
+}
+
+// The widest view, moved and shrunk just enough to have the card's nest and its plants in that
+// room.
+fn Camera.view_beside(self, card: OpenCard) -> Camera2d {
+  (clearing, room) = (map.clearings[card.nest], @room_beside(card))
+  half_room = (room.to - room.from) / 2
+  if min(half_room.x, half_room.y) <= 0 { return @usual_bounds() }
+
+  reach = clearing.radius * 1.1 + 40
+  scale = clamp(min(half_room.x, half_room.y) / reach, @smallest_scale(), @widest_scale())
+  half = half_room.min(vec2(reach, reach) * scale)
+  place = (@focus() + (clearing.center - home) * scale).min(room.to - half).max(room.from + half)
+  Camera2d { top_left: clearing.center - place / scale, size: @window / scale }
+}
+
+// A card moves the view less and less on the way in, so that close up it can be panned as usual.
+fn Camera.bounds(self) -> Camera2d {
+  card = @phone_card() else return @usual_bounds()
+  (beside, usual, closeness) = (@view_beside(card), @usual_bounds(), saturate(@zoom - 1))
+  Camera2d {
+    top_left: beside.top_left.mix(usual.top_left, closeness),
+    size: beside.size.mix(usual.size, closeness),
+  }
+}
+
+// The place in the window that the zoom buttons close in on, which is never under a phone's card.
+pub fn Camera.zoom_target(self) -> Vec2 {
+  card = @phone_card() else return @focus()
+  beside = @view_beside(card)
+  (map.clearings[card.nest].center - beside.top_left) / beside.size * @window
+}
+
+// How much grass has to grow around the middle of the meadow for its edge not to show. All of it
+// grows afresh when this changes, so it goes up in steps, and allows for any card.
+pub fn Camera.grass_size(self) -> Vec2 {
+  var farthest = farthest_in(@usual_bounds())
+  if @is_phone() {
+    for nest, clearing in map.clearings {
+      for side in [F32(-1), 1] {
+        card = OpenCard { nest, about: clearing.center + vec2(side * clearing.radius, 0) }
+        farthest = farthest.max(farthest_in(@view_beside(card)))
+      }
+    }
+  }
+
+  ((farthest / 150).map(steps => steps.ceil()) * 300).max(meadow_size)
+}
+
+fn farthest_in(shown: Camera2d) -> Vec2 { (-shown.top_left).max(shown.top_left + shown.size) }
 
 // However far out a window starts, it can come as close.
 pub fn Camera.closest_zoom(self) -> F32 { 10 * (@usual_scale() / @widest_scale()) }
 
 // Pixels to a millimeter.
-pub fn Camera.scale(self) -> F32 { @widest_scale() * @zoom }
+pub fn Camera.scale(self) -> F32 {
+  @zoom * if @phone_card() is none { @widest_scale() } else { @window.x / @bounds().size.x }
+}
 
 pub fn Camera.view(self) -> Camera2d {
   (size, bounds) = (@window / @scale(), @bounds())

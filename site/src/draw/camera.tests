@@ -1,6 +1,16 @@
 import shading { direction }
 import ../meadow/map
 
+type Nest = Int where 0 <= it < 5
+
+// The card of a nest, or of one of its trails, to the left or the right of it.
+data Choice { nest: Nest, across: i8 }
+
+fn Choice.card(self) -> OpenCard {
+  clearing = map.clearings[@nest]
+  OpenCard { nest: @nest, about: clearing.center + vec2(F32(@across) / 200 * clearing.radius, 0) }
+}
+
 test "zooming keeps the place under the pointer" {
   var camera = Camera()
   under = camera.to_meadow(vec2(500, 300))
@@ -12,10 +22,12 @@ test "no window or gesture shows the edge of the meadow" (
   width: u16,
   height: u16,
   moves: List<(i16, i16, u8)>,
+  card: Choice?,
 ) {
   var camera = Camera()
   camera.window = vec2(F32(width) + 1, F32(height) + 1)
   expect camera.grass_size().max_abs_component() <= 2 * longest_view + 300
+  camera.card = card.map(chosen => chosen.card())
   for (dx, dy, scale) in moves {
     camera.follow(gestures.Motion {
       x: 0.0,
@@ -70,4 +82,76 @@ test "a phone can zoom in until a millimeter is over five pixels" {
   var camera = camera_in(390, 800)
   camera.follow(gestures.Motion { x: 195.0, y: 400.0, scale: 1000.0 })
   expect (camera.scale() - 5.333).abs() < 0.001
+}
+
+// ## With a card open
+
+// Whether any of the clearing or the plants around it is covered, or out of the window.
+fn is_hidden(nest: Size, camera: Camera) -> Bool {
+  (clearing, window) = (map.clearings[nest], camera.window)
+  card = camera.card_area() else panic("no card")
+  covers = [card, bars.masthead(window), bars.toolbar(window), bars.zoom_buttons(window)]
+  jar_center = jar.center_in(window)
+  List.filled_by(63, k => F32(k) / 10).any(angle => {
+    at = camera.to_window(clearing.center + direction(angle) * (clearing.edge(angle) + 35))
+    dot = Area { from: at, to: at + vec2(0.01, 0.01) }
+    is_under_jar = (at - jar_center).length() < jar.right_edge_in(window) - jar_center.x
+    is_under_jar or not (0 < at.x < window.x) or covers.any(cover => cover.overlaps(dot))
+  })
+}
+
+test "on an upright phone, the widest view has a card's nest in sight, and is as before once it closes" (
+  width: PhoneWidth,
+  height: PhoneHeight,
+  choice: Choice,
+  drag: (i8, i8),
+) {
+  var camera = camera_in(F32(width), F32(height))
+  before = copy camera
+  camera.card = choice.card()
+  expect not is_hidden(choice.nest, camera) and camera.grass_size() == before.grass_size()
+  for scale in [1.0, 4.0, 0.25] {
+    camera.follow(gestures.Motion { x: 0.0, y: 0.0, dx: F64(drag.0), dy: F64(drag.1), scale })
+  }
+
+  expect not is_hidden(choice.nest, camera)
+  camera.card = none
+  expect (camera.view().top_left - before.view().top_left).length() < 0.01
+  expect camera.scale() == before.scale()
+}
+
+type SidewaysWidth = Int where 640 <= it <= 960
+type SidewaysHeight = Int where 360 <= it <= 440
+
+test "on a phone that's held sideways, it's in sight too" (
+  width: SidewaysWidth,
+  height: SidewaysHeight,
+  choice: Choice,
+) {
+  var camera = camera_in(F32(width), F32(height))
+  camera.card = choice.card()
+  expect not is_hidden(choice.nest, camera)
+}
+
+test "a card doesn't move the view on a desktop or a tablet, or close up on a phone" (
+  choice: Choice,
+) {
+  (width, height, scale) =
+    each((1280, 720, 1.0), (768, 1024, 1.0), (390, 800, 2.0), (320, 568, 9.0))
+  var camera = camera_in(F32(width), F32(height))
+  camera.follow(gestures.Motion { x: 20.0, y: 300.0, scale })
+  before = camera.view()
+  camera.card = choice.card()
+  expect (camera.view().top_left - before.top_left).length() < 0.01
+  expect (camera.view().size - before.size).length() < 0.01
+}
+
+test "on a phone, the zoom buttons close in on the card's nest" (choice: Choice) {
+  var camera = camera_in(390, 800)
+  camera.card = choice.card()
+  target = camera.zoom_target().to_f64()
+  camera.follow(gestures.Motion { x: target.x, y: target.y, scale: 2.0 })
+  (at, room) =
+    (camera.to_window(map.clearings[choice.nest].center), camera.room_beside(choice.card()))
+  expect room.from.x < at.x < room.to.x and room.from.y < at.y < room.to.y
 }

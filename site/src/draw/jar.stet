@@ -45,6 +45,8 @@ pub fn center_in(window: Vec2) -> Vec2 {
   vec2(shown_radius + 16, window.y - shown_radius - (if window.x < 1100 { 215 } else { 16 }))
 }
 
+pub fn right_edge_in(window: Vec2) -> F32 { center_in(window).x + radius * scale_in(window) }
+
 pub fn figures(captives: [Captive], center: Vec2, time: F32) -> List<Figure> {
   var shown = List<Figure>()
   for index in max(captives.size - most_shown, 0)..captives.size {

@@ -6,7 +6,6 @@ import ../rules/pace { Caste, Ground }
 import ./comparison { Progress }
 import ./forecast { Outlook, forecast, largest_crew }
 import ./intake { Reading }
-import ./map
 import ./meadow { Meadow }
 import ./relay { Verdict }
 
@@ -36,7 +35,7 @@ pub data Group { caste: Caste, habit: Habit, margin: Int, count: Size }
 // `outlooks` are in order of size, and there are no outlooks if the crew is too large to forecast.
 pub data TrailReport {
   on: Size,
-  nest_name: Text,
+  nest: Size,
   number: Int,
   at: Vec2,
   verdict: Verdict,
@@ -79,7 +78,7 @@ fn TrailReport.of(meadow: Meadow, on: Size) -> TrailReport {
   (trail, path) = (meadow.colony.trails[on], meadow.paths[on])
   TrailReport {
     on,
-    nest_name: map.clearings[path.nest].name,
+    nest: path.nest,
     number: meadow.paths[..=on].count(other => other.nest == path.nest),
     at: path.spot_at(trail.length / 2).at,
     verdict: meadow.verdict(on),

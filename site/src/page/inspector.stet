@@ -84,7 +84,9 @@ pub view NestInspector(nest: NestReport) {
 }
 
 pub view Inspector(trail: TrailReport) {
-  <Card kind="Trail" title="{trail.nest_name}, trail {trail.number}" about={trail.at}>
+  nest_name = map.clearings[trail.nest].name
+
+  <Card kind="Trail" title="{nest_name}, trail {trail.number}" about={trail.at}>
     <div class="summary">
       <p class="verdict">{describe(trail.verdict)}</p>
       if trail.crew_size >= 2 { <Reverse subject={:trail(trail.on)}/> }

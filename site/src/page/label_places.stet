@@ -15,7 +15,12 @@ const bearings = 72
 // There's a place in the window for each nest, or none if it's out of sight.
 pub fn label_places(camera: Camera) -> List<Area?> {
   window = camera.window
-  controls = [bars.masthead(window), bars.toolbar(window), bars.zoom_buttons(window)]
+  var controls: List<Area> = [
+    bars.masthead(window),
+    bars.toolbar(window),
+    bars.zoom_buttons(window),
+  ]
+  if camera.card_area() is some(card) { controls.push(card) }
   var places = List<Area?>()
   for clearing in map.clearings {
     others = places.filter_map(place => place)

@@ -1,4 +1,5 @@
 import extra/gestures
+import ../draw/camera { OpenCard }
 import ../looking { overview }
 
 type Width = Int where 320 <= it <= 2560
@@ -41,6 +42,14 @@ test "in the usual windows, every nest has a label that's clear of the controls"
   for place in label_places(overview(size: window)) {
     expect place is some(area) and not controls.any(bar => bar.overlaps(area))
   }
+}
+
+test "on a phone, the label of the card's nest keeps clear of the card" {
+  nest = each(0..5)
+  var camera = overview(size: vec2(390, 800))
+  camera.card = OpenCard { nest, about: map.clearings[nest].center }
+  expect label_places(camera)[nest] is some(area)
+    and not bars.card(camera.window, false).overlaps(area)
 }
 
 test "close up on a nest, its label is on the nest itself" {

@@ -4,9 +4,10 @@ import gpu
 import graphics
 import shading { vec2 }
 import extra/gestures
-import ../draw/camera { Camera }
+import ../draw/camera { Camera, OpenCard }
 import ../draw/scene { Scene }
 import ../meadow/ladybird { Ladybird }
+import ../meadow/map
 import ../meadow/meadow { Meadow, Meddling }
 import ../meadow/report { Report }
 import ../rules/pace { ticks_per_second }
@@ -89,7 +90,9 @@ task play {
 
     meadow.go_on_comparing()
     if has_changed or now >= next_report {
-      @report = Report.of(meadow)
+      latest = Report.of(meadow)
+      @camera.card = card_of(latest)
+      @report = latest
       next_report = now + report_gap_ms
     }
 
@@ -97,6 +100,12 @@ task play {
     if replace(edit @is_gpu_new, false) { scene = Scene(meadow, @camera) }
     if edit scene is some(ready) { ready.draw(canvas, meadow, @camera) }
   }
+}
+
+fn card_of(latest: Report) -> OpenCard? {
+  if latest.watched is some(trail) { return OpenCard { nest: trail.nest, about: trail.at } }
+  nest = try latest.watched_nest?.nest
+  OpenCard { nest, about: map.clearings[nest].center }
 }
 
 fn fit_to_window(canvas: HTMLCanvasElement) {

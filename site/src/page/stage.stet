@@ -89,7 +89,7 @@ fn use_tool(pixel: Vec2) {
 }
 
 fn zoom_by(scale: F64) {
-  middle = player.camera.focus()
+  middle = player.camera.zoom_target()
   player.move_camera(gestures.Motion { x: F64(middle.x), y: F64(middle.y), scale })
 }
 
