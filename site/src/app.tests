@@ -232,6 +232,10 @@ test "on a phone, the nest that a card is about stays in sight, and closing it b
   camera.card = OpenCard { nest: 1, about: map.clearings[1].center }
   expect tab.texts(css("aside h2")) == ["Poppy Nest"] and is_in_sight(tab, 1, camera)
 
+  // Its buttons all show without scrolling.
+  card = areas_of(tab, "aside")[0]
+  expect areas_of(tab, "aside button").count(button => button.to.y < card.to.y) == 5
+
   // The tools follow the picture.
   at = map.all_paths()[31].spots[30].at
   drag_tool(tab, "Look", at, at, camera: camera)

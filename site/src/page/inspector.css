@@ -27,6 +27,7 @@ b { text-transform: capitalize; }
 }
 
 @media (max-width: 540px) {
-  aside, aside.left { inset-inline: 0.5rem; width: auto; max-height: 35%; }
+  aside, aside.left { inset-inline: 0.5rem; width: auto; max-height: 35%; padding-top: 0.2rem; }
+  .summary { margin-top: 0; }
   ul { margin: 0; font-size: 0.75rem; }
 }
