@@ -30,6 +30,7 @@ pub fn card(window: Vec2, is_left: Bool) -> Area {
     return Area { from: vec2(0, 100), to: vec2(window.x, 104 + window.y * 0.35) }
   }
 
-  (left, top) = (if is_left { 0 } else { window.x - 340 }, if window.x <= 960 { F32(100) } else { 72 })
+  (left, top) =
+    (if is_left { 0 } else { window.x - 340 }, if window.x <= 960 { F32(100) } else { 72 })
   Area { from: vec2(left, top), to: vec2(left + 340, top + window.y - 188) }
 }

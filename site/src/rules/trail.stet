@@ -257,6 +257,7 @@ fn Trail.pass_seeds(edit self) -> List<Handover> {
 
   var handovers = List<Handover>()
   for giver in 0..@ants.size {
+    // So far only the ants that have traded have changed, and each such pair had met.
     invariant stand_still(old self, self) and changes_only(handovers, old self, self)
     invariant every handover in handovers { has_met(old self, self, handover) }
 
