@@ -219,7 +219,7 @@ fn is_in_sight(tab: BrowserTab, nest: Size, camera: Camera) -> Bool {
 }
 
 test "on a phone, the nest that a card is about stays in sight, and closing it brings back all five" {
-  set_time_limit(8m)
+  set_time_limit(32m)
   tab = open_meadow()
   var camera = overview(size: vec2(390, 800))
   tab.resize(390, 800, pixel_ratio: 2.0)

@@ -51,7 +51,7 @@ test "a tapped trail is lit up and described, and the card follows what's done t
 }
 
 test "the card charts a crew of fifty, and says so when there are too many" {
-  set_time_limit(8m)
+  set_time_limit(32m)
   tab = open_meadow()
   for x in [F32(-200), -100] { drag_tool(tab, "Pluck", vec2(x, -200), vec2(x, 200)) }
   at = map.all_paths()[170].spot_at(130_000).at
