@@ -22,6 +22,19 @@ pub fn open_meadow(pixel_ratio: F64 = 1.0, has_touch: Bool = false) -> BrowserTa
   tab
 }
 
+// The same on a touch screen. It's for tests of the controls, so nothing is drawn.
+pub fn open_phone(width: Int, height: Int) -> BrowserTab {
+  tab = open_blank_tab()
+  tab.add_gpu()
+  tab.add_touch_screen()
+  tab.resize(width, height)
+  tab.set_reduced_motion(true)
+  tab.set_gpu_drawing(false)
+  tab.visit("/")
+  wait(34ms)
+  tab
+}
+
 pub fn overview(size: Vec2 = window) -> Camera {
   var camera = Camera()
   camera.window = size
