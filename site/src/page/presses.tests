@@ -1,6 +1,6 @@
 import shading { Vec2, vec2 }
-import test_tabs { BoundingBox, BrowserTab, css, wait }
-import ../looking { open_phone }
+import test_tabs { BoundingBox, BrowserTab, becomes_true, css, wait }
+import ../looking { areas_of, open_phone }
 
 with test_tabs
 
@@ -57,4 +57,62 @@ test "nor does it press Compare habits" {
   tab.tap("Compare habits")
   wait(34ms)
   expect tab.count(css("progress, .tile")) > 0
+}
+
+// Each of these brings buttons to a place where there were none, or others.
+table Arrival          | buttons: Literal {
+  trail_card           | "aside button"
+  nest_card            | "aside button"
+  results              | ".tile button"
+  seeds                | ".choices button"
+  habits               | ".choices button"
+  toolbar_behind_guide | "[aria-label='The whole meadow'] button"
+}
+
+fn prepare(tab: BrowserTab, arrival: Arrival) {
+  if tab.count(css("aside")) > 0 { tab.click("Close") }
+  tab.press("1")
+  match arrival {
+    :results => tab.press_in(css("canvas"), "enter")
+    :toolbar_behind_guide => tab.click("How it works")
+    else => {}
+  }
+
+  wait(34ms)
+}
+
+fn bring(tab: BrowserTab, arrival: Arrival) {
+  match arrival {
+    :trail_card => tab.press_in(css("canvas"), "enter")
+    :nest_card => tab.press_in(css(".nest-label", showing: "Great Nest"), "enter")
+    :results => {
+      tab.press_in("Compare habits", "enter")
+      expect becomes_true(5s, () => tab.count(css(".tile")) == 3)
+    }
+    :seeds => tab.press("5")
+    :habits => tab.press("8")
+    :toolbar_behind_guide => tab.press("escape")
+  }
+
+  if arrival is :trail_card | :nest_card { tab.press("4") }
+  wait(34ms)
+}
+
+test "a touch presses no button that came after it landed, whichever that is" {
+  set_time_limit(16m)
+  tab = open_phone(430, 932)
+  for arrival in Arrival.all {
+    prepare(tab, arrival)
+    bring(tab, arrival)
+    untouched = tab.screen()
+    for button in areas_of(tab, arrival.buttons) {
+      middle = ((button.from + button.to) / 2).to_f64()
+      prepare(tab, arrival)
+      tab.finger_down(css("body"), middle.x, middle.y)
+      bring(tab, arrival)
+      tab.finger_up()
+      wait(34ms)
+      expect (arrival, tab.screen()) == (arrival, untouched)
+    }
+  }
 }
