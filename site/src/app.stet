@@ -1,14 +1,16 @@
 // The page: a canvas that fills the window, with the controls floating over it.
+import browser
 import widgets/tooltips { Tooltips }
 import ./page/commands
 import ./page/inspector { Inspector, NestInspector }
 import ./page/masthead { Masthead }
 import ./page/player
+import ./page/presses
 import ./page/stage { Stage }
 import ./page/toolbar { Toolbar }
 
 view Page() {
-  <main class="dark" on.keydown={commands.press(event)}>
+  <main class="dark" on.mount={presses.guard(element)} on.keydown={commands.press(event)}>
     <Stage/>
     <Masthead/>
     if player.report?.watched is some(trail) { <Inspector trail={trail}/> }

@@ -108,7 +108,9 @@ test "a touch presses no button that came after it landed, whichever that is" {
     for button in areas_of(tab, arrival.buttons) {
       middle = ((button.from + button.to) / 2).to_f64()
       prepare(tab, arrival)
-      tab.finger_down(css("body"), middle.x, middle.y)
+      top = css(if arrival == :toolbar_behind_guide { "dialog" } else { "main" })
+      corner = tab.bounding_box(top)
+      tab.finger_down(top, middle.x - corner.x, middle.y - corner.y)
       bring(tab, arrival)
       tab.finger_up()
       wait(34ms)
