@@ -513,3 +513,48 @@ test "the ladybird makes carriers drop seeds where it walks, and they're all pic
   meadow.run_for(30)
   expect drops > 10 and meadow.colony.ledger().on_ground == 0
 }
+
+// ## What "settled" rests on
+
+// By now every relay of mixed sizes has settled.
+fn settled_meadow() -> Meadow {
+  var meadow = Meadow(1)
+  meadow.run_for(150)
+  expect verdicts(meadow)[..84].all(seen => seen == :settled) and Report.of(meadow).settled == 214
+  meadow
+}
+
+fn cover_great_nest(edit meadow: Meadow, ground: Ground) {
+  for on in 0..84 {
+    for stretch in 0..meadow.colony.trails[on].ground.size {
+      middle = meadow.paths[on].spot_at(meadow.paths[on].middle_of(stretch)).at
+      if meadow.colony.trails[on].ground[stretch] == ground { continue }
+      meadow.meddle(:cover(Brush.dab(middle, 15), ground))
+    }
+  }
+}
+
+test "straw or gravel all over the Great Nest unsettles it at once, and on gravel it settles again" {
+  set_time_limit(2m)
+  ground = each(Ground.straw, Ground.gravel)
+  var meadow = settled_meadow()
+  cover_great_nest(edit meadow, ground)
+  expect verdicts(meadow)[..84].all(seen => seen == :shifting) and Report.of(meadow).settled == 130
+
+  if ground == :gravel {
+    meadow.run_for(180)
+    expect verdicts(meadow)[..84].all(seen => seen == :settled)
+  }
+}
+
+test "sweeping bare trails or sowing their own crop unsettles none, and a new crop just its own" {
+  var meadow = settled_meadow()
+  var expected = verdicts(meadow)
+  meadow.meddle(:cover(Brush.dab(vec2(0, 0), 2000), :bare))
+  meadow.meddle(:sow(whole_great_nest, :only(:millet)))
+  expect verdicts(meadow) == expected
+
+  meadow.meddle(:sow(dab_on(meadow, 2, 200, 1), :only(:sunflower)))
+  expected[2] = :shifting
+  expect verdicts(meadow) == expected
+}

@@ -1,5 +1,5 @@
 import shading { vec2 }
-import test_tabs { becomes_true, css, wait }
+import test_tabs { BrowserTab, becomes_true, css, wait }
 import ../looking { color_of, drag_tool, open_meadow, redraw }
 import ../meadow/brush { Brush }
 import ../meadow/map
@@ -124,6 +124,24 @@ test "a crew that learns Loner has no relay at once, until two other ants have j
   drag_tool(tab, "Release", at, at)
   expect tab.texts(css("aside li")).count(line => line.contains(" Helper")) == 2
   expect tab.texts(css(".verdict")) == ["Not settled: the handovers are still moving."]
+}
+
+fn settled_count(tab: BrowserTab) -> Int {
+  tab.texts(css("header dd"))[4].cut(' ').0.to_int() else panic("not a number")
+}
+
+test "while paused, straw or a new crop takes Settled off a trail's card and out of the count" {
+  set_time_limit(8m)
+  tab = open_meadow()
+  for (tool, on) in [("Straw", 170), ("Sow", 200)] {
+    at = map.all_paths()[on].spots[30].at
+    drag_tool(tab, "Look", at, at)
+    expect tab.has_text(css(".verdict"), "Settled:")
+    count = settled_count(tab)
+    drag_tool(tab, tool, at, at)
+    expect tab.texts(css(".verdict")) == ["Not settled: the handovers are still moving."]
+    expect settled_count(tab) < count
+  }
 }
 
 test "an ant that refuses seeds for different reasons has each of them given" {
