@@ -44,6 +44,16 @@ pub type Meadow {
   claim every method { has_same_ants(old @colony, @colony) }
   claim every method except [step, step_trail, run_for] { has_same_counts(old @colony, @colony) }
   claim every method except [meddle, teach, teach_crew] { has_same_habits(old @colony, @colony) }
+  // Only time adds to a relay's record, and no record outlasts any other change to its trail.
+  claim every method except [step, step_trail, run_for, move_ladybird] {
+    every on, was in (old @colony).trails {
+      @relays[on].is_fresh()
+        or (@relays[on] == (old @relays)[on]
+          and @plots[on].crop == (old @plots)[on].crop
+          and @colony.trails[on].ground == was.ground
+          and @colony.trails[on].ants == was.ants)
+    }
+  }
 
 // The ants wake one by one, anywhere and in any order, and have to sort themselves out.
 pub fn Meadow.new(seed: Int) -> Meadow {
@@ -73,6 +83,8 @@ fn temperament(edit dice: random.Rng) -> Fussiness {
 }
 
 pub fn Meadow.verdict(self, on: Size) -> Verdict {
+  claim if result == :settled { not @relays[on].is_fresh() }
+
   crew = @colony.trails[on].ants
   if is_stopped_by_loners(crew) { :loners } else { @relays[on].verdict(crew.size, @tick) }
 }

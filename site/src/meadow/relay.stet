@@ -19,6 +19,9 @@ pub type Relay { last_places: List<Int?> = [], steady_in_a_row: Size = 0, last_t
 
 pub fn Relay.new() -> Relay { Relay {} }
 
+// It holds nothing that a past handover could add to "settled".
+pub spec fn Relay.is_fresh(self) -> Bool { @last_places.is_empty() and @steady_in_a_row == 0 }
+
 pub fn Relay.note(edit self, taker: Size, crew_size: Size, place: Int, tick: Int) {
   if @last_places.size != crew_size { @last_places = List.filled(crew_size, none) }
   is_steady = @last_places[taker] is some(last) and (place - last).abs() <= steady_within
