@@ -4,7 +4,7 @@ import ../rules/ant { Ant, Fussiness, Habit }
 import ../rules/colony { Colony, has_same_ants, has_same_counts, has_same_habits }
 import ../rules/moves { is_lesson, is_reversal }
 import ../rules/pace { Ground, Seed, ticks_per_second }
-import ../rules/trail { Trail }
+import ../rules/trail { Stretch, Trail }
 import ./brush { Brush }
 import ./comparison { Comparison, can_compare }
 import ./crop { Crop }
@@ -203,20 +203,23 @@ fn Meadow.watch(edit self, chosen: Subject?) {
 
 // Each tool calls this for each trail whose ground, crop, ants or habits it has really changed.
 fn Meadow.note_change(edit self, on: Size) {
+  @relays[on].start_afresh()
   @intakes[@paths[on].nest].mark()
   if @watched == Subject.trail(on) { @comparison = none }
 }
 
 fn Meadow.cover(edit self, brush: Brush, ground: Ground) {
   for on in 0..@paths.size {
-    for stretch in brush.stretches_of(@paths[on]) {
-      if @colony.trails[on].ground[stretch] == ground { continue }
-      @colony.cover(on, stretch, ground)
-      @note_change(on)
-    }
+    for stretch in brush.stretches_of(@paths[on]) { @cover_stretch(on, stretch, ground) }
   }
 
   @groundworks += 1
+}
+
+fn Meadow.cover_stretch(edit self, on: Size, stretch: Stretch, ground: Ground) {
+  if @colony.trails[on].ground[stretch] == ground { return }
+  @colony.cover(on, stretch, ground)
+  @note_change(on)
 }
 
 // Touching any part of a trail changes its plant. Seeds that were already harvested stay as they
@@ -230,18 +233,14 @@ fn Meadow.sow(edit self, brush: Brush, crop: Crop) {
   }
 }
 
-// Every tool that moves an ant goes through this, `set_down` or `reverse_crew`, so that its relay
-// knows.
 fn Meadow.pluck(edit self, from: Size, index: Size) {
   @colony.pluck(from, index)
-  @relays[from].change_crew()
   @note_change(from)
 }
 
 fn Meadow.set_down(edit self, onto: Size, at: Int) {
   if @colony.jar.is_empty() { return }
   @colony.release(onto, at)
-  @relays[onto].change_crew()
   @note_change(onto)
 }
 
@@ -281,7 +280,6 @@ fn Meadow.teach(edit self, pupils: Pupils, habit: Habit) {
 fn Meadow.teach_crew(edit self, on: Size, habit: Habit) {
   if @colony.trails[on].ants.all(worker => worker.habit == habit) { return }
   @colony.teach(on, habit)
-  @relays[on].change_crew()
   @note_change(on)
 }
 
@@ -319,7 +317,6 @@ fn Meadow.reverse_crew(edit self, on: Size) {
   crew = @colony.trails[on].ants
   if crew.all(worker => worker.at == crew[0].at) { return }
   @colony.reverse_order(on)
-  @relays[on].change_crew()
   @note_change(on)
 }
 

@@ -558,3 +558,17 @@ test "sweeping bare trails or sowing their own crop unsettles none, and a new cr
   expected[2] = :shifting
   expect verdicts(meadow) == expected
 }
+
+test "a mixed crop's ripening unsettles nothing" {
+  var meadow = Meadow(1), ripenings = 0
+  meadow.meddle(:sow(whole_great_nest, :mixed))
+  for _ in 0..30 * ticks_per_second {
+    (relay, ripe) = (copy meadow.relays[0], meadow.colony.trails[0].ripe)
+    meadow.step()
+    if meadow.colony.trails[0].ripe == ripe or relay == Relay() { continue }
+    expect meadow.relays[0] == relay
+    ripenings += 1
+  }
+
+  expect ripenings >= 2
+}

@@ -30,10 +30,10 @@ pub fn Relay.note(edit self, taker: Size, crew_size: Size, place: Int, tick: Int
   @last_tick = tick
 }
 
-// Where the old crew's handovers were says nothing about the new one's.
-pub fn Relay.change_crew(edit self) { (@last_places, @steady_in_a_row) = ([], 0) }
+// Where the handovers were before a trail changed says nothing about where they'll be now.
+pub fn Relay.start_afresh(edit self) { (@last_places, @steady_in_a_row) = ([], 0) }
 
-// It takes about two rounds of steady handovers, by the crew that's there now, to count as settled.
+// It takes about two rounds of steady handovers, on the trail as it is now, to count as settled.
 pub fn Relay.verdict(self, crew_size: Size, tick: Int) -> Verdict {
   last_tick = @last_tick else return :absent
   if crew_size < 2 or tick - last_tick > given_up_ticks { return :absent }
