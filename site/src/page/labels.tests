@@ -1,5 +1,7 @@
+import shading { Vec2, vec2 }
 import test_tabs { BrowserTab, css, wait }
-import ../looking { areas_of, open_meadow }
+import extra/gestures
+import ../looking { areas_of, open_meadow, open_phone }
 
 with test_tabs
 
@@ -55,4 +57,48 @@ test "a brush works through a label, and so does the wheel" {
   tab.click("Look")
   tab.scroll_by(css(".nest-label", showing: "Wheat Nest"), 0.0, -200.0)
   expect tab.is_enabled("Zoom out")
+}
+
+// ## Fingers
+
+fn middles_of_labels(tab: BrowserTab) -> List<Vec2> {
+  areas_of(tab, ".nest-label").map(label => ((label.from + label.to) / 2).map(shading.round))
+}
+
+// The fingers land in this order, and spread in turn to twice the distance. The labels then have to
+// be where a view that's twice as close has them.
+fn expect_pinch(tab: BrowserTab, first: Vec2, second: Vec2) {
+  (first_end, second_end) = (first + (first - second) / 2, second + (second - first) / 2)
+  for index, at in [first, second] {
+    tab.finger_down(css("main"), F64(at.x), F64(at.y), finger: index + 1)
+  }
+
+  for index, at in [first_end, second_end] {
+    tab.finger_move(css("main"), F64(at.x), F64(at.y), finger: index + 1)
+  }
+
+  for finger in [1, 2] { tab.finger_up(finger: finger) }
+  wait(34ms)
+  expect tab.count(css("aside")) == 0 and tab.is_enabled("Zoom out")
+
+  var camera = looking.overview(size: vec2(390, 800))
+  for (still, scale) in [(second, 1.5), (first_end, 2.0 / 1.5)] {
+    camera.follow(gestures.Motion { x: F64(still.x), y: F64(still.y), scale })
+  }
+
+  (shown, expected) = (areas_of(tab, ".nest-label"), label_places(camera).filter_map(each => each))
+  expect shown.size == expected.size
+  for index, area in shown { expect (area.from - expected[index].from).length() < 1 }
+}
+
+test "a pinch with a finger on the Great Nest's label zooms, and a tap there opens its card" {
+  set_time_limit(8m)
+  tab = open_phone(390, 800)
+  label = middles_of_labels(tab)[0]
+  expect_pinch(tab, label, label + vec2(0, 80))
+
+  tab.tap("Show all")
+  tab.tap(css(".nest-label", showing: "Great Nest"))
+  wait(34ms)
+  expect tab.texts(css("aside h2")) == ["Great Nest"]
 }
