@@ -102,3 +102,25 @@ test "a pinch with a finger on the Great Nest's label zooms, and a tap there ope
   wait(34ms)
   expect tab.texts(css("aside h2")) == ["Great Nest"]
 }
+
+test "a pinch is the same with either finger on any label, or both, and each label takes a tap" {
+  set_time_limit(16m)
+  tab = open_phone(390, 800)
+  labels = middles_of_labels(tab)
+  on_meadow = vec2(195, 380)
+  expect labels.size == 5
+  for nest, label in labels {
+    others = labels.filter(other => other != label)
+    neighbor = others.min_by(other => (other - label).length()) else panic("four others")
+    for (first, second) in [(label, on_meadow), (on_meadow, label), (label, neighbor)] {
+      expect_pinch(tab, first, second)
+      tab.tap("Show all")
+    }
+
+    tab.tap(css(".nest-label", showing: map.clearings[nest].name))
+    wait(34ms)
+    expect tab.texts(css("aside h2")) == [map.clearings[nest].name]
+    tab.tap("Close")
+    wait(34ms)
+  }
+}
