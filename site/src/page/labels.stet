@@ -13,8 +13,9 @@ fn zoom(event: PointerEvent) {
   player.move_camera(gestures.Motion { ..motion, x: event.client_x, y: event.client_y })
 }
 
-// With any tool but Look, the pointer goes straight through them.
-pub view Labels(last_minute: [Int]) {
+// With any tool but Look, the pointer goes straight through them. `on.touch` hears of a finger that
+// lands on a nest's label.
+pub view Labels(last_minute: [Int], on.touch: (Size, PointerEvent)) {
   for nest, seeds in last_minute key nest {
     place = @places[nest] else continue
     name = map.clearings[nest].name
@@ -27,6 +28,7 @@ pub view Labels(last_minute: [Int]) {
       style.width="{label_size.x}px"
       style.height="{label_size.y}px"
       on.click={player.meddle(:watch_nest(nest))}
+      on.pointerdown={if event.touch { on.touch((nest, event)) }}
       on.wheel.prevent={zoom(event)}
     >
       <span>{name}</span>

@@ -68,7 +68,10 @@ fn middles_of_labels(tab: BrowserTab) -> List<Vec2> {
 // The fingers land in this order, and spread in turn to twice the distance. The labels then have to
 // be where a view that's twice as close has them.
 fn expect_pinch(tab: BrowserTab, first: Vec2, second: Vec2) {
-  (first_end, second_end) = (first + (first - second) / 2, second + (second - first) / 2)
+  // The one that's nearer the edge has less room.
+  share: F32 = if (first.x - 195).abs() > (second.x - 195).abs() { 0.125 } else { 0.875 }
+  first_end = first + (first - second) * share
+  second_end = second + (second - first) * (1 - share)
   for index, at in [first, second] {
     tab.finger_down(css("main"), F64(at.x), F64(at.y), finger: index + 1)
   }
@@ -82,7 +85,7 @@ fn expect_pinch(tab: BrowserTab, first: Vec2, second: Vec2) {
   expect tab.count(css("aside")) == 0 and tab.is_enabled("Zoom out")
 
   var camera = looking.overview(size: vec2(390, 800))
-  for (still, scale) in [(second, 1.5), (first_end, 2.0 / 1.5)] {
+  for (still, scale) in [(second, F64(1 + share)), (first_end, F64(2 / (1 + share)))] {
     camera.follow(gestures.Motion { x: F64(still.x), y: F64(still.y), scale })
   }
 

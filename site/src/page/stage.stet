@@ -20,6 +20,9 @@ var last_used: Vec2? = none
 // Where a finger landed. It may be the first of a pinch, so its tool waits for it to move or lift.
 var undecided: Vec2? = none
 
+// The nest whose label this press began on.
+var pressed_label: Size? = none
+
 // Where the keys use a tool, in pixels from the middle of the window.
 var aim_offset = Vec2.zero()
 live aim = (player.camera.window / 2 + @aim_offset).max(Vec2.zero()).min(player.camera.window)
@@ -32,6 +35,15 @@ fn press(event: PointerEvent) {
   if event.touch { @undecided = position(event) } else { use_tool(position(event)) }
 }
 
+// A finger on a label may be part of a pinch, which can take the label away. So the canvas follows
+// it.
+fn press_label(nest: Size, event: PointerEvent) {
+  canvas = player.screen else return
+  canvas.set_pointer_capture(event.id)
+  press(PointerEvent { ..event, x: event.client_x, y: event.client_y })
+  @pressed_label = nest
+}
+
 fn move(event: PointerEvent) {
   @hover = position(event)
   motion = @pointers.move(event) else return
@@ -41,7 +53,12 @@ fn move(event: PointerEvent) {
 
 fn lift(event: PointerEvent) {
   is_tap = @pointers.lift(event)
-  if is_tap and (tools.chosen == :look or @undecided is not none) { tap(position(event)) }
+  if is_tap and @pressed_label is some(nest) {
+    player.meddle(:watch_nest(nest))
+  } else if is_tap and (tools.chosen == :look or @undecided is not none) {
+    tap(position(event))
+  }
+
   end_stroke()
 }
 
@@ -50,7 +67,9 @@ fn cancel(event: PointerEvent) {
   end_stroke()
 }
 
-fn end_stroke() { (@undecided, @last_used) = (none, none) }
+fn end_stroke() {
+  (@undecided, @last_used, @pressed_label) = (none, none, none)
+}
 
 fn position(event: PointerEvent) -> Vec2 { vec2(F32(event.x), F32(event.y)) }
 
@@ -130,7 +149,9 @@ pub view Stage() {
     on.contextmenu.prevent={}
     on.wheel.prevent={player.move_camera(gestures.wheel(event, always_zooms: true))}
   ></canvas>
-  if player.report is some(report) { <Labels last_minute={report.last_minute}/> }
+  if player.report is some(report) {
+    <Labels last_minute={report.last_minute} on.touch={press_label(value.0, value.1)}/>
+  }
   <Ring kind="aim" at={@aim}/>
   if tools.chosen != :look and @hover is some(at) { <Ring kind="pointer" at={at}/> }
   <div class="zoom">
