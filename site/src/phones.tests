@@ -1,0 +1,73 @@
+// Tests of how the controls share a phone's window.
+import shading { Vec2, vec2 }
+import test_tabs { BrowserTab, becomes_true, css, wait }
+import ./draw/bars { Area }
+import ./looking { areas_of, drag_tool, open_phone, overview }
+import ./meadow/map
+
+with test_tabs
+
+fn resize(tab: BrowserTab, width: Int, height: Int) -> Vec2 {
+  tab.resize(width, height)
+  wait(34ms)
+  vec2(F32(width), F32(height))
+}
+
+fn is_within(inner: Area, outer: Area) -> Bool {
+  inner.from.min(outer.from) == outer.from and inner.to.max(outer.to) == outer.to
+}
+
+fn controls_of(tab: BrowserTab) -> List<Area> {
+  areas_of(tab, "h1, header .panel, aside, .zoom button, footer > *")
+}
+
+fn expect_controls_apart(tab: BrowserTab, window: Vec2) {
+  controls = controls_of(tab)
+  for index, control in controls {
+    expect is_within(control, Area { from: Vec2.zero(), to: window })
+    expect (window, controls[..index].filter(other => other.overlaps(control))) == (window, [])
+  }
+}
+
+test "on a short phone the zoom buttons are in sight and work, with the Great Nest's card or none" {
+  set_time_limit(8m)
+  tab = open_phone(390, 800)
+  for has_card in [true, false] {
+    if has_card { tab.tap(css(".nest-label", showing: "Great Nest")) } else { tab.tap("Close") }
+    for (width, height) in [(844, 390), (640, 360), (568, 320), (375, 553), (320, 568)] {
+      expect_controls_apart(tab, resize(tab, width, height))
+      expect (tab.count(css("aside")) == 1) == has_card and tab.count(css(".zoom button")) == 3
+      tab.tap("Zoom in")
+      expect tab.is_enabled("Zoom out")
+      tab.tap("Show all")
+      expect tab.is_disabled("Zoom out")
+    }
+  }
+}
+
+// Plucks an ant of the Wheat Nest, and opens a trail's card with its comparison.
+fn fill_jar_and_card(tab: BrowserTab, window: Vec2, on: Size) {
+  camera = overview(size: window)
+  (wheat, at) = (map.all_paths()[170].spots[30].at, map.all_paths()[on].spots[30].at)
+  drag_tool(tab, "Pluck", wheat, wheat, camera: camera)
+  drag_tool(tab, "Look", at, at, camera: camera)
+  tab.press_in("Compare habits", "enter")
+  expect becomes_true(5s, () => tab.count(css(".tile")) == 3)
+}
+
+test "at 800 by 390 nothing lies over a comparison, and scrolling shows each habit whole" {
+  set_time_limit(8m)
+  (tab, window) = (open_phone(800, 390), vec2(800, 390))
+  fill_jar_and_card(tab, window, 31)
+  expect tab.has_text(css("aside h2"), "Great Nest, trail") and tab.count(css("mark")) > 0
+  for tool in ["Teach", "Sow", "Pluck"] {
+    tab.tap(tool)
+    expect tab.count(css(".choices")) == 1
+    expect_controls_apart(tab, window)
+
+    card = areas_of(tab, "aside")[0]
+    tab.scroll_by(css("aside"), 0.0, F64(areas_of(tab, ".tile")[0].to.y - card.to.y + 8))
+    wait(500ms)
+    expect areas_of(tab, ".tile, .tile *").all(part => is_within(part, card))
+  }
+}
