@@ -71,3 +71,38 @@ test "at 800 by 390 nothing lies over a comparison, and scrolling shows each hab
     expect areas_of(tab, ".tile, .tile *").all(part => is_within(part, card))
   }
 }
+
+// The smallest and the largest phones, common ones, and some on each side of a change of layout.
+const windows: List<(Int, Int)> = [
+  (320, 550), (320, 624), (320, 625), (360, 640), (390, 664), (430, 932), (540, 550), (540, 625),
+  (568, 320), (568, 359), (568, 360), (568, 480), (667, 375), (721, 320), (844, 390), (960, 320),
+  (961, 360), (1100, 480),
+]
+
+// Every button and figure is there, and no button is under 32 pixels tall or 28 wide.
+fn expect_whole_bars(tab: BrowserTab) {
+  (bars, buttons) = (areas_of(tab, "footer .panel"), areas_of(tab, "footer button"))
+  expect tab.count(css("footer .bar:last-child button, header dd, header button")) == 11 + 5 + 1
+  for button in buttons {
+    size = button.to - button.from
+    expect size.x >= 28 and size.y >= 32 and bars.any(bar => is_within(button, bar))
+  }
+
+  expect not tab.overflows_horizontally(css("h1, dl, dl div, footer > *, footer button, aside"))
+}
+
+test "in any phone's window, with any tool and a full card on either side, no control covers another" {
+  set_time_limit(32m)
+  on = each(100, 190)
+  tab = open_phone(880, 550)
+  fill_jar_and_card(tab, vec2(880, 550), on)
+  for (width, height) in windows {
+    window = resize(tab, width, height)
+    for key in 1..=8 {
+      tab.press("{key}")
+      expect_controls_apart(tab, window)
+      expect_whole_bars(tab)
+      expect tab.count(css(".choices")) == if key >= 5 { 1 } else { 0 }
+    }
+  }
+}
