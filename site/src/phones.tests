@@ -106,3 +106,35 @@ test "in any phone's window, with any tool and a full card on either side, no co
     }
   }
 }
+
+// ## Show all
+
+test "on a sideways phone, Show all has every nest and label clear, and each label opens its card" {
+  set_time_limit(8m)
+  tab = open_phone(844, 340)
+  for (width, height) in [(844, 340), (932, 370), (800, 360), (568, 320)] {
+    camera = overview(size: resize(tab, width, height))
+    for button in ["Zoom in", "Show all"] { tab.tap(button) }
+    labels = areas_of(tab, ".nest-label")
+    nests = map.clearings.map(clearing => {
+      half = vec2(1.1, 1.1) * clearing.radius
+      Area {
+        from: camera.to_window(clearing.center - half),
+        to: camera.to_window(clearing.center + half),
+      }
+    })
+
+    expect labels.size == 5
+    for control in controls_of(tab) {
+      expect (nests + labels).filter(area => area.overlaps(control)) == []
+    }
+
+    for clearing in map.clearings {
+      tab.tap(css(".nest-label", showing: clearing.name))
+      wait(34ms)
+      expect tab.texts(css("aside h2")) == [clearing.name]
+      tab.tap("Close")
+      wait(34ms)
+    }
+  }
+}
