@@ -260,7 +260,7 @@ test "the controls are where the camera and the labels take them to be" {
   drag_tool(tab, "Look", at, at)
   for (width, height) in [
     (320, 568), (390, 800), (600, 900), (844, 390), (960, 600), (961, 600), (1120, 700),
-    (1440, 900),
+    (1440, 900), (320, 550), (540, 624), (540, 625), (568, 320), (568, 360), (1100, 480),
   ] {
     tab.resize(width, height)
     wait(34ms)

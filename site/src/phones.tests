@@ -91,11 +91,14 @@ fn expect_whole_bars(tab: BrowserTab) {
   expect not tab.overflows_horizontally(css("h1, dl, dl div, footer > *, footer button, aside"))
 }
 
-test "in any phone's window, with any tool and a full card on either side, no control covers another" {
+test "in any phone's window, with any tool and any card or none, no control covers another" {
   set_time_limit(32m)
-  on = each(100, 190)
+
+  // These trails' cards go on the right and on the left.
+  (on, has_card) = each((100, true), (190, true), (100, false))
   tab = open_phone(880, 550)
   fill_jar_and_card(tab, vec2(880, 550), on)
+  if not has_card { tab.press_in("Close", "enter") }
   for (width, height) in windows {
     window = resize(tab, width, height)
     for key in 1..=8 {

@@ -80,7 +80,7 @@ fn Camera.usual_bounds(self) -> Camera2d {
 }
 
 // A phone is cramped whichever way it's held, so a nest can't be dragged out from under its card.
-fn Camera.is_phone(self) -> Bool { @window.x <= 540 or @window.y <= 480 }
+fn Camera.is_phone(self) -> Bool { bars.layout_of(@window) != :roomy }
 
 fn Camera.phone_card(self) -> OpenCard? {
   if @is_phone() { @card } else { none }
@@ -96,17 +96,14 @@ pub fn Camera.card_area(self) -> Area? {
 fn Camera.room_beside(self, card: OpenCard) -> Area {
   is_left = card.about.x > home.x
   covered = bars.card(@window, is_left)
-  var from = vec2(jar.right_edge_in(@window), bars.masthead(@window).to.y)
-  var to = vec2(bars.zoom_buttons(@window).from.x, bars.toolbar(@window).from.y)
-  if @window.x <= 540 {
-    from.y = covered.to.y
-  } else if is_left {
-    from.x = covered.to.x
-  } else {
-    to.x = covered.from.x
+  jar_edge = jar.right_edge_in(@window)
+  if bars.layout_of(@window) != :sideways {
+    to = vec2(bars.zoom_buttons(@window).from.x, bars.toolbar(@window).from.y)
+    return Area { from: vec2(jar_edge, covered.to.y), to }
   }
 
-  Area { from, to }
+  (left, right) = if is_left { (covered.to.x, @window.x) } else { (jar_edge, covered.from.x) }
+  Area { from: vec2(left, covered.from.y), to: vec2(right, covered.to.y) }
 }
 
 // The widest view, moved and shrunk just enough to have the card's nest and its plants in that

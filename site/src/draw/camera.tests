@@ -56,8 +56,8 @@ test "a desktop's window fits the overview, and needs no grass beyond the meadow
   expect camera.grass_size() == meadow_size and camera.closest_zoom() == 10
 }
 
-type PhoneWidth = Int where 320 <= it <= 440
-type PhoneHeight = Int where 568 <= it <= 960
+type PhoneWidth = Int where 320 <= it <= 540
+type PhoneHeight = Int where 550 <= it <= 960
 
 test "on a phone, zooming all the way out shows every clearing clear of the controls" (
   width: PhoneWidth,
@@ -120,8 +120,8 @@ test "on an upright phone, the widest view has a card's nest in sight, and is as
   expect camera.scale() == before.scale()
 }
 
-type SidewaysWidth = Int where 640 <= it <= 960
-type SidewaysHeight = Int where 360 <= it <= 440
+type SidewaysWidth = Int where 568 <= it <= 1000
+type SidewaysHeight = Int where 320 <= it <= 480
 
 test "on a phone that's held sideways, it's in sight too" (
   width: SidewaysWidth,

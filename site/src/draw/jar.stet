@@ -9,6 +9,7 @@ import ../meadow/map { millimeters }
 import ../meadow/pose { Pose }
 import ../rules/colony { Captive }
 import ./ants { Figure }
+import ./bars
 import ./camera { Camera }
 import ./light { Look }
 import ./palette
@@ -34,15 +35,22 @@ pub fn draw(edit pass: RenderPass, captives: [Captive], camera: Camera, in_meado
   ants.draw(edit pass, figures(captives, center, look.time), look)
 }
 
-// In an upright window it's smaller, so that it fits below the nests and their labels.
+// In an upright window it's smaller, so that it fits below the nests and their labels, and on a
+// sideways phone so that it fits between the bars.
 fn scale_in(window: Vec2) -> F32 {
-  if window.x < window.y { 0.6 } else { 1 }
+  if window.x < window.y or bars.layout_of(window) == :sideways { 0.6 } else { 1 }
 }
 
 // In a narrow window it sits above the toolbar.
 pub fn center_in(window: Vec2) -> Vec2 {
   shown_radius = radius * scale_in(window)
-  vec2(shown_radius + 16, window.y - shown_radius - (if window.x < 1100 { 215 } else { 16 }))
+  raised: F32 = match bars.layout_of(window) {
+    :sideways => 108
+    :short_upright => 174
+    :upright | :roomy => if window.x < 1100 { 215 } else { 16 }
+  }
+
+  vec2(shown_radius + 16, window.y - shown_radius - raised)
 }
 
 pub fn right_edge_in(window: Vec2) -> F32 { center_in(window).x + radius * scale_in(window) }

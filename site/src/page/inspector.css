@@ -27,7 +27,12 @@ b { text-transform: capitalize; }
 }
 
 @media (max-width: 540px) {
-  aside, aside.left { inset-inline: 0.5rem; width: auto; max-height: 35%; padding-top: 0.2rem; }
+  aside, aside.left { inset-inline: 0.5rem; width: auto; max-height: min(35%, 100% - 23rem); padding-top: 0.2rem; }
   .summary { margin-top: 0; }
   ul { margin: 0; font-size: 0.75rem; }
+}
+
+/* On a sideways phone, it ends above the row that has the zoom buttons. */
+@media (min-width: 541px) and (max-height: 480px) {
+  aside { top: 3.25rem; max-height: calc(100% - 10.125rem); padding-top: 0.2rem; }
 }

@@ -34,9 +34,25 @@ dl div:last-child { min-width: 7rem; border-left: 1px solid #ffffff26; color: va
   p span { display: none; }
 }
 
-@media (max-width: 540px) {
-  dl { width: 100%; }
-  dl div, dl div:last-child { flex: auto; min-width: 0; }
+/* On a phone, a line that wrapped would reach the card. */
+@media (max-width: 540px), (max-height: 480px) {
+  dl, p button { white-space: nowrap; }
   dt { font-size: 0.66rem; }
   dd { font-size: 0.9rem; }
+}
+
+@media (max-width: 540px) {
+  h1 { font-size: min(1.3rem, 5.4vw); white-space: nowrap; }
+  dl { width: 100%; }
+  dl div, dl div:last-child { flex: auto; min-width: 0; }
+}
+
+/* A sideways phone has it all in one row. */
+@media (min-width: 541px) and (max-height: 480px) {
+  header { inset: 0.3rem 0.5rem auto; grid-template-columns: 1fr auto 1fr; align-items: center; gap: 0.4rem; }
+  h1 { font-size: clamp(0.9rem, 2.4vw, 1.3rem); line-height: 1.1; }
+  dl { grid-area: 1 / 2; padding: 0.1rem 0.2rem; }
+  dl div, dl div:last-child { min-width: 0; padding-inline: clamp(0.45rem, 1.2vw, 0.8rem); }
+  p { grid-area: 1 / 3; padding-block: 0.2rem; }
+  p span { display: none; }
 }

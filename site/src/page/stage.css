@@ -21,3 +21,12 @@ canvas:focus-visible ~ .aim { display: block; }
 @media (max-width: 960px) {
   .zoom { bottom: 16rem; }
 }
+
+/* A short phone has room for one row above the toolbar. Upright they're over it, and sideways in it. */
+@media (max-width: 540px) and (max-height: 624px) {
+  .zoom { bottom: 11rem; }
+}
+
+@media (min-width: 541px) and (max-height: 480px) {
+  .zoom { bottom: 3.5rem; }
+}
