@@ -25,9 +25,13 @@ pub fn masthead(window: Vec2) -> Area {
   Area { from: Vec2.zero(), to: vec2(window.x, height) }
 }
 
-// This has the hint, but not the row of choices that some tools add.
+// This has any hint, but not the row of choices that some tools add.
 pub fn toolbar(window: Vec2) -> Area {
-  height: F32 = if window.x < 600 and layout_of(window) != :sideways { 176 } else { 108 }
+  height: F32 = match layout_of(window) {
+    :sideways => if window.y < 360 { 58 } else { 108 }
+    else => if window.x < 600 { 176 } else { 108 }
+  }
+
   Area { from: vec2(window.x / 2 - 360, window.y - height), to: vec2(window.x / 2 + 360, window.y) }
 }
 

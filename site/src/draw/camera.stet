@@ -15,8 +15,10 @@ const clearings_height: F32 = 900
 // No window shows more millimeters than this, which limits the grass that has to be drawn.
 const longest_view: F32 = 5400
 
-// In CSS pixels.
+// In CSS pixels: for a label above or below the clearings, their plants, and a label beside them.
 const label_room: F32 = 40
+const plant_room: F32 = 12
+const side_room: F32 = 70
 
 // An open card is `about` a place on the map, which is in the clearing of this `nest`.
 pub data OpenCard { nest: Size, about: Vec2 }
@@ -44,17 +46,18 @@ fn Camera.is_cramped(self) -> Bool {
 }
 
 // The top and the bottom of the part of a cramped window that the clearings have to themselves. In
-// a short one, the zoom buttons are beside them.
+// a short one, the zoom buttons and the upper nests' labels are beside them.
 fn Camera.room(self) -> (F32, F32) {
   (top, bottom) = (bars.masthead(@window).to.y, bars.toolbar(@window).from.y)
-  if @window.x > @window.y { return (top, bottom - label_room) }
+  if @window.x > @window.y { return (top + plant_room, bottom - label_room) }
   (top + label_room, min(bottom, bars.zoom_buttons(@window).from.y) - label_room)
 }
 
 fn Camera.widest_scale(self) -> F32 {
   if not @is_cramped() { return @usual_scale() }
   (top, bottom) = @room()
-  fitted = min(@window.x / overview.x, (bottom - top) / clearings_height)
+  width = if @window.x > @window.y { @window.x - 2 * side_room } else { @window.x }
+  fitted = min(width / overview.x, (bottom - top) / clearings_height)
   max(fitted, @smallest_scale())
 }
 
@@ -65,7 +68,8 @@ fn Camera.smallest_scale(self) -> F32 { @window.max_abs_component() / longest_vi
 fn Camera.focus(self) -> Vec2 {
   if not @is_cramped() { return @window / 2 }
   (top, bottom) = @room()
-  lowest = max(bottom - clearings_height / 2 * @widest_scale(), (top + bottom) / 2)
+  half_height = clearings_height / 2 * @widest_scale()
+  lowest = max(bottom - half_height, top + half_height)
   vec2(@window.x / 2, clamp(lowest, 0, @window.y / 2))
 }
 

@@ -80,6 +80,12 @@ test "on any phone, the widest view has all five nests and their labels clear of
   }
 }
 
+test "the same goes for the phones that have the least room" {
+  (width, height) =
+    each((320, 550), (320, 625), (568, 320), (568, 360), (568, 480), (1000, 320), (1000, 360))
+  expect_all_shown(width, height)
+}
+
 test "on a phone, the label of the card's nest keeps clear of the card" {
   nest = each(0..5)
   var camera = overview(size: vec2(390, 800))

@@ -63,3 +63,8 @@ button[aria-pressed="true"] { background: var(--gold); color: #2a1c05; }
   .bar > [role="group"] + [role="group"] { margin-left: 1vw; }
   button { min-width: min(3.6rem, 8vw); padding-block: 0.25rem 0.1rem; }
 }
+
+/* The shortest need the hint's room to show all of the nests. */
+@media (min-width: 541px) and (max-height: 359px) {
+  .hint { display: none; }
+}
