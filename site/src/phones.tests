@@ -110,6 +110,26 @@ test "in any phone's window, with any tool and any card or none, no control cove
   }
 }
 
+test "the hint is left out just where a phone has no room for it" {
+  set_time_limit(8m)
+  tab = open_phone(390, 800)
+  for (tool, width, height, is_shown) in [
+    ("Sow", 390, 625, true), ("Sow", 390, 624, false), ("Look", 390, 624, true),
+    ("Sow", 844, 360, true), ("Sow", 844, 359, false), ("Look", 844, 359, false),
+  ] {
+    window = resize(tab, width, height)
+    tab.tap(tool)
+    expect (tool, window, tab.is_visible(css(".hint"))) == (tool, window, is_shown)
+  }
+
+  _ = resize(tab, 844, 390)
+  tab.tap(css(".nest-label", showing: "Great Nest"))
+  wait(34ms)
+  expect tab.count(css("aside")) == 1 and tab.is_visible(css(".hint"))
+  tab.tap("Sow")
+  expect not tab.is_visible(css(".hint"))
+}
+
 // ## Show all
 
 test "on a sideways phone, Show all has every nest and label clear, and each label opens its card" {

@@ -164,6 +164,18 @@ test "a plant offers the new seed as soon as it's sown, and carried seeds stay a
   }
 }
 
+test "a dab on a trail's plant sows it, but covers no ground and teaches no ant" {
+  var meadow = Meadow(1)
+  end = meadow.paths[0].plant()
+  on_plant = Brush.dab(end.at + end.outward * 15, 2)
+  meadow.meddle(:sow(on_plant, :only(:wheat)))
+  meadow.meddle(:cover(on_plant, :straw))
+  meadow.meddle(:teach(:under(on_plant), :loner))
+  expect meadow.plots[0].crop == :only(:wheat)
+  expect meadow.colony.trails[0].ground.all(ground => ground == :bare)
+  expect habits_on(meadow, 0) == List.filled(5, Habit.helper)
+}
+
 test "a mixed crop yields every kind of seed, and blurs the bands" {
   var meadow = Meadow(1)
   meadow.meddle(:sow(whole_great_nest, :mixed))

@@ -40,6 +40,20 @@ test "a crew's ants are grouped by size, habit and margin" {
   ]
 }
 
+test "two lessons and a reversal lead to the same figures each time" {
+  var meadow = Meadow(1)
+  meadow.run_for(60)
+  meadow.meddle(:teach(:nest(1), :loner))
+  meadow.meddle(:teach(:nest(2), :planner))
+  meadow.meddle(:reverse_order(:nest(0)))
+  expect Report.of(meadow).settled == 37
+
+  meadow.run_for(120)
+  Report { ledger, settled, last_minute, .. } = Report.of(meadow)
+  expect ledger == Ledger { harvested: 13_711, carried: 648, on_ground: 0, delivered: 13_063 }
+  expect settled == 168 and last_minute == [1274, 1026, 633, 895, 767]
+}
+
 // These reach beyond the meadow, and run from the finest brush to one that covers two nests.
 data Stroke { from: (i8, i8), to: (i8, i8), width: u8 }
 

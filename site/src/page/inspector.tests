@@ -1,6 +1,6 @@
 import shading { vec2 }
 import test_tabs { BrowserTab, becomes_true, css, wait }
-import ../looking { color_of, drag_tool, open_meadow, redraw }
+import ../looking { areas_of, color_of, drag_tool, open_meadow, open_phone, redraw }
 import ../meadow/brush { Brush }
 import ../meadow/map
 import ../meadow/report { Report }
@@ -48,6 +48,23 @@ test "a tapped trail is lit up and described, and the card follows what's done t
   tab.click("Close")
   wait(34ms)
   expect tab.count(css("aside")) == 0
+}
+
+test "a card opens across the window from its nest, and a click on the grass closes it" {
+  set_time_limit(8m)
+  tab = open_phone(1280, 720)
+  for name in ["Wheat Nest", "Poppy Nest"] {
+    tab.click(css(".nest-label", showing: name))
+    wait(34ms)
+    card = areas_of(tab, "aside")[0]
+    expect if name == "Wheat Nest" { card.from.x == 16 } else { card.to.x == 1280 - 16 }
+
+    tab.point_at(css("canvas"), 860.0, 570.0)
+    tab.pointer_down()
+    tab.pointer_up()
+    wait(34ms)
+    expect tab.count(css("aside")) == 0
+  }
 }
 
 test "the card charts a crew of fifty, and says so when there are too many" {

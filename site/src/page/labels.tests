@@ -65,6 +65,29 @@ fn middles_of_labels(tab: BrowserTab) -> List<Vec2> {
   areas_of(tab, ".nest-label").map(label => ((label.from + label.to) / 2).map(shading.round))
 }
 
+test "a finger that slides from a label drags the view, and opens no card" {
+  set_time_limit(8m)
+  tab = open_phone(1280, 720)
+  before = areas_of(tab, ".nest-label")[0]
+  at = middles_of_labels(tab)[0].to_f64()
+  tab.finger_down(css("main"), at.x, at.y)
+  tab.finger_move(css("main"), at.x + 60.0, at.y)
+  tab.finger_up()
+  wait(34ms)
+  expect (areas_of(tab, ".nest-label")[0].from - before.from - vec2(60, 0)).length() < 0.1
+  expect tab.count(css("aside")) == 0
+}
+
+test "a touch on a label that's canceled opens no card" {
+  set_time_limit(8m)
+  tab = open_phone(390, 800)
+  at = middles_of_labels(tab)[0].to_f64()
+  tab.finger_down(css("main"), at.x, at.y)
+  tab.cancel_touch()
+  wait(34ms)
+  expect tab.count(css("aside")) == 0
+}
+
 // The fingers land in this order, and spread in turn to twice the distance. The labels then have to
 // be where a view that's twice as close has them.
 fn expect_pinch(tab: BrowserTab, first: Vec2, second: Vec2) {

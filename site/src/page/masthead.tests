@@ -1,6 +1,6 @@
 import shading { vec2 }
-import test_tabs { css, open_tab }
-import ../looking { drag_tool, open_meadow }
+import test_tabs { css, open_tab, wait }
+import ../looking { drag_tool, open_meadow, open_phone }
 
 with test_tabs
 
@@ -24,6 +24,23 @@ test "the figures are the colony's own, and plucking moves seeds from carried to
   figures = tab.texts(css("header dd"))
   dropped = figures[2].to_int() else 0
   expect dropped > 10 and figures[1] == "{ledger.carried - dropped}"
+}
+
+test "the page opens on the same figures each time, and reversing and stamping only drop seeds" {
+  set_time_limit(8m)
+  tab = open_phone(1280, 720)
+  expect tab.texts(css("header dd")) == ["4,562", "643", "0", "3,919", "113 of 250"]
+  expect tab.texts(css(".nest-label b")) == ["1,050", "895", "537", "766", "671"]
+
+  tab.click(css(".nest-label", showing: "Great Nest"))
+  wait(34ms)
+  tab.click("Reverse order")
+  wait(34ms)
+  expect tab.texts(css("header dd")) == ["4,562", "410", "233", "3,919", "105 of 250"]
+
+  tab.click("Stamp")
+  wait(34ms)
+  expect tab.texts(css("header dd")) == ["4,562", "0", "643", "3,919", "0 of 250"]
 }
 
 test "the guide explains the colors, reversing and the habits, and lists the keys" {
