@@ -2,7 +2,6 @@ import shading { Vec2, direction, vec2 }
 import test_tabs { BrowserTab, TestColor, becomes_true, css, open_tab, role, wait }
 import ./draw/bars { Area }
 import ./draw/camera { Camera, OpenCard }
-import ./draw/jar
 import ./draw/seeds { Grain }
 import ./looking {
   is_millet, is_shown, zoom_in, color_of, drag_tool, has_plant, is_dark, is_green, is_sand,
@@ -190,7 +189,7 @@ test "on a phone, Show all shows all five nests, and no control covers one" {
   // The jar keeps below the nests and their labels.
   drag_tool(tab, "Pluck", vec2(200, 0), vec2(200, 0), camera: camera)
   redraw(tab)
-  middle = jar.center_in(camera.window).to_f64()
+  middle = bars.jar(camera.window).center.to_f64()
   labels = areas_of(tab, ".nest-label")
   label_bottom = F64(labels[2].to.y)
   expect labels.size == 5 and tab.color_at(css("canvas"), middle.x, middle.y).b > 215

@@ -3,7 +3,7 @@ import shading { Camera2d, Vec2, clamp, saturate, vec2 }
 import extra/gestures
 import ../meadow/map { meadow_size }
 import ./bars { Area }
-import ./jar
+import ./layout { is_phone, layout_of, shape_of }
 
 // All five clearings fit in this, with room for the bars above and below.
 const overview = vec2(1760, 1100)
@@ -42,21 +42,21 @@ fn Camera.usual_scale(self) -> F32 {
 // At the usual scale, a tall window such as a phone's would cut nests off, and in a short one the
 // bars would cover them.
 fn Camera.is_cramped(self) -> Bool {
-  @window.x / overview.x < @window.y / meadow_size.y or @window.y <= 480
+  is_phone(@window) or @window.x / overview.x < @window.y / meadow_size.y
 }
 
 // The top and the bottom of the part of a cramped window that the clearings have to themselves. In
 // a short one, the zoom buttons and the upper nests' labels are beside them.
 fn Camera.room(self) -> (F32, F32) {
   (top, bottom) = (bars.masthead(@window).to.y, bars.toolbar(@window).from.y)
-  if @window.x > @window.y { return (top + plant_room, bottom - label_room) }
+  if shape_of(@window) == :wide { return (top + plant_room, bottom - label_room) }
   (top + label_room, min(bottom, bars.zoom_buttons(@window).from.y) - label_room)
 }
 
 fn Camera.widest_scale(self) -> F32 {
   if not @is_cramped() { return @usual_scale() }
   (top, bottom) = @room()
-  width = if @window.x > @window.y { @window.x - 2 * side_room } else { @window.x }
+  width = if shape_of(@window) == :wide { @window.x - 2 * side_room } else { @window.x }
   fitted = min(width / overview.x, (bottom - top) / clearings_height)
   max(fitted, @smallest_scale())
 }
@@ -84,10 +84,8 @@ fn Camera.usual_bounds(self) -> Camera2d {
 }
 
 // A phone is cramped whichever way it's held, so a nest can't be dragged out from under its card.
-fn Camera.is_phone(self) -> Bool { bars.layout_of(@window) != :roomy }
-
 fn Camera.phone_card(self) -> OpenCard? {
-  if @is_phone() { @card } else { none }
+  if is_phone(@window) { @card } else { none }
 }
 
 // What an open card may cover on a phone.
@@ -100,8 +98,9 @@ pub fn Camera.card_area(self) -> Area? {
 fn Camera.room_beside(self, card: OpenCard) -> Area {
   is_left = card.about.x > home.x
   covered = bars.card(@window, is_left)
-  jar_edge = jar.right_edge_in(@window)
-  if bars.layout_of(@window) != :sideways {
+  jar = bars.jar(@window)
+  jar_edge = jar.center.x + jar.radius()
+  if layout_of(@window) != :sideways {
     to = vec2(bars.zoom_buttons(@window).from.x, bars.toolbar(@window).from.y)
     return Area { from: vec2(jar_edge, covered.to.y), to }
   }
@@ -145,7 +144,7 @@ pub fn Camera.zoom_target(self) -> Vec2 {
 // grows afresh when this changes, so it goes up in steps, and allows for any card.
 pub fn Camera.grass_size(self) -> Vec2 {
   var farthest = farthest_in(@usual_bounds())
-  if @is_phone() {
+  if is_phone(@window) {
     for nest, clearing in map.clearings {
       for side in [F32(-1), 1] {
         card = OpenCard { nest, about: clearing.center + vec2(side * clearing.radius, 0) }

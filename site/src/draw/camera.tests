@@ -91,11 +91,11 @@ fn is_hidden(nest: Size, camera: Camera) -> Bool {
   (clearing, window) = (map.clearings[nest], camera.window)
   card = camera.card_area() else panic("no card")
   covers = [card, bars.masthead(window), bars.toolbar(window), bars.zoom_buttons(window)]
-  jar_center = jar.center_in(window)
+  jar = bars.jar(window)
   List.filled_by(63, k => F32(k) / 10).any(angle => {
     at = camera.to_window(clearing.center + direction(angle) * (clearing.edge(angle) + 35))
     dot = Area { from: at, to: at + vec2(0.01, 0.01) }
-    is_under_jar = (at - jar_center).length() < jar.right_edge_in(window) - jar_center.x
+    is_under_jar = (at - jar.center).length() < jar.radius()
     is_under_jar or not (0 < at.x < window.x) or covers.any(cover => cover.overlaps(dot))
   })
 }

@@ -9,12 +9,11 @@ import ../meadow/map { millimeters }
 import ../meadow/pose { Pose }
 import ../rules/colony { Captive }
 import ./ants { Figure }
-import ./bars
+import ./bars { jar_radius }
 import ./camera { Camera }
 import ./light { Look }
 import ./palette
 
-const radius: F32 = 66
 const magnification: F32 = 1.5
 
 // With any more than this, the newest ants hide the rest.
@@ -22,38 +21,18 @@ const most_shown = 120
 
 pub fn draw(edit pass: RenderPass, captives: [Captive], camera: Camera, in_meadow: Look) {
   if captives.is_empty() { return }
-  scale = scale_in(camera.window)
-  pass.camera = Camera2d { top_left: Vec2.zero(), size: camera.window / scale }
-  look = Look { time: in_meadow.time, pixel: in_meadow.pixel * camera.scale() / scale }
-  center = center_in(camera.window) / scale
+  place = bars.jar(camera.window)
+  pass.camera = Camera2d { top_left: Vec2.zero(), size: camera.window / place.scale }
+  look = Look { time: in_meadow.time, pixel: in_meadow.pixel * camera.scale() / place.scale }
+  center = place.center / place.scale
   pass.draw_quads(
     gpu.Buffer.of([center]),
     :premultiplied,
-    middle => Quad.square(middle, radius + 16),
+    middle => Quad.square(middle, jar_radius + 16),
     (pixel, middle) => color_at(pixel.position_2d() - middle, look),
   )
   ants.draw(edit pass, figures(captives, center, look.time), look)
 }
-
-// In an upright window it's smaller, so that it fits below the nests and their labels, and on a
-// sideways phone so that it fits between the bars.
-fn scale_in(window: Vec2) -> F32 {
-  if window.x < window.y or bars.layout_of(window) == :sideways { 0.6 } else { 1 }
-}
-
-// In a narrow window it sits above the toolbar.
-pub fn center_in(window: Vec2) -> Vec2 {
-  shown_radius = radius * scale_in(window)
-  raised: F32 = match bars.layout_of(window) {
-    :sideways => 108
-    :short_upright => 174
-    :upright | :roomy => if window.x < 1100 { 215 } else { 16 }
-  }
-
-  vec2(shown_radius + 16, window.y - shown_radius - raised)
-}
-
-pub fn right_edge_in(window: Vec2) -> F32 { center_in(window).x + radius * scale_in(window) }
 
 pub fn figures(captives: [Captive], center: Vec2, time: F32) -> List<Figure> {
   var shown = List<Figure>()
@@ -77,13 +56,13 @@ pub fn figures(captives: [Captive], center: Vec2, time: F32) -> List<Figure> {
 fn wander(index: Int, time: F32) -> Vec2 {
   turns = (0.7 + random(index) * 0.6) * (if index % 2 == 0 { 1 } else { -1 })
   out = 0.46 + sin(time * (0.4 + random(index + 999)) + F32(index) * 2.4) * 0.26
-  direction(time * turns + F32(index) * 2.4) * (radius * out)
+  direction(time * turns + F32(index) * 2.4) * (jar_radius * out)
 }
 
 // The result is premultiplied. `offset` is from the middle of the jar.
 fn color_at(offset: Vec2, look: Look) -> Rgba {
-  outside = offset.length() - radius
-  shadow = smoothstep(10, -6, (offset - light.shadow_offset * 6).length() - radius)
+  outside = offset.length() - jar_radius
+  shadow = smoothstep(10, -6, (offset - light.shadow_offset * 6).length() - jar_radius)
   under = light.over(shading.transparent, srgb(0x040a08), shadow * 0.7)
   floor = srgb(0xdfece4).mix(srgb(0x86b3a8), smoothstep(-26, -4, outside))
   facing = offset.normalize_or_zero().dot(light.shadow_offset.normalize_or_zero())

@@ -3,6 +3,7 @@ import test_tabs { BrowserTab, TestColor, css, open_blank_tab, wait }
 import ../looking {
   color_of, open_meadow, redraw, drag_tool, has_plant, is_millet, is_sand, overview, zoom_in,
 }
+import ../draw/bars
 import ../draw/jar
 import ../meadow/pose { Pose }
 import ../rules/colony { Captive }
@@ -62,7 +63,7 @@ test "a plucked carrier leaves its seed behind and shows in the jar, until it's 
   pose = Pose.of(trail, meadow.paths[0], index)
   camera = zoom_in(tab, pose.at)
   (jar_center, gaster) =
-    (jar.center_in(camera.window), pose.at - pose.forward * (pose.reach * 0.63))
+    (bars.jar(camera.window).center, pose.at - pose.forward * (pose.reach * 0.63))
   expect not is_millet(color_of(tab, pose.at, camera))
     and not is_sand(color_of(tab, gaster, camera))
 
