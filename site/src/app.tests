@@ -1,7 +1,8 @@
 import shading { Vec2, direction, vec2 }
 import test_tabs { BrowserTab, TestColor, becomes_true, css, open_tab, role, wait }
 import ./draw/bars { Area }
-import ./draw/camera { Camera, OpenCard }
+import ./draw/camera { Camera }
+import ./draw/dodging { OpenCard }
 import ./draw/seeds { Grain }
 import ./looking {
   is_millet, is_shown, zoom_in, color_of, drag_tool, has_plant, is_dark, is_green, is_sand,

@@ -86,7 +86,10 @@ pub fn card(window: Vec2, is_left: Bool) -> Area {
       height = min(window.y * 0.35, window.y - (top + least_nest_room + two_row_toolbar))
       Area { from: vec2(0, two_row_masthead), to: vec2(window.x, top + height) }
     }
-    :sideways => Area { from: vec2(left, slim_masthead), to: vec2(right, window.y - one_row_toolbar) }
+    :sideways => Area {
+      from: vec2(left, slim_masthead),
+      to: vec2(right, window.y - one_row_toolbar),
+    }
     :roomy => {
       // It's as tall as fits between one row of each bar, and keeps that height when a second row
       // of the masthead pushes it down.

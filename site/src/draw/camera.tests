@@ -1,5 +1,6 @@
 import shading { direction }
-import ../meadow/map
+import ../meadow/map { meadow_size }
+import ./grass
 
 type Nest = Int where 0 <= it < 5
 
@@ -26,7 +27,7 @@ test "no window or gesture shows the edge of the meadow" (
 ) {
   var camera = Camera()
   camera.window = vec2(F32(width) + 1, F32(height) + 1)
-  expect camera.grass_size().max_abs_component() <= 2 * longest_view + 300
+  expect grass.size_for(camera.window).max_abs_component() <= 2 * framing.longest_view + 300
   camera.card = card.map(chosen => chosen.card())
   for (dx, dy, scale) in moves {
     camera.follow(gestures.Motion {
@@ -39,7 +40,7 @@ test "no window or gesture shows the edge of the meadow" (
 
     Camera2d { top_left, size } = camera.view()
     for corner in [top_left, top_left + size] {
-      expect (corner / camera.grass_size()).max_abs_component() < 0.5001
+      expect (corner / grass.size_for(camera.window)).max_abs_component() < 0.5001
     }
   }
 }
@@ -52,8 +53,8 @@ fn camera_in(width: F32, height: F32) -> Camera {
 
 test "a desktop's window fits the overview, and needs no grass beyond the meadow" {
   camera = camera_in(1760, 1100)
-  expect camera.view() == Camera2d { top_left: vec2(-880, -510), size: overview }
-  expect camera.grass_size() == meadow_size and camera.closest_zoom() == 10
+  expect camera.view() == Camera2d { top_left: vec2(-880, -510), size: vec2(1760, 1100) }
+  expect grass.size_for(camera.window) == meadow_size and camera.closest_zoom() == 10
 }
 
 type PhoneWidth = Int where 320 <= it <= 540
@@ -109,7 +110,7 @@ test "on an upright phone, the widest view has a card's nest in sight, and is as
   var camera = camera_in(F32(width), F32(height))
   before = copy camera
   camera.card = choice.card()
-  expect not is_hidden(choice.nest, camera) and camera.grass_size() == before.grass_size()
+  expect not is_hidden(choice.nest, camera)
   for scale in [1.0, 4.0, 0.25] {
     camera.follow(gestures.Motion { x: 0.0, y: 0.0, dx: F64(drag.0), dy: F64(drag.1), scale })
   }
@@ -151,7 +152,9 @@ test "on a phone, the zoom buttons close in on the card's nest" (choice: Choice)
   camera.card = choice.card()
   target = camera.zoom_target().to_f64()
   camera.follow(gestures.Motion { x: target.x, y: target.y, scale: 2.0 })
-  (at, room) =
-    (camera.to_window(map.clearings[choice.nest].center), camera.room_beside(choice.card()))
+  (at, room) = (
+    camera.to_window(map.clearings[choice.nest].center),
+    dodging.room_beside(choice.card(), camera.window),
+  )
   expect room.from.x < at.x < room.to.x and room.from.y < at.y < room.to.y
 }

@@ -2,12 +2,18 @@
 import gpu
 import graphics { RenderPass }
 import math { tau }
-import shading { Quad, Rgb, Rgba, Vec2, abs, direction, noise, random, sin, smoothstep, srgb, vec2 }
-import ../meadow/map { Path, Spot }
+import shading {
+  Camera2d, Quad, Rgb, Rgba, Vec2, abs, direction, noise, random, sin, smoothstep, srgb, vec2,
+}
+import ../meadow/map { Path, Spot, meadow_size }
+import ./dodging { OpenCard, view_beside }
+import ./framing
+import ./layout { is_phone }
 import ./light { Look }
 
 const tuft_spacing: F32 = 36
 const blades_per_tuft = 9
+const growth_step: F32 = 300
 
 // `span` goes from the root to the tip, and `curl` bends the blade to one side.
 pub data Blade { root: Vec2, span: Vec2, color: Rgb, curl: F32 }
@@ -19,6 +25,24 @@ pub fn wind(at: Vec2, time: F32) -> Vec2 {
   flutter = sin(time * 2.3 + at.x * 0.05 + at.y * 0.031)
   vec2(0.26, 0.08) * (gust * gust * (1.4 + flutter * 0.35) - 0.2)
 }
+
+// How much grass has to grow around the middle of the meadow for its edge not to show in a window.
+// All of it grows afresh when this changes, so it goes up in steps, and allows for any card.
+pub fn size_for(window: Vec2) -> Vec2 {
+  var farthest = farthest_in(framing.bounds(window))
+  if is_phone(window) {
+    for nest, clearing in map.clearings {
+      for side in [F32(-1), 1] {
+        card = OpenCard { nest, about: clearing.center + vec2(side * clearing.radius, 0) }
+        farthest = farthest.max(farthest_in(view_beside(card, window)))
+      }
+    }
+  }
+
+  ((farthest * 2 / growth_step).map(steps => steps.ceil()) * growth_step).max(meadow_size)
+}
+
+fn farthest_in(shown: Camera2d) -> Vec2 { (-shown.top_left).max(shown.top_left + shown.size) }
 
 // Low blades come first, so that the tall ones of every tuft lie over them.
 pub fn all_blades(paths: [Path], size: Vec2) -> List<Blade> {

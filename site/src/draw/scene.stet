@@ -25,10 +25,11 @@ pub type Scene {
 }
 
 pub fn Scene.new(meadow: Meadow, camera: Camera) -> Scene {
+  grass_size = grass.size_for(camera.window)
   Scene {
     painted_soil: soil.paint(meadow.paths),
-    blades: gpu.Buffer.of(grass.all_blades(meadow.paths, camera.grass_size())),
-    grass_size: camera.grass_size(),
+    blades: gpu.Buffer.of(grass.all_blades(meadow.paths, grass_size)),
+    grass_size,
     rough: gpu.Buffer.of(rubble.all_pieces(meadow)),
     groundworks_seen: meadow.groundworks,
   }
@@ -40,8 +41,9 @@ pub fn Scene.draw(edit self, canvas: HTMLCanvasElement, meadow: Meadow, camera: 
     @groundworks_seen = meadow.groundworks
   }
 
-  if @grass_size != camera.grass_size() {
-    @grass_size = camera.grass_size()
+  needed = grass.size_for(camera.window)
+  if @grass_size != needed {
+    @grass_size = needed
     @blades = gpu.Buffer.of(grass.all_blades(meadow.paths, @grass_size))
   }
 

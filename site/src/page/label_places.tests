@@ -1,5 +1,5 @@
 import extra/gestures
-import ../draw/camera { OpenCard }
+import ../draw/dodging { OpenCard }
 import ../looking { overview }
 
 type Width = Int where 320 <= it <= 2560

@@ -4,7 +4,8 @@ import gpu
 import graphics
 import shading { vec2 }
 import extra/gestures
-import ../draw/camera { Camera, OpenCard }
+import ../draw/camera { Camera }
+import ../draw/dodging { OpenCard }
 import ../draw/scene { Scene }
 import ../meadow/ladybird { Ladybird }
 import ../meadow/map
