@@ -13,7 +13,7 @@ pub view Toolbar() {
     if tools.chosen == :sow { <Packets/> }
     if tools.chosen == :teach { <Habits/> }
     if tools.chosen is :pluck | :release and @ants_in_jar > 0 { <Jar/> }
-    <div class="panel bar">
+    <div class="panel bar tools">
       <div role="group" aria-label="Tools">
         for tool in Tool.all {
           <Button
