@@ -1,8 +1,8 @@
 // The page: a canvas that fills the window, with the controls floating over it.
 import browser
 import widgets/tooltips { Tooltips }
+import ./page/cards { Card }
 import ./page/commands
-import ./page/inspector { Inspector, NestInspector }
 import ./page/masthead { Masthead }
 import ./page/player
 import ./page/presses
@@ -13,8 +13,7 @@ view Page() {
   <main class="dark" on.mount={presses.guard(element)} on.keydown={commands.press(event)}>
     <Stage/>
     <Masthead/>
-    if player.report?.watched is some(trail) { <Inspector trail={trail}/> }
-    if player.report?.watched_nest is some(nest) { <NestInspector nest={nest}/> }
+    if player.report?.card is some(card) { <Card report={card}/> }
     <Toolbar/>
     <Tooltips/>
     if player.has_gpu == false {

@@ -269,7 +269,7 @@ test "the controls are where the camera and the labels take them to be" {
       (areas_of(tab, "h1, header .panel"), bars.masthead(window)),
       (areas_of(tab, "footer > *"), bars.toolbar(window)),
       (areas_of(tab, ".zoom button"), bars.zoom_buttons(window)),
-      (areas_of(tab, "aside"), bars.card(window, true)),
+      (areas_of(tab, "aside"), bars.card(window, :left)),
     ] {
       expect not found.is_empty()
       for area in found {

@@ -68,6 +68,13 @@ pub fn zoom_buttons(window: Vec2) -> Area {
 
 // ## The card
 
+pub type Side = left | right
+
+// A card keeps to the other side from what it's about, which is at `x`.
+pub fn side_away_from(x: F32, middle: F32) -> Side {
+  if x > middle { :left } else { :right }
+}
+
 const card_width: F32 = 340
 
 // A card starts up to this far below the masthead.
@@ -77,8 +84,8 @@ const card_gap: F32 = 4
 const least_nest_room: F32 = 88
 
 // The most that a card can cover. On an upright phone it has the whole width.
-pub fn card(window: Vec2, is_left: Bool) -> Area {
-  left = if is_left { 0 } else { window.x - card_width }
+pub fn card(window: Vec2, side: Side) -> Area {
+  left = if side == :left { 0 } else { window.x - card_width }
   right = left + card_width
   match layout_of(window) {
     :upright | :short_upright => {

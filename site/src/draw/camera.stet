@@ -3,7 +3,7 @@
 import shading { Camera2d, Vec2, clamp, saturate, vec2 }
 import extra/gestures
 import ../meadow/map
-import ./bars { Area }
+import ./bars { Area, Side }
 import ./dodging { OpenCard, view_beside }
 import ./framing { home }
 import ./layout { is_phone }
@@ -22,10 +22,17 @@ fn Camera.phone_card(self) -> OpenCard? {
   if is_phone(@window) { @card } else { none }
 }
 
+// The side of the window that the open card is on. It follows the view, so that panning doesn't
+// leave the card over what it's about.
+pub fn Camera.card_side(self) -> Side? {
+  card = try @card
+  bars.side_away_from(@to_window(card.about).x, @window.x / 2)
+}
+
 // What an open card may cover on a phone.
 pub fn Camera.card_area(self) -> Area? {
-  card = try @phone_card()
-  bars.card(@window, @to_window(card.about).x > @window.x / 2)
+  if not is_phone(@window) { return none }
+  bars.card(@window, try @card_side())
 }
 
 // All that can be seen by panning. A card moves the view less and less on the way in, so that close

@@ -2,17 +2,21 @@
 // has to move by itself.
 import shading { Camera2d, Vec2, clamp, vec2 }
 import ../meadow/map
-import ./bars { Area }
+import ./bars { Area, Side }
 import ./framing { home }
 import ./layout { layout_of }
 
 // An open card is `about` a place on the map, which is in the clearing of this `nest`.
 pub data OpenCard { nest: Size, about: Vec2 }
 
+// The side to leave for the card. `Camera.card_side` goes by the view, which is yet to be worked
+// out from this, so this goes by the map.
+fn OpenCard.side_on_map(self) -> Side { bars.side_away_from(@about.x, home.x) }
+
 // The part of a phone's window that the card, the controls and the jar leave free.
 pub fn room_beside(card: OpenCard, window: Vec2) -> Area {
-  is_left = card.about.x > home.x
-  covered = bars.card(window, is_left)
+  side = card.side_on_map()
+  covered = bars.card(window, side)
   jar = bars.jar(window)
   jar_edge = jar.center.x + jar.radius()
   if layout_of(window) != :sideways {
@@ -20,7 +24,7 @@ pub fn room_beside(card: OpenCard, window: Vec2) -> Area {
     return Area { from: vec2(jar_edge, covered.to.y), to }
   }
 
-  (left, right) = if is_left { (covered.to.x, window.x) } else { (jar_edge, covered.from.x) }
+  (left, right) = if side == :left { (covered.to.x, window.x) } else { (jar_edge, covered.from.x) }
   Area { from: vec2(left, covered.from.y), to: vec2(right, covered.to.y) }
 }
 

@@ -441,13 +441,13 @@ test "a giant that was in the jar during a lesson comes home to a mixed crew, as
     meadow.meddle(meddling)
   }
 
-  crew = Report.of(meadow).watched?.outlooks else panic("no card")
+  some(:trail(trail_card)) = Report.of(meadow).card else panic("no card")
+  crew = trail_card.outlooks else panic("no forecast")
   expect crew.map(outlook => "{outlook.caste.name} {outlook.habit.name}")
     == ["tiny loner", "small loner", "medium loner", "large loner", "giant helper"]
 
   meadow.meddle(:watch_nest(0))
-  Report { watched, watched_nest, .. } = Report.of(meadow)
-  expect watched is none and watched_nest is some(card) and card.headcounts == [4, 416, 0]
+  expect Report.of(meadow).card is some(:nest(card)) and card.headcounts == [4, 416, 0]
 }
 
 test "straw all over the Sunflower Nest breaks its rings up" {

@@ -6,7 +6,7 @@ import ../rules/pace { Caste, Ground }
 import ./comparison { Progress }
 import ./forecast { Outlook, forecast, largest_crew }
 import ./intake { Reading }
-import ./meadow { Meadow }
+import ./meadow { Meadow, Subject }
 import ./relay { Verdict }
 
 // `last_minute` has the seeds that each nest received.
@@ -16,9 +16,11 @@ pub data Report {
   trail_count: Size,
   ants_in_jar: Size,
   last_minute: List<Int>,
-  watched: TrailReport?,
-  watched_nest: NestReport?,
+  card: CardReport?,
 }
+
+// What the open card shows.
+pub type CardReport = trail(TrailReport) | nest(NestReport)
 
 // `headcounts` has the number of ants on its trails for each habit.
 pub data NestReport {
@@ -54,12 +56,14 @@ pub fn Report.of(meadow: Meadow) -> Report {
     trail_count: verdicts.size,
     ants_in_jar: meadow.colony.jar.size,
     last_minute: meadow.intakes.map(intake => intake.last_minute()),
-    watched: if meadow.watched is some(:trail(on)) { TrailReport.of(meadow, on) } else { none },
-    watched_nest: if meadow.watched is some(:nest(nest)) {
-      NestReport.of(meadow, nest)
-    } else {
-      none
-    },
+    card: meadow.watched.map(subject => CardReport.of(meadow, subject)),
+  }
+}
+
+fn CardReport.of(meadow: Meadow, subject: Subject) -> CardReport {
+  match subject {
+    :trail(on) => :trail(TrailReport.of(meadow, on))
+    :nest(nest) => :nest(NestReport.of(meadow, nest))
   }
 }
 

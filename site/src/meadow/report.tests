@@ -19,14 +19,16 @@ fn crowded(ant_count: Int) -> Meadow {
 // The page makes five reports a second. This fails by running out of steps.
 test "ten seconds of reports take little work, even with every ant on the watched trail" {
   meadow = crowded(1010)
-  for _ in 0..50 { expect Report.of(meadow).watched?.number == 1 }
+  for _ in 0..50 {
+    expect Report.of(meadow).card is some(:trail(card)) and card.number == 1
+  }
 }
 
 // This also fails by running out of steps.
 test "reversing takes little work, even with every ant on one trail" {
   var meadow = crowded(1010)
   for _ in 0..50 { meadow.meddle(:reverse_order(:nest(0))) }
-  expect Report.of(meadow).watched?.crew_size == 1010
+  expect Report.of(meadow).card is some(:trail(card)) and card.crew_size == 1010
 }
 
 test "a crew's ants are grouped by size, habit and margin" {

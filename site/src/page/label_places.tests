@@ -91,7 +91,7 @@ test "on a phone, the label of the card's nest keeps clear of the card" {
   var camera = overview(size: vec2(390, 800))
   camera.card = OpenCard { nest, about: map.clearings[nest].center }
   expect label_places(camera)[nest] is some(area)
-    and not bars.card(camera.window, false).overlaps(area)
+    and not bars.card(camera.window, :right).overlaps(area)
 }
 
 test "close up on a nest, its label is on the nest itself" {

@@ -10,7 +10,7 @@ import ../draw/scene { Scene }
 import ../meadow/ladybird { Ladybird }
 import ../meadow/map
 import ../meadow/meadow { Meadow, Meddling }
-import ../meadow/report { Report }
+import ../meadow/report { CardReport, Report }
 import ../rules/pace { ticks_per_second }
 
 // The ants have been at work for this long when the page opens.
@@ -92,7 +92,7 @@ task play {
     meadow.go_on_comparing()
     if has_changed or now >= next_report {
       latest = Report.of(meadow)
-      @camera.card = card_of(latest)
+      @camera.card = latest.card.map(card_of)
       @report = latest
       next_report = now + report_gap_ms
     }
@@ -103,10 +103,11 @@ task play {
   }
 }
 
-fn card_of(latest: Report) -> OpenCard? {
-  if latest.watched is some(trail) { return OpenCard { nest: trail.nest, about: trail.at } }
-  nest = try latest.watched_nest?.nest
-  OpenCard { nest, about: map.clearings[nest].center }
+fn card_of(card: CardReport) -> OpenCard {
+  match card {
+    :trail(trail) => OpenCard { nest: trail.nest, about: trail.at }
+    :nest(shown) => OpenCard { nest: shown.nest, about: map.clearings[shown.nest].center }
+  }
 }
 
 fn fit_to_window(canvas: HTMLCanvasElement) {

@@ -192,7 +192,8 @@ test "while paused, a mouse, a finger and the keys each reverse the card's trail
 
     wait(34ms)
     meadow.meddle(:reverse_order(:trail(170)))
-    outlooks = Report.of(meadow).watched?.outlooks else panic("no card")
+    some(:trail(card)) = Report.of(meadow).card else panic("no card")
+    outlooks = card.outlooks else panic("no forecast")
     crew = tab.texts(css("aside li"))
     expect crew != before
     for index, outlook in outlooks { expect crew[index].ends_with(plans_of(outlook)) }

@@ -1,13 +1,12 @@
 // The cards. A trail's shows how its relay is doing, and what each of its ants will decide. A
 // nest's shows what all of its trails bring in.
 import icons { Icon }
-import shading { Vec2 }
 import ../meadow/comparison { can_compare }
 import ../meadow/forecast { Outlook, forecast_seconds }
 import ../meadow/map
 import ../meadow/meadow { Subject }
 import ../meadow/relay { Verdict }
-import ../meadow/report { Group, NestReport, TrailReport }
+import ../meadow/report { CardReport, Group, NestReport, TrailReport }
 import ../rules/ant { Answer, Habit }
 import ../rules/pace { Ground }
 import ./chart { Chart }
@@ -49,13 +48,15 @@ fn plans_of(outlook: Outlook) -> Text {
   if plans.is_empty() { "walks on" } else { plans.join(", ") }
 }
 
-// A card keeps to the other side of the window from the place that it's `about`.
-view Card(kind: Str, title: Str, about: Vec2, children: view()) {
-  <aside
-    class="panel"
-    class.left={player.camera.to_window(about).x > player.camera.window.x / 2}
-    aria-label={kind}
-  >
+pub view Card(report: CardReport) {
+  match report {
+    :trail(trail) => <TrailCard trail={trail}/>
+    :nest(nest) => <NestCard nest={nest}/>
+  }
+}
+
+view Panel(kind: Str, title: Str, children: view()) {
+  <aside class="panel" class.left={player.camera.card_side() == :left} aria-label={kind}>
     <div class="title">
       <h2>{title}</h2>
       <button class="ghost icon small" aria-label="Close" on.click={player.meddle(:stop_watching)}>
@@ -70,23 +71,21 @@ view Reverse(subject: Subject) {
   <button class="small" on.click={player.meddle(:reverse_order(subject))}>"Reverse order"</button>
 }
 
-pub view NestInspector(nest: NestReport) {
-  clearing = map.clearings[nest.nest]
-
-  <Card kind="Nest" title={clearing.name} about={clearing.center}>
+view NestCard(nest: NestReport) {
+  <Panel kind="Nest" title={map.clearings[nest.nest].name}>
     <div class="summary">
       <p class="verdict">"{nest.last_minute.with_noun("seed", "seeds")} in the last minute"</p>
       <Reverse subject={:nest(nest.nest)}/>
     </div>
     <IntakeChart readings={nest.readings}/>
     <Headcounts nest={nest.nest} headcounts={nest.headcounts}/>
-  </Card>
+  </Panel>
 }
 
-pub view Inspector(trail: TrailReport) {
+view TrailCard(trail: TrailReport) {
   nest_name = map.clearings[trail.nest].name
 
-  <Card kind="Trail" title="{nest_name}, trail {trail.number}" about={trail.at}>
+  <Panel kind="Trail" title="{nest_name}, trail {trail.number}">
     <div class="summary">
       <p class="verdict">{describe(trail.verdict)}</p>
       if trail.crew_size >= 2 { <Reverse subject={:trail(trail.on)}/> }
@@ -98,7 +97,7 @@ pub view Inspector(trail: TrailReport) {
       <p>"This trail has {trail.crew_size.with_commas()} ants, which is too many to chart."</p>
       <Groups groups={trail.groups}/>
     }
-  </Card>
+  </Panel>
 }
 
 view Forecast(outlooks: [Outlook], ground: [Ground]) {
