@@ -85,7 +85,7 @@ fn lone_trail(crew_size: Int) -> Meadow {
 
 fn delivered_after_lesson(take meadow: Meadow, on: Size, habit: Habit) -> Int {
   before = meadow.colony.trails[on].delivered.sum()
-  meadow.meddle(:teach(:trail(on), habit))
+  meadow.meddle(:teach(:of(:trail(on)), habit))
   meadow.run_for(300)
   meadow.colony.trails[on].delivered.sum() - before
 }
@@ -171,11 +171,11 @@ test "results, finished or not, go just when another trail is chosen or this one
     :watch(here),
     :cover(here, :bare),
     :sow(here, :only(:millet)),
-    :teach(:nest(0), :helper),
+    :teach(:of(:nest(0)), :helper),
     :cover(next_door, :straw),
     :sow(next_door, :mixed),
     :release(next_door),
-    :teach(:trail(4), :loner),
+    :teach(:of(:trail(4)), :loner),
     :reverse_order(:trail(4)),
     :reverse_order(:nest(1)),
     :send_home,
@@ -191,7 +191,7 @@ test "results, finished or not, go just when another trail is chosen or this one
     :release(here),
     :stamp,
     :teach(:under(here), :planner),
-    :teach(:nest(0), :loner),
+    :teach(:of(:nest(0)), :loner),
     :reverse_order(:trail(3)),
     :reverse_order(:nest(0)),
   ]

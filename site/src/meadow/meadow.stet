@@ -21,6 +21,14 @@ pub data Plot { crop: Crop, sown: F32 }
 // What the viewer has chosen to see the card of.
 pub type Subject = trail(Size) | nest(Size)
 
+// Whether a card's buttons act on the trail `on`, which runs along `path`.
+fn Subject.has_trail(self, on: Size, path: Path) -> Bool {
+  match self {
+    :trail(chosen) => on == chosen
+    :nest(nest) => path.nest == nest
+  }
+}
+
 // `paths`, `plots` and `relays` have an item for each of the colony's trails, in the same order,
 // and `intakes` has one for each nest. `groundworks` counts the changes to the ground. A
 // `comparison` is always of the trail that's `watched`.
@@ -159,7 +167,7 @@ pub fn Meadow.run_for(edit self, seconds: Int) {
 // ## What the viewer does
 
 // Whose crews are to be taught.
-pub type Pupils = under(Brush) | trail(Size) | nest(Size)
+pub type Pupils = under(Brush) | of(Subject)
 
 pub type Meddling =
   | cover(Brush, Ground)
@@ -269,8 +277,7 @@ fn Meadow.teach(edit self, pupils: Pupils, habit: Habit) {
   for on in 0..@paths.size {
     is_chosen = match pupils {
       :under(brush) => brush.touches_trail(@paths[on])
-      :trail(chosen) => on == chosen
-      :nest(nest) => @paths[on].nest == nest
+      :of(subject) => subject.has_trail(on, @paths[on])
     }
 
     if is_chosen { @teach_crew(on, habit) }
@@ -301,12 +308,7 @@ fn Meadow.reverse_order(edit self, subject: Subject) {
   for on in 0..@paths.size {
     invariant @has_reversed(subject, old @colony, on)
 
-    is_chosen = match subject {
-      :trail(chosen) => on == chosen
-      :nest(nest) => @paths[on].nest == nest
-    }
-
-    if is_chosen { @reverse_crew(on) }
+    if subject.has_trail(on, @paths[on]) { @reverse_crew(on) }
   }
 }
 

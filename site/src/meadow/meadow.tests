@@ -399,8 +399,8 @@ test "all ants start as Helpers, and a lesson reaches just the crews that it's f
 
   (from, to) = (meadow.paths[10].spots[30].at, meadow.paths[13].spots[30].at)
   meadow.meddle(:teach(:under(Brush { from, to, radius: 2 }), :loner))
-  meadow.meddle(:teach(:trail(200), :loner))
-  meadow.meddle(:teach(:nest(1), :planner))
+  meadow.meddle(:teach(:of(:trail(200)), :loner))
+  meadow.meddle(:teach(:of(:nest(1)), :planner))
   for on in 0..250 {
     expected: Habit = match on {
       10..=13 | 200 => :loner
@@ -416,10 +416,10 @@ test "teaching starts a relay's judgment afresh only where a habit really change
   var meadow = Meadow(1)
   meadow.run_for(120)
   var expected = verdicts(meadow)
-  meadow.meddle(:teach(:nest(0), :helper))
+  meadow.meddle(:teach(:of(:nest(0)), :helper))
   expect expected[3] == :settled and verdicts(meadow) == expected
 
-  meadow.meddle(:teach(:trail(3), :planner))
+  meadow.meddle(:teach(:of(:trail(3)), :planner))
   expected[3] = :shifting
   expect verdicts(meadow) == expected
 
@@ -432,7 +432,7 @@ test "a giant that was in the jar during a lesson comes home to a mixed crew, as
   meadow.run_for(120)
   meadow.pluck(3, 4)
   before = copy meadow.colony.trails[3]
-  meadow.meddle(:teach(:trail(3), :loner))
+  meadow.meddle(:teach(:of(:trail(3)), :loner))
   after = meadow.colony.trails[3]
   expect places(after) == places(before) and after.fallen == before.fallen
   expect after.ants.map(worker => worker.load) == before.ants.map(worker => worker.load)

@@ -45,8 +45,8 @@ test "a crew's ants are grouped by size, habit and margin" {
 test "two lessons and a reversal lead to the same figures each time" {
   var meadow = Meadow(1)
   meadow.run_for(60)
-  meadow.meddle(:teach(:nest(1), :loner))
-  meadow.meddle(:teach(:nest(2), :planner))
+  meadow.meddle(:teach(:of(:nest(1)), :loner))
+  meadow.meddle(:teach(:of(:nest(2)), :planner))
   meadow.meddle(:reverse_order(:nest(0)))
   expect Report.of(meadow).settled == 37
 

@@ -1,6 +1,6 @@
 // The parts of a card that say something of each habit, and offer to teach it.
 import ../meadow/comparison { Progress, Score, compared_minutes }
-import ../meadow/meadow { Pupils }
+import ../meadow/meadow { Subject }
 import ../rules/ant { Habit }
 import ./player
 import ./tools
@@ -30,7 +30,7 @@ view Scores(on: Size, scores: [Score]) {
   <p role="status">"Seeds in the {compared_minutes} minutes from when you asked"</p>
   <div class="tiles">
     for score in scores key score.habit {
-      <Tile habit={score.habit} pupils={:trail(on)} is_best={score.is_best}>
+      <Tile habit={score.habit} subject={:trail(on)} is_best={score.is_best}>
         {score.seeds.with_commas()}
         if score.gain is some(gain) { <small>" ({signed(gain)})"</small> }
       </Tile>
@@ -43,13 +43,13 @@ pub view Headcounts(nest: Size, headcounts: [Size]) {
     <p>"Its ants by habit. Teach gives that habit to them all."</p>
     <div class="tiles">
       for habit in Habit.all {
-        <Tile habit={habit} pupils={:nest(nest)}>{headcounts[Int(habit)].with_commas()}</Tile>
+        <Tile habit={habit} subject={:nest(nest)}>{headcounts[Int(habit)].with_commas()}</Tile>
       }
     </div>
   </section>
 }
 
-view Tile(habit: Habit, pupils: Pupils, is_best: Bool = false, children: view()) {
+view Tile(habit: Habit, subject: Subject, is_best: Bool = false, children: view()) {
   name = tools.name_of(habit)
 
   <div class="tile" class.best={is_best} role="group" aria-label={name}>
@@ -57,7 +57,11 @@ view Tile(habit: Habit, pupils: Pupils, is_best: Bool = false, children: view())
       {name} if is_best { <mark>" best"</mark> }
     </span>
     <strong>children()</strong>
-    <button class="small" aria-label="Teach {name}" on.click={player.meddle(:teach(pupils, habit))}>
+    <button
+      class="small"
+      aria-label="Teach {name}"
+      on.click={player.meddle(:teach(:of(subject), habit))}
+    >
       "Teach"
     </button>
   </div>

@@ -19,7 +19,7 @@ fn compare(tab: BrowserTab) {
 
 fn delivered_as(habit: Habit, take meadow: Meadow, on: Size) -> Int {
   meadow.ladybird = none
-  meadow.meddle(:teach(:trail(on), habit))
+  meadow.meddle(:teach(:of(:trail(on)), habit))
   before = meadow.colony.trails[on].delivered.sum()
   meadow.run_for(300)
   meadow.colony.trails[on].delivered.sum() - before
