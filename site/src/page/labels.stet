@@ -13,9 +13,16 @@ fn zoom(event: PointerEvent) {
   player.move_camera(gestures.Motion { ..motion, x: event.client_x, y: event.client_y })
 }
 
-// With any tool but Look, the pointer goes straight through them. `on.touch` hears of a finger that
-// lands on a nest's label.
-pub view Labels(last_minute: [Int], on.touch: (Size, PointerEvent)) {
+// A finger has landed on this nest's label. The event's `x` and `y` are from the window's corner.
+pub data LabelTouch { nest: Size, event: PointerEvent }
+
+fn touch_of(nest: Size, event: PointerEvent) -> LabelTouch {
+  LabelTouch { nest, event: PointerEvent { ..event, x: event.client_x, y: event.client_y } }
+}
+
+// With any tool but Look, the pointer goes straight through them. `on.open` hears of a click, and
+// `on.touch` of a finger as it lands. stage.stet says why it takes both.
+pub view Labels(last_minute: [Int], on.open: Size, on.touch: LabelTouch) {
   for nest, seeds in last_minute key nest {
     place = @places[nest] else continue
     name = map.clearings[nest].name
@@ -27,8 +34,8 @@ pub view Labels(last_minute: [Int], on.touch: (Size, PointerEvent)) {
       style.top="{place.from.y}px"
       style.width="{label_size.x}px"
       style.height="{label_size.y}px"
-      on.click={player.meddle(:watch_nest(nest))}
-      on.pointerdown={if event.touch { on.touch((nest, event)) }}
+      on.click={on.open(nest)}
+      on.pointerdown={if event.touch { on.touch(touch_of(nest, event)) }}
       on.wheel.prevent={zoom(event)}
     >
       <span>{name}</span>

@@ -21,7 +21,7 @@ const report_gap_ms = 200.0
 
 pub var has_gpu: Bool? = none
 var is_gpu_new = false
-pub var screen: HTMLCanvasElement? = none
+var screen: HTMLCanvasElement? = none
 
 pub var camera = Camera()
 pub var is_hurrying = false

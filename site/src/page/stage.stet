@@ -3,109 +3,93 @@ import browser
 import shading { Vec2, vec2 }
 import extra/gestures
 import extra/zoomable/buttons
-import ../meadow/brush { Brush }
-import ./labels { Labels }
+import ./labels { LabelTouch, Labels }
 import ./player
+import ./strokes
 import ./tools
 
-// In CSS pixels, so that zooming in gives finer work.
-live brush_radius: F32 = if tools.chosen is :pluck | :release | :teach { 16 } else { 32 }
+// ## The pointer
 
+// What the press that's under way is for. Each pointer that lands decides that afresh.
+type Press =
+  // It moves the view, or with Look may be a tap. This is also the state between presses.
+  | viewing
+  // A finger landed on this nest's label. It moves the view, or as a tap opens the nest's card.
+  | on_label(nest: Size)
+  // A finger landed here with a tool. It may be the first of a pinch, so the tool waits.
+  | undecided(pixel: Vec2)
+  // A tool is being dragged, and has got to this place in the meadow.
+  | stroke(reached: Vec2)
+
+var press = Press.viewing
 var pointers = gestures.Pointers.new()
 
-// Where the pointer is in the window, and where in the meadow a tool was last used by this press.
+// Where the pointer is in the window.
 var hover: Vec2? = none
-var last_used: Vec2? = none
 
-// Where a finger landed. It may be the first of a pinch, so its tool waits for it to move or lift.
-var undecided: Vec2? = none
-
-// The nest whose label this press began on.
-var pressed_label: Size? = none
-
-// Where the keys use a tool, in pixels from the middle of the window.
-var aim_offset = Vec2.zero()
-live aim = (player.camera.window / 2 + @aim_offset).max(Vec2.zero()).min(player.camera.window)
-
-// With a tool in hand, two fingers or another mouse button still move the camera.
-fn press(event: PointerEvent) {
+// With a tool in hand, two fingers or another mouse button still move the view.
+fn land(event: PointerEvent) {
   @pointers.press(event)
-  end_stroke()
-  if tools.chosen == :look or event.button != 0 or @pointers.count() > 1 { return }
-  if event.touch { @undecided = position(event) } else { use_tool(position(event)) }
-}
-
-// A finger on a label may be part of a pinch, which can take the label away. So the canvas follows
-// it.
-fn press_label(nest: Size, event: PointerEvent) {
-  canvas = player.screen else return
-  canvas.set_pointer_capture(event.id)
-  press(PointerEvent { ..event, x: event.client_x, y: event.client_y })
-  @pressed_label = nest
+  @press = if tools.chosen == :look or event.button != 0 or @pointers.count() > 1 {
+    :viewing
+  } else if event.touch {
+    :undecided(position(event))
+  } else {
+    :stroke(strokes.start(position(event)))
+  }
 }
 
 fn move(event: PointerEvent) {
-  @hover = position(event)
+  pixel = position(event)
+  @hover = pixel
   motion = @pointers.move(event) else return
-  if @undecided.take() is some(landed) { use_tool(landed) }
-  if @last_used is none { player.move_camera(motion) } else { use_tool(position(event)) }
+  match @press {
+    :viewing | :on_label(_) => player.move_camera(motion)
+    :undecided(landed) => @press = :stroke(strokes.extend(strokes.start(landed), pixel))
+    :stroke(reached) => @press = :stroke(strokes.extend(reached, pixel))
+  }
 }
 
 fn lift(event: PointerEvent) {
+  ended = replace(edit @press, :viewing)
   is_tap = @pointers.lift(event)
-  if is_tap and @pressed_label is some(nest) {
-    player.meddle(:watch_nest(nest))
-  } else if is_tap and (tools.chosen == :look or @undecided is not none) {
-    tap(position(event))
-  }
+  if not is_tap { return }
+  match ended {
+    :on_label(nest) => open_card(nest)
+    :undecided(_) => strokes.tap(position(event))
 
-  end_stroke()
+    // A mouse has used any other tool already, as it landed.
+    :viewing | :stroke(_) => if tools.chosen == :look { strokes.tap(position(event)) }
+  }
 }
 
 fn cancel(event: PointerEvent) {
   @pointers.cancel(event)
-  end_stroke()
-}
-
-fn end_stroke() {
-  (@undecided, @last_used, @pressed_label) = (none, none, none)
+  @press = :viewing
 }
 
 fn position(event: PointerEvent) -> Vec2 { vec2(F32(event.x), F32(event.y)) }
 
-// The stroke since the tool was last used, or else a dab.
-fn brush_at(pixel: Vec2) -> Brush {
-  to = player.camera.to_meadow(pixel)
-  Brush { from: @last_used else to, to, radius: @brush_radius / player.camera.scale() }
+// ## The labels
+
+// A mouse or a key gets here by the label's click. A finger gets here from `lift`, since the canvas
+// has taken it over, and a browser may then send the label no click. If one comes too, the card is
+// open already, and nothing changes.
+fn open_card(nest: Size) { player.meddle(:watch_nest(nest)) }
+
+// A finger on a label may be part of a pinch, which can take the label away. So the canvas follows
+// it from here on.
+fn land_on_label(touch: LabelTouch, canvas: HTMLCanvasElement) {
+  canvas.set_pointer_capture(touch.event.id)
+  @pointers.press(touch.event)
+  @press = :on_label(touch.nest)
 }
 
-fn tap(pixel: Vec2) {
-  end_stroke()
-  if tools.chosen == :look { player.meddle(:watch(brush_at(pixel))) } else { use_tool(pixel) }
-  end_stroke()
-}
+// ## The keys and the zoom buttons
 
-fn use_tool(pixel: Vec2) {
-  brush = brush_at(pixel)
-  is_dragging = @last_used is not none
-
-  // A drag sets ants down a little way apart, and not in a heap.
-  if tools.chosen == :release and is_dragging and (brush.to - brush.from).length() < brush.radius {
-    return
-  }
-
-  @last_used = brush.to
-  match tools.chosen {
-    :look => {}
-    :gravel => player.meddle(:cover(brush, :gravel))
-    :straw => player.meddle(:cover(brush, :straw))
-    :sweep => player.meddle(:cover(brush, :bare))
-    :sow => player.meddle(:sow(brush, tools.packet.crop))
-    :pluck => player.meddle(if is_dragging { :pluck_all(brush) } else { :pluck_nearest(brush) })
-    :release => player.meddle(:release(Brush.dab(brush.to, brush.radius)))
-    :teach => player.meddle(:teach(:under(brush), tools.habit))
-  }
-}
+// Where the keys use a tool, in pixels from the middle of the window.
+var aim_offset = Vec2.zero()
+live aim = (player.camera.window / 2 + @aim_offset).max(Vec2.zero()).min(player.camera.window)
 
 fn zoom_by(scale: F64) {
   middle = player.camera.zoom_target()
@@ -125,7 +109,9 @@ table aim_step(key: Str) -> Vec2? {
 fn steer(event: KeyEvent) {
   window = player.camera.window
   if event.key is "Enter" | " " {
-    tap(@aim)
+    // This ends whatever a pointer was doing with the tool.
+    @press = :viewing
+    strokes.tap(@aim)
   } else if event.shift and aim_step(event.key) is some(step) {
     @aim_offset = @aim + step - window / 2
   } else if gestures.key(event, F64(window.x), F64(window.y)) is some(motion) {
@@ -133,15 +119,22 @@ fn steer(event: KeyEvent) {
   }
 }
 
+// ## What's shown
+
 pub view Stage() {
+  var canvas: HTMLCanvasElement? = none
+
   <canvas
     role="img"
     aria-label="Five ant nests in a meadow. Ants relay seeds along the trails, and rings of husk mark where they hand them over."
     tabindex="0"
-    on.mount={player.show_on(element)}
+    on.mount={
+      @canvas = element
+      player.show_on(element)
+    }
     on.keydown={steer(event)}
     class.looking={tools.chosen == :look}
-    on.pointerdown={press(event)}
+    on.pointerdown={land(event)}
     on.pointermove={move(event)}
     on.pointerup={lift(event)}
     on.pointercancel={cancel(event)}
@@ -149,8 +142,12 @@ pub view Stage() {
     on.contextmenu.prevent={}
     on.wheel.prevent={player.move_camera(gestures.wheel(event, always_zooms: true))}
   ></canvas>
-  if player.report is some(report) {
-    <Labels last_minute={report.last_minute} on.touch={press_label(value.0, value.1)}/>
+  if player.report is some(report) and @canvas is some(canvas) {
+    <Labels
+      last_minute={report.last_minute}
+      on.open={open_card(value)}
+      on.touch={land_on_label(value, canvas)}
+    />
   }
   <Ring kind="aim" at={@aim}/>
   if tools.chosen != :look and @hover is some(at) { <Ring kind="pointer" at={at}/> }
@@ -168,6 +165,6 @@ view Ring(kind: Literal, at: Vec2) {
     class="brush {kind}"
     style.left="{at.x}px"
     style.top="{at.y}px"
-    style.width="{@brush_radius * 2}px"
+    style.width="{strokes.brush_radius * 2}px"
   ></div>
 }

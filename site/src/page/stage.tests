@@ -212,3 +212,19 @@ test "the keys alone can aim at an ant, and use each tool on it" {
     expect panels(tab) != before
   }
 }
+
+test "Enter ends a mouse's stroke, and doesn't join it up with the aim" {
+  set_time_limit(8m)
+  tab = open_meadow()
+  tab.click("Pluck")
+  for _ in 0..12 { tab.press_in(css("canvas"), "shift+right") }
+
+  // The mouse starts on the grass, and the Great Nest lies between it and the aim.
+  tab.point_at(css("canvas"), 60.0, 300.0)
+  tab.pointer_down()
+  tab.press("enter")
+  tab.point_at(css("canvas"), 440.0, 150.0)
+  tab.pointer_up()
+  wait(34ms)
+  expect tab.texts(css(".count")) == ["1 ant in the jar"]
+}
