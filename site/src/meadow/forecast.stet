@@ -36,7 +36,7 @@ pub fn forecast(take trail: Trail, crop: Crop, on: Size, now: Int) -> List<Outlo
   var outlooks = trail.ants.map(worker => Outlook {
     caste: worker.caste,
     habit: worker.habit,
-    margin: worker.fussiness,
+    margin: worker.margin,
   })
 
   for ahead in 1..=forecast_seconds * ticks_per_second {

@@ -1,5 +1,5 @@
 import shading { vec2 }
-import ../rules/ant { Fussiness, Habit, are_meeting, turn_ticks }
+import ../rules/ant { Margin, Habit, are_meeting, turn_ticks }
 import ../rules/pace { Ground, Seed }
 import ./brush { Brush }
 import ./meadow { Meadow }
@@ -39,7 +39,7 @@ test "a refusal is put down to the ant's own ground or its own margin" {
   expect refusal_on(:bare, Ant(:giant, 0)) is none
   expect refusal_on(:straw, Ant(:giant, 0)) == some(:too_slow)
   expect refusal_on(:bare, Ant(:tiny, 0)) is none
-  expect refusal_on(:bare, Ant(:tiny, 0, fussiness: 5)) == some(:not_worth_it)
+  expect refusal_on(:bare, Ant(:tiny, 0, margin: 5)) == some(:not_worth_it)
 }
 
 test "an ant that lets two carriers go by together refuses two seeds" {
@@ -85,7 +85,7 @@ fn offers(take trail: Trail, giver: Size, taker: Size) -> Int {
   count
 }
 
-type Crew = List<(Caste, Fussiness, Habit, u8)> where it.size <= 6
+type Crew = List<(Caste, Margin, Habit, u8)> where it.size <= 6
 
 test "each seed that an ant is offered is counted once, as taken or as refused" (
   crew: Crew,
@@ -95,8 +95,8 @@ test "each seed that an ant is offered is counted once, as taken or as refused" 
   set_time_limit(2m)
   var trail = Trail(128_000, seed)
   for stretch in 0..40 { trail.ground[stretch] = ground[stretch / 5] }
-  for (caste, fussiness, habit, at) in crew {
-    var worker = Ant(caste, 0, fussiness)
+  for (caste, margin, habit, at) in crew {
+    var worker = Ant(caste, 0, margin)
     worker.learn(habit)
     trail.join(worker, Int(at) * 500)
   }

@@ -1,6 +1,6 @@
 // The living world: the colony's rules, laid out on the map and moved on tick by tick.
 import random
-import ../rules/ant { Ant, Fussiness, Habit }
+import ../rules/ant { Ant, Margin, Habit }
 import ../rules/colony { Colony, has_same_ants, has_same_counts, has_same_habits }
 import ../rules/moves { is_lesson, is_reversal }
 import ../rules/pace { Ground, Seed, ticks_per_second }
@@ -72,7 +72,7 @@ pub fn Meadow.new(seed: Int) -> Meadow {
     clearing = map.clearings[path.nest]
     var trail = Trail(map.micrometers(path.length), clearing.crop)
     for caste in clearing.crew {
-      var worker = Ant(caste, 0, fussiness: temperament(edit dice))
+      var worker = Ant(caste, 0, margin: random_margin(edit dice))
       worker.rest = dice.below(10 * ticks_per_second)
       trail.join(worker, dice.below(trail.length))
     }
@@ -86,7 +86,7 @@ pub fn Meadow.new(seed: Int) -> Meadow {
 }
 
 // Most ants help whenever they'd be no slower, but a few want to be clearly faster.
-fn temperament(edit dice: random.Rng) -> Fussiness {
+fn random_margin(edit dice: random.Rng) -> Margin {
   if dice.chance(0.85) { 0 } else { dice.between(1, 20) }
 }
 

@@ -115,7 +115,7 @@ test "the seeds that roll into each nest are the ones that were delivered there"
 }
 
 test "most ants have no margin, and none wants more than a fifth" {
-  margins = Meadow(1).colony.trails.flat_map(trail => trail.ants.map(worker => worker.fussiness))
+  margins = Meadow(1).colony.trails.flat_map(trail => trail.ants.map(worker => worker.margin))
   expect 100 < margins.count(margin => margin > 0) < 200 and margins.max() == 20
 }
 
@@ -222,7 +222,7 @@ test "with every ant plucked, the seeds lie still, and they're gathered once the
 
 // Each ant as its size, its margin and its habit.
 fn names_of(ants: [Ant]) -> List<(Int, Int, Int)> {
-  ants.map(worker => (Int(worker.caste), Int(worker.fussiness), Int(worker.habit))).sorted()
+  ants.map(worker => (Int(worker.caste), Int(worker.margin), Int(worker.habit))).sorted()
 }
 
 // Each trail's ants, along with those in the jar that came from it.

@@ -97,7 +97,7 @@ fn TrailReport.of(meadow: Meadow, on: Size) -> TrailReport {
 fn groups_of(crew: [Ant]) -> List<Group> {
   var counts = Map<(Caste, Habit, Int), Size>()
   for worker in crew {
-    counts.get_or_insert((worker.caste, worker.habit, worker.fussiness), 0) += 1
+    counts.get_or_insert((worker.caste, worker.habit, worker.margin), 0) += 1
   }
 
   counts

@@ -30,7 +30,7 @@ table reason_for(refusal: Answer) -> Str {
   else         => "too little gain"
 }
 
-fn temper_of(habit: Habit, margin: Int) -> Text {
+fn habit_and_margin(habit: Habit, margin: Int) -> Text {
   if margin == 0 { "{tools.name_of(habit)}" } else { "{tools.name_of(habit)}, {margin}% margin" }
 }
 
@@ -110,7 +110,7 @@ view Forecast(outlooks: [Outlook], ground: [Ground]) {
         <Swatch caste={outlook.caste}/>
         <span>
           <b>{outlook.caste.name}</b>
-          " {temper_of(outlook.habit, outlook.margin)}: {plans_of(outlook)}"
+          " {habit_and_margin(outlook.habit, outlook.margin)}: {plans_of(outlook)}"
         </span>
       </li>
     }
@@ -124,7 +124,7 @@ view Groups(groups: [Group]) {
         <Swatch caste={group.caste}/>
         <span>
           <b>{group.caste.name}</b>
-          " {temper_of(group.habit, group.margin)}: {group.count.with_noun("ant", "ants")}"
+          " {habit_and_margin(group.habit, group.margin)}: {group.count.with_noun("ant", "ants")}"
         </span>
       </li>
     }

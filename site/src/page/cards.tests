@@ -21,7 +21,7 @@ test "a tapped trail is lit up and described, and the card follows what's done t
   expect tab.texts(css("aside h2")) == ["Wheat Nest, trail 3"]
   expect tab.texts(css(".verdict")) == ["Settled: each handover happens where it did last time."]
 
-  expect player.opening_meadow().colony.trails[170].ants.map(worker => Int(worker.fussiness))
+  expect player.opening_meadow().colony.trails[170].ants.map(worker => Int(worker.margin))
     == [6, 0, 0, 0]
 
   // A round takes a little over three seconds, so each ant has six or seven in twenty.
@@ -107,9 +107,9 @@ test "the card charts a crew of fifty, and says so when there are too many" {
 test "the card gives each ant's habit and margin, and its forecast follows what's taught" {
   set_time_limit(8m)
   (tab, meadow) = (open_meadow(), player.opening_meadow())
-  on = meadow.colony.trails.find_where(trail => trail.ants[4].fussiness > 0)
-    else panic("no fussy giant")
-  (at, margin) = (meadow.paths[on].spots[30].at, meadow.colony.trails[on].ants[4].fussiness)
+  on = meadow.colony.trails.find_where(trail => trail.ants[4].margin > 0)
+    else panic("no giant has a margin")
+  (at, margin) = (meadow.paths[on].spots[30].at, meadow.colony.trails[on].ants[4].margin)
   drag_tool(tab, "Look", at, at)
   expect tab.texts(css("aside li"))[4].starts_with("giant Helper, {margin}% margin: takes over")
 

@@ -6,7 +6,7 @@ import ./way { Way, needs_no_longer }
 pub const turn_ticks = 24
 
 // How much faster than the carrier an ant has to be, in percent, before it bothers to take over.
-pub type Fussiness = Int where 0 <= it <= 100
+pub type Margin = Int where 0 <= it <= 100
 
 // A Loner keeps to itself, a Helper judges the ground where it stands, and a Planner also judges
 // the whole way home.
@@ -16,7 +16,7 @@ pub type Habit = loner | helper | planner
 // walks home while it has a load, and outward while it has none. There's only room for one seed.
 pub type Ant {
   pub readonly caste: Caste,
-  pub readonly fussiness: Fussiness,
+  pub readonly margin: Margin,
   pub readonly habit: Habit = :helper,
   pub readonly load: Seed? = none,
   pub at: Int,
@@ -25,16 +25,14 @@ pub type Ant {
   // No ant ever holds a seed that it can't lift.
   claim if @load is some(seed) { seed.weight <= @caste.strength }
   // Nothing changes its size or its margin.
-  claim every method { @caste == old @caste and @fussiness == old @fussiness }
+  claim every method { @caste == old @caste and @margin == old @margin }
   claim every method except [learn] { @habit == old @habit }
 
-pub fn Ant.new(caste: Caste, at: Int, fussiness: Fussiness = 0) -> Ant {
-  Ant { caste, fussiness, at }
-}
+pub fn Ant.new(caste: Caste, at: Int, margin: Margin = 0) -> Ant { Ant { caste, margin, at } }
 
 // Only its size, its margin and its habit tell one ant from another.
 pub spec fn is_same_ant(was: Ant, now: Ant) -> Bool {
-  now.caste == was.caste and now.fussiness == was.fussiness and now.habit == was.habit
+  now.caste == was.caste and now.margin == was.margin and now.habit == was.habit
 }
 
 pub fn Ant.learn(edit self, habit: Habit) { @habit = habit }
@@ -94,7 +92,7 @@ pub spec fn keeps_up(
 }
 
 spec fn would_help(taker: Ant, giver: Caste, seed: Seed, under: Footholds) -> Bool {
-  seed.weight <= taker.caste.strength and keeps_up(taker.caste, giver, seed, under, taker.fussiness)
+  seed.weight <= taker.caste.strength and keeps_up(taker.caste, giver, seed, under, taker.margin)
 }
 
 pub spec fn wants(taker: Ant, giver: Caste, seed: Seed, under: Footholds) -> Bool {
@@ -115,7 +113,7 @@ pub fn Ant.answer(self, giver: Caste, seed: Seed, under: Footholds) -> Answer {
 
   if not can_lift(@caste, seed) { return :too_heavy }
   if not @outpaces(giver, seed, under, 0) { return :too_slow }
-  if not @outpaces(giver, seed, under, @fussiness) { return :not_worth_it }
+  if not @outpaces(giver, seed, under, @margin) { return :not_worth_it }
   if @habit != :planner or under.way_home.is_as_quick_for(@caste, giver, seed) {
     :accepts
   } else {

@@ -8,7 +8,7 @@ const on_bare = Footholds {
   way_home: Way { from: 60_000, length: 200_000, ground: all_bare[..] },
 }
 
-fn carrier(caste: Caste, seed: Seed, at: Int) -> Ant { Ant { caste, fussiness: 0, load: seed, at } }
+fn carrier(caste: Caste, seed: Seed, at: Int) -> Ant { Ant { caste, margin: 0, load: seed, at } }
 
 test "a seed passes to a faster ant, and both stop to turn around" {
   var giver = carrier(:tiny, :millet, 60_000), taker = Ant(:large, 50_000)
@@ -35,7 +35,7 @@ test "an ant with a seed takes no other" {
 test "an ant has its own reason to refuse" {
   expect Ant(:tiny, 0).answer(:small, :wheat, on_bare) == :too_heavy
   expect Ant(:small, 0).answer(:large, :wheat, on_bare) == :too_slow
-  expect Ant(:small, 0, fussiness: 1).answer(:small, :wheat, on_bare) == :not_worth_it
+  expect Ant(:small, 0, margin: 1).answer(:small, :wheat, on_bare) == :not_worth_it
   expect Ant(:small, 0).answer(:small, :wheat, on_bare) == :accepts
 }
 
@@ -53,15 +53,15 @@ test "a seed changes hands only if neither ant is a Loner" (gives: Habit, takes:
   expect hand_over(edit giver, edit taker, on_bare) == (gives != :loner and takes != :loner)
 }
 
-fn planner(caste: Caste, at: Int, fussiness: Fussiness = 0) -> Ant {
-  Ant { caste, fussiness, habit: :planner, at }
+fn planner(caste: Caste, at: Int, margin: Margin = 0) -> Ant {
+  Ant { caste, margin, habit: :planner, at }
 }
 
 test "on bare ground a Planner takes a tie, and refuses for a Helper's reasons" {
   expect planner(:medium, 0).answer(:medium, :poppy, on_bare) == :accepts
   expect planner(:tiny, 0).answer(:giant, :millet, on_bare) == :too_slow
   expect planner(:tiny, 0).answer(:giant, :wheat, on_bare) == :too_heavy
-  expect planner(:medium, 0, fussiness: 1).answer(:medium, :poppy, on_bare) == :not_worth_it
+  expect planner(:medium, 0, margin: 1).answer(:medium, :poppy, on_bare) == :not_worth_it
 }
 
 // What an ant says to a tiny Helper's millet, on 200 mm whose first 50 are straw, and whether the
@@ -82,12 +82,11 @@ test "a Planner refuses a seed that it would get home later, which a Helper take
 
 // The two would tie from 80.1 mm.
 test "a Planner counts from the carrier's place, and without its margin" {
-  expect offer_beyond_straw(planner(:giant, 71_000, fussiness: 20), 81_000) == (:accepts, true)
+  expect offer_beyond_straw(planner(:giant, 71_000, margin: 20), 81_000) == (:accepts, true)
   expect offer_beyond_straw(planner(:giant, 70_000), 80_000) == (:slower_home, false)
 }
 
 test "the way home is only a Planner's reason when it has no other" {
   expect offer_beyond_straw(planner(:giant, 45_000), 55_000) == (:too_slow, false)
-  expect offer_beyond_straw(planner(:small, 52_000, fussiness: 99), 53_000)
-    == (:not_worth_it, false)
+  expect offer_beyond_straw(planner(:small, 52_000, margin: 99), 53_000) == (:not_worth_it, false)
 }

@@ -1,5 +1,5 @@
 // All of the trails, and the jar that holds the ants that were plucked from them.
-import ./ant { Ant, Fussiness, Habit }
+import ./ant { Ant, Margin, Habit }
 import ./moves { is_arrival, is_drop, is_lesson, is_pluck, is_reversal }
 import ./pace { Caste, Ground, Seed }
 import ./tick
@@ -23,7 +23,7 @@ pub type Colony {
   claim every method except [step] { has_same_counts(old self, self) }
 
 spec fn is_like(worker: Ant, caste: Caste, margin: Int) -> Bool {
-  worker.caste == caste and worker.fussiness == margin
+  worker.caste == caste and worker.margin == margin
 }
 
 spec fn Colony.headcount(self, caste: Caste, margin: Int) -> Int {
@@ -35,7 +35,7 @@ spec fn Colony.headcount(self, caste: Caste, margin: Int) -> Int {
 pub spec fn has_same_ants(before: Colony, after: Colony) -> Bool {
   after.population == before.population
     and (every caste: Caste {
-      every margin: Fussiness {
+      every margin: Margin {
         after.headcount(caste, margin) == before.headcount(caste, margin)
       }
     })

@@ -28,13 +28,13 @@ test "an ant can be moved to another trail" {
 
 test "the ant that's set down is the last one plucked, with its own margin" {
   var trail = Trail(60_000, :millet)
-  trail.join(Ant(:small, 0, fussiness: 7), 10_000)
-  trail.join(Ant(:small, 0, fussiness: 15), 20_000)
+  trail.join(Ant(:small, 0, margin: 7), 10_000)
+  trail.join(Ant(:small, 0, margin: 15), 20_000)
   var colony = Colony([trail])
   for _ in 0..2 { colony.pluck(0, 0) }
   colony.release(0, -5)
   colony.release(0, 70_000)
-  expect colony.trails[0].ants.map(worker => (Int(worker.fussiness), worker.at))
+  expect colony.trails[0].ants.map(worker => (Int(worker.margin), worker.at))
     == [(15, 0), (7, 60_000)]
 }
 

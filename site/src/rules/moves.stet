@@ -57,7 +57,7 @@ pub spec fn is_lesson(before: Trail, after: Trail, habit: Habit) -> Bool {
 
 pub spec fn has_learned(was: Ant, now: Ant, habit: Habit) -> Bool {
   now.habit == habit
-    and (now.caste == was.caste and now.fussiness == was.fussiness)
+    and (now.caste == was.caste and now.margin == was.margin)
     and (now.at == was.at and now.load == was.load and now.rest == was.rest)
 }
 

@@ -209,12 +209,12 @@ test "five ants swap places around the middle one, keep what they are, and swap 
   trail.join(giant, 20_000)
   trail.join(Ant(:large, 0), 70_000)
   trail.join(Ant(:medium, 0), 130_000)
-  trail.join(Ant(:small, 0, fussiness: 10), 200_000)
+  trail.join(Ant(:small, 0, margin: 10), 200_000)
   trail.join(Ant(:tiny, 0), 260_000)
   before = copy trail
 
   trail.reverse_order()
-  expect trail.ants.map(ant => "{ant.caste.name} {ant.at / 1000} {ant.habit.name} {ant.fussiness}")
+  expect trail.ants.map(ant => "{ant.caste.name} {ant.at / 1000} {ant.habit.name} {ant.margin}")
     == [
       "giant 260 planner 0",
       "large 200 helper 0",
