@@ -6,18 +6,18 @@ import shading {
 }
 import ../meadow/pose { Pose }
 import ../rules/ant { Habit }
-import ./light { Look, distance_to_line }
+import ./light { Shot, distance_to_line }
 
 pub data Figure { pose: Pose, color: Rgb, habit: Habit }
 
 const chitin = rgb(0.03, 0.011, 0.008)
 
-pub fn draw(edit pass: RenderPass, figures: List<Figure>, look: Look) {
+pub fn draw(edit pass: RenderPass, figures: List<Figure>, shot: Shot) {
   pass.draw_quads(
     gpu.Buffer.of(figures),
     :premultiplied,
     figure => figure.quad(),
-    (pixel, figure) => figure.color_at(pixel.position_2d(), look),
+    (pixel, figure) => figure.color_at(pixel.position_2d(), shot),
   )
 }
 
@@ -31,13 +31,13 @@ fn Figure.local(self, at: Vec2) -> Vec2 {
 }
 
 // The result is premultiplied, and includes the ant's shadow.
-fn Figure.color_at(self, at: Vec2, look: Look) -> Rgba {
+fn Figure.color_at(self, at: Vec2, shot: Shot) -> Rgba {
   here = @local(at)
-  close_up = Look { time: look.time, pixel: look.pixel / @pose.reach }
+  close_up = Shot { time: shot.time, pixel: shot.pixel / @pose.reach }
   shadow = body_shadow(@local(at - light.shadow_offset * (@pose.reach * 0.16)))
   var color = light.over(shading.transparent, light.shadow_color, shadow * 0.4)
 
-  limbs = min(distance_to_legs(here, @pose.gait), distance_to_feelers(here, look.time, @pose.gait))
+  limbs = min(distance_to_legs(here, @pose.gait), distance_to_feelers(here, shot.time, @pose.gait))
   color = light.over(color, chitin * 1.6, close_up.line_coverage(limbs, 0.022))
   color = light.over(color, chitin, close_up.line_coverage(distance_to_jaws(here), 0.036))
 
@@ -63,11 +63,11 @@ fn distance_to_mark(at: Vec2, habit: Habit) -> F32 {
 }
 
 // Lays a glossy oval over what's there.
-fn Figure.add_part(self, under: Rgba, offset: Vec2, radii: Vec2, color: Rgb, look: Look) -> Rgba {
+fn Figure.add_part(self, under: Rgba, offset: Vec2, radii: Vec2, color: Rgb, shot: Shot) -> Rgba {
   within = offset / radii
   normal = light.dome(within.rotate(@pose.forward))
   lit = light.shade(color, normal) + white * (light.glint(normal) * 0.4)
-  light.over(under, lit, look.coverage((within.length() - 1) * radii.y))
+  light.over(under, lit, shot.coverage((within.length() - 1) * radii.y))
 }
 
 fn body_shadow(at: Vec2) -> F32 {

@@ -9,7 +9,7 @@ import ../meadow/map { Path, Spot, meadow_size }
 import ./dodging { OpenCard, view_beside }
 import ./framing
 import ./layout { is_phone }
-import ./light { Look }
+import ./light { Shot }
 
 const tuft_spacing: F32 = 36
 const blades_per_tuft = 9
@@ -94,12 +94,12 @@ fn Tuft.blade(self, layer: Int, seed: Int) -> Blade {
   }
 }
 
-pub fn draw(edit pass: RenderPass, blades: gpu.Buffer<Blade>, look: Look) {
+pub fn draw(edit pass: RenderPass, blades: gpu.Buffer<Blade>, shot: Shot) {
   pass.draw_quads(
     blades,
     :premultiplied,
-    blade => blade.quad(look.time),
-    (pixel, blade) => blade.color_at(pixel.uv, look),
+    blade => blade.quad(shot.time),
+    (pixel, blade) => blade.color_at(pixel.uv, shot),
   )
 }
 
@@ -109,7 +109,7 @@ fn Blade.quad(self, time: F32) -> Quad {
 }
 
 // The result is premultiplied. A blade darkens what's just around it, which gives the grass depth.
-fn Blade.color_at(self, uv: Vec2, look: Look) -> Rgba {
+fn Blade.color_at(self, uv: Vec2, shot: Shot) -> Rgba {
   along = uv.x
   across = uv.y * 2 - 1 - @curl * ((along - 0.5).powi(2) * 4 - 0.5)
   half_width = 0.46 * (1 - along * along * along) * smoothstep(-0.3, 0.3, along)
@@ -117,6 +117,6 @@ fn Blade.color_at(self, uv: Vec2, look: Look) -> Rgba {
   shadow = smoothstep(0.3, -0.1, outside) * smoothstep(1, 0.8, along) * smoothstep(0, 0.2, along)
   fold = 0.9 + smoothstep(-0.04, 0.04, across) * 0.25
   under = light.over(shading.transparent, srgb(0x06140f), shadow * 0.35)
-  coverage = look.coverage(outside * @span.length() * 0.13) * smoothstep(0, 0.12, along)
+  coverage = shot.coverage(outside * @span.length() * 0.13) * smoothstep(0, 0.12, along)
   light.over(under, @color * ((0.35 + along * 0.95) * fold), coverage)
 }

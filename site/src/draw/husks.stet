@@ -4,18 +4,18 @@ import gpu
 import graphics { RenderPass }
 import shading { Quad, Rgba, Vec2, direction, exp, random, smoothstep, vec2, white }
 import ../meadow/husk { Husk, husk_seconds }
-import ./light { Look }
+import ./light { Shot }
 import ./palette
 
 const flake_count = 6
 const half_depth: F32 = 5
 
-pub fn draw(edit pass: RenderPass, husks: List<Husk>, look: Look) {
+pub fn draw(edit pass: RenderPass, husks: List<Husk>, shot: Shot) {
   pass.draw_quads(
     gpu.Buffer.of(husks),
     :premultiplied,
     pinch => quad(pinch),
-    (pixel, pinch) => color_at(pinch, pixel.position_2d(), look),
+    (pixel, pinch) => color_at(pinch, pixel.position_2d(), shot),
   )
 }
 
@@ -31,8 +31,8 @@ fn quad(pinch: Husk) -> Quad {
 }
 
 // The result is premultiplied. Under the flakes is a faint dust, which builds up in a band.
-fn color_at(pinch: Husk, at: Vec2, look: Look) -> Rgba {
-  age = look.time - pinch.time
+fn color_at(pinch: Husk, at: Vec2, shot: Shot) -> Rgba {
+  age = shot.time - pinch.time
   here = light.relative_to(at - pinch.spot.at, pinch.spot.across.normalize_or_zero())
   tint = palette.caste_color(pinch.taker)
   dust = smoothstep(1.4, 0.6, here.x.abs() / half_width(pinch))
@@ -49,7 +49,7 @@ fn color_at(pinch: Husk, at: Vec2, look: Look) -> Rgba {
     grain = random(seed +% flake +% 16)
     radius = (0.6 + grain * 0.4) * smoothstep(life, life - 5, age)
     on_flake = (here - vec2(x - 0.5, y - 0.5) * spread).rotate(direction(grain * 90))
-    coverage = look.line_coverage((on_flake * vec2(0.6, 1)).length(), radius)
+    coverage = shot.line_coverage((on_flake * vec2(0.6, 1)).length(), radius)
 
     // A flake is a curled shell, with a paler lining along one side.
     lining = smoothstep(0, 1.4, on_flake.y) * 0.45

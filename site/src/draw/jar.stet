@@ -11,7 +11,7 @@ import ../rules/colony { Captive }
 import ./ants { Figure }
 import ./bars { jar_radius }
 import ./camera { Camera }
-import ./light { Look }
+import ./light { Shot }
 import ./palette
 
 const magnification: F32 = 1.5
@@ -19,19 +19,19 @@ const magnification: F32 = 1.5
 // With any more than this, the newest ants hide the rest.
 const most_shown = 120
 
-pub fn draw(edit pass: RenderPass, captives: [Captive], camera: Camera, in_meadow: Look) {
+pub fn draw(edit pass: RenderPass, captives: [Captive], camera: Camera, in_meadow: Shot) {
   if captives.is_empty() { return }
   place = bars.jar(camera.window)
   pass.camera = Camera2d { top_left: Vec2.zero(), size: camera.window / place.scale }
-  look = Look { time: in_meadow.time, pixel: in_meadow.pixel * camera.scale() / place.scale }
+  shot = Shot { time: in_meadow.time, pixel: in_meadow.pixel * camera.scale() / place.scale }
   center = place.center / place.scale
   pass.draw_quads(
     gpu.Buffer.of([center]),
     :premultiplied,
     middle => Quad.square(middle, jar_radius + 16),
-    (pixel, middle) => color_at(pixel.position_2d() - middle, look),
+    (pixel, middle) => color_at(pixel.position_2d() - middle, shot),
   )
-  ants.draw(edit pass, figures(captives, center, look.time), look)
+  ants.draw(edit pass, figures(captives, center, shot.time), shot)
 }
 
 pub fn figures(captives: [Captive], center: Vec2, time: F32) -> List<Figure> {
@@ -60,12 +60,12 @@ fn wander(index: Int, time: F32) -> Vec2 {
 }
 
 // The result is premultiplied. `offset` is from the middle of the jar.
-fn color_at(offset: Vec2, look: Look) -> Rgba {
+fn color_at(offset: Vec2, shot: Shot) -> Rgba {
   outside = offset.length() - jar_radius
   shadow = smoothstep(10, -6, (offset - light.shadow_offset * 6).length() - jar_radius)
   under = light.over(shading.transparent, srgb(0x040a08), shadow * 0.7)
   floor = srgb(0xdfece4).mix(srgb(0x86b3a8), smoothstep(-26, -4, outside))
   facing = offset.normalize_or_zero().dot(light.shadow_offset.normalize_or_zero())
   rim = srgb(0x5d948c).mix(white, abs(facing).powi(6) * smoothstep(3, 1, abs(outside + 3)))
-  light.over(under, floor.mix(rim, look.coverage(-6 - outside)), look.coverage(outside))
+  light.over(under, floor.mix(rim, shot.coverage(-6 - outside)), shot.coverage(outside))
 }

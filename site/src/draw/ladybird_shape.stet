@@ -3,7 +3,7 @@ import gpu
 import graphics { RenderPass }
 import shading { Quad, Rgb, Rgba, Vec2, abs, sign, sin, smoothstep, srgb, vec2, white }
 import ../meadow/ladybird { Ladybird, radius }
-import ./light { Look, distance_to_line }
+import ./light { Shot, distance_to_line }
 
 data Shape { at: Vec2, forward: Vec2, gait: F32 }
 
@@ -17,46 +17,46 @@ const spots: [(Vec2, F32); 4] = [
   (vec2(-0.52, 0.54), 0.15),
 ]
 
-pub fn draw(edit pass: RenderPass, walker: Ladybird, look: Look) {
+pub fn draw(edit pass: RenderPass, walker: Ladybird, shot: Shot) {
   pass.draw_quads(
     gpu.Buffer.of([Shape { at: walker.at, forward: walker.forward, gait: walker.walked * 0.6 }]),
     :premultiplied,
     shape => shape.quad(),
-    (pixel, shape) => shape.color_at(pixel.position_2d(), look),
+    (pixel, shape) => shape.color_at(pixel.position_2d(), shot),
   )
 }
 
 fn Shape.quad(self) -> Quad { Quad.square(@at, radius * 1.9) }
 
 // The result is premultiplied, and includes the shadow.
-fn Shape.color_at(self, at: Vec2, in_meadow: Look) -> Rgba {
-  look = Look { time: in_meadow.time, pixel: in_meadow.pixel / radius }
+fn Shape.color_at(self, at: Vec2, in_meadow: Shot) -> Rgba {
+  shot = Shot { time: in_meadow.time, pixel: in_meadow.pixel / radius }
   offset = (at - @at) / radius
   here = light.relative_to(offset, @forward)
   mirrored = vec2(here.x, abs(here.y))
   shadow = smoothstep(1.25, 0.8, (offset - light.shadow_offset * 0.3).length())
   var color = light.over(shading.transparent, light.shadow_color, shadow * 0.6)
-  color = light.over(color, ink, look.line_coverage(distance_to_legs(here, @gait), 0.04))
+  color = light.over(color, ink, shot.line_coverage(distance_to_legs(here, @gait), 0.04))
 
   head = (here - vec2(0.84, 0)) / vec2(0.5, 0.56)
-  cheeks = look.coverage((mirrored - vec2(1.04, 0.38)).length() - 0.14)
-  color = @add_dome(color, head, ink.mix(white, cheeks * 0.8), look)
+  cheeks = shot.coverage((mirrored - vec2(1.04, 0.38)).length() - 0.14)
+  color = @add_dome(color, head, ink.mix(white, cheeks * 0.8), shot)
 
   // The wing cases are cut off square behind the head.
-  with_wings = @add_dome(color, here / vec2(1.08, 0.95), wing_color(mirrored, look), look)
-  color.mix(with_wings, look.coverage(here.x - 0.82 + here.y * here.y * 0.1))
+  with_wings = @add_dome(color, here / vec2(1.08, 0.95), wing_color(mirrored, shot), shot)
+  color.mix(with_wings, shot.coverage(here.x - 0.82 + here.y * here.y * 0.1))
 }
 
-fn Shape.add_dome(self, under: Rgba, within: Vec2, color: Rgb, look: Look) -> Rgba {
+fn Shape.add_dome(self, under: Rgba, within: Vec2, color: Rgb, shot: Shot) -> Rgba {
   normal = light.dome(within.rotate(@forward))
   lit = light.shade(color, normal) + white * (light.glint(normal).powi(3) * 0.7)
-  light.over(under, lit, look.coverage(within.length() - 1))
+  light.over(under, lit, shot.coverage(within.length() - 1))
 }
 
-fn wing_color(at: Vec2, look: Look) -> Rgb {
+fn wing_color(at: Vec2, shot: Shot) -> Rgb {
   var outside = at.y - 0.012
   for (center, size) in spots { outside = min(outside, (at - center).length() - size) }
-  srgb(0xf02a14).mix(ink, look.coverage(outside))
+  srgb(0xf02a14).mix(ink, shot.coverage(outside))
 }
 
 fn distance_to_legs(at: Vec2, gait: F32) -> F32 {

@@ -1,8 +1,9 @@
 // The light that everything is seen in, and the small tools that the shaders share.
 import shading { Rgb, Rgba, Vec2, Vec3, noise, rgb, saturate, smoothstep, sqrt, vec2, vec3 }
 
-// What every shader needs to know. `pixel` is the width of one, in millimeters.
-pub data Look { time: F32, pixel: F32 }
+// What every shader is told of the picture that's being taken: the meadow's `time` in seconds, and
+// the width of a `pixel` in millimeters.
+pub data Shot { time: F32, pixel: F32 }
 
 // The sun is at the top left, so something a millimeter up casts its shadow this far.
 const sun = vec3(-0.48, -0.56, 0.675)
@@ -10,10 +11,10 @@ pub const shadow_offset = vec2(0.71, 0.83)
 pub const shadow_color = rgb(0.045, 0.02, 0.04)
 
 // How much of a pixel a shape covers, given the distance to its outline, which is negative inside.
-pub fn Look.coverage(self, distance: F32) -> F32 { saturate(0.5 - distance / @pixel) }
+pub fn Shot.coverage(self, distance: F32) -> F32 { saturate(0.5 - distance / @pixel) }
 
 // The same for a line, which fades when it's thinner than a pixel.
-pub fn Look.line_coverage(self, distance: F32, radius: F32) -> F32 {
+pub fn Shot.line_coverage(self, distance: F32, radius: F32) -> F32 {
   @coverage(distance - radius) - @coverage(distance + radius)
 }
 

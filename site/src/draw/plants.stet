@@ -8,17 +8,17 @@ import ../meadow/map { Spot }
 import ../meadow/meadow { Meadow }
 import ../rules/pace { Seed }
 import ./grass
-import ./light { Look }
+import ./light { Shot }
 
 // One flower, or one ear that points along `forward`. Its shape is measured in units of `size`.
 data Head { seed: Seed, at: Vec2, forward: Vec2, size: F32 }
 
-pub fn draw(edit pass: RenderPass, meadow: Meadow, look: Look) {
+pub fn draw(edit pass: RenderPass, meadow: Meadow, shot: Shot) {
   pass.draw_quads(
     gpu.Buffer.of(all_heads(meadow)),
     :premultiplied,
-    head => head.quad(look.time),
-    (pixel, head) => head.color_at(pixel.uv, look),
+    head => head.quad(shot.time),
+    (pixel, head) => head.color_at(pixel.uv, shot),
   )
 }
 
@@ -74,7 +74,7 @@ fn Head.quad(self, time: F32) -> Quad {
 data Surface { color: Rgb, outside: F32 }
 
 // The result is premultiplied, and includes the head's shadow.
-fn Head.color_at(self, uv: Vec2, look: Look) -> Rgba {
+fn Head.color_at(self, uv: Vec2, shot: Shot) -> Rgba {
   here = (uv * 2 - vec2(1, 1)) * 1.4
   sunward = light.relative_to(-light.shadow_offset, @forward)
   slimness: F32 = if @seed is :millet | :wheat { 3.4 } else { 1 }
@@ -88,7 +88,7 @@ fn Head.color_at(self, uv: Vec2, look: Look) -> Rgba {
 
   under = light.over(shading.transparent, light.shadow_color * 0.4, shadow * 0.55)
   lit = surface.color * (1 + here.dot(sunward) * 0.18 * slimness.sqrt())
-  light.over(under, lit, look.coverage(surface.outside * @size))
+  light.over(under, lit, shot.coverage(surface.outside * @size))
 }
 
 fn poppy(at: Vec2) -> Surface {

@@ -7,7 +7,7 @@ import ../meadow/map { Path }
 import ../meadow/meadow { Meadow }
 import ../rules/pace { Ground }
 import ../rules/trail { stretch_count }
-import ./light { Look }
+import ./light { Shot }
 
 // About this many square millimeters of rough ground go to each pebble or straw.
 const area_per_piece: F32 = 30
@@ -55,12 +55,12 @@ fn strew(edit pieces: List<Piece>, path: Path, stretch: Int, ground: Ground, see
   }
 }
 
-pub fn draw(edit pass: RenderPass, pieces: gpu.Buffer<Piece>, look: Look) {
+pub fn draw(edit pass: RenderPass, pieces: gpu.Buffer<Piece>, shot: Shot) {
   pass.draw_quads(
     pieces,
     :premultiplied,
     piece => piece.quad(),
-    (pixel, piece) => piece.color_at(pixel.position_2d(), look),
+    (pixel, piece) => piece.color_at(pixel.position_2d(), shot),
   )
 }
 
@@ -85,7 +85,7 @@ fn Piece.within(self, at: Vec2) -> Vec2 {
 }
 
 // The result is premultiplied, and includes the piece's shadow.
-fn Piece.color_at(self, at: Vec2, look: Look) -> Rgba {
+fn Piece.color_at(self, at: Vec2, shot: Shot) -> Rgba {
   within = @within(at)
   shadow = smoothstep(1.4, 0.7, @within(at - light.shadow_offset * (0.5 + @radii.y * 0.2)).length())
   color = if @is_straw {
@@ -96,5 +96,5 @@ fn Piece.color_at(self, at: Vec2, look: Look) -> Rgba {
 
   lit = light.shade(color, light.dome(within.rotate(@forward) * 0.85))
   under = light.over(shading.transparent, light.shadow_color, shadow * 0.6)
-  light.over(under, lit, look.coverage((within.length() - 1) * @radii.y))
+  light.over(under, lit, shot.coverage((within.length() - 1) * @radii.y))
 }

@@ -9,7 +9,7 @@ import ./grass
 import ./husks
 import ./jar
 import ./ladybird_shape
-import ./light { Look }
+import ./light { Shot }
 import ./plants
 import ./rubble
 import ./soil
@@ -49,18 +49,18 @@ pub fn Scene.draw(edit self, canvas: HTMLCanvasElement, meadow: Meadow, camera: 
 
   frame = g.Frame.new(canvas)
   shown = camera.view()
-  look = Look { time: meadow.seconds(), pixel: shown.size.y / F32(frame.height) }
+  shot = Shot { time: meadow.seconds(), pixel: shown.size.y / F32(frame.height) }
   frame.render_to_screen(shading.black, (edit pass) => {
     pass.camera = shown
-    soil.draw(edit pass, @painted_soil, look)
-    rubble.draw(edit pass, @rough, look)
+    soil.draw(edit pass, @painted_soil, shot)
+    rubble.draw(edit pass, @rough, shot)
     if meadow.watched is some(:trail(on)) { soil.highlight(edit pass, meadow.paths[on]) }
-    husks.draw(edit pass, meadow.husks, look)
-    traffic.draw(edit pass, meadow, look)
-    grass.draw(edit pass, @blades, look)
-    plants.draw(edit pass, meadow, look)
-    if meadow.ladybird is some(walker) { ladybird_shape.draw(edit pass, walker, look) }
-    pass.fill_with_alpha(:multiply, pixel => light.sky(pixel.position_2d(), look.time).opaque())
-    jar.draw(edit pass, meadow.colony.jar, camera, look)
+    husks.draw(edit pass, meadow.husks, shot)
+    traffic.draw(edit pass, meadow, shot)
+    grass.draw(edit pass, @blades, shot)
+    plants.draw(edit pass, meadow, shot)
+    if meadow.ladybird is some(walker) { ladybird_shape.draw(edit pass, walker, shot) }
+    pass.fill_with_alpha(:multiply, pixel => light.sky(pixel.position_2d(), shot.time).opaque())
+    jar.draw(edit pass, meadow.colony.jar, camera, shot)
   })
 }

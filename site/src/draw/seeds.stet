@@ -7,7 +7,7 @@ import shading {
 import ../meadow/husk { Delivery }
 import ../meadow/map
 import ../rules/pace { Seed }
-import ./light { Look }
+import ./light { Shot }
 
 // `lengthwise` has length 1.0. `height` is in millimeters, and only moves the shadow. `depth` goes
 // from 0.0 to 1.0 as the seed sinks out of sight.
@@ -26,12 +26,12 @@ pub fn Grain.rolling(delivery: Delivery, now: F32) -> Grain {
   }
 }
 
-pub fn draw(edit pass: RenderPass, grains: List<Grain>, look: Look) {
+pub fn draw(edit pass: RenderPass, grains: List<Grain>, shot: Shot) {
   pass.draw_quads(
     gpu.Buffer.of(grains),
     :premultiplied,
     grain => grain.quad(),
-    (pixel, grain) => grain.color_at(pixel.position_2d(), look),
+    (pixel, grain) => grain.color_at(pixel.position_2d(), shot),
   )
 }
 
@@ -62,11 +62,11 @@ fn Grain.within(self, at: Vec2) -> Vec2 {
 }
 
 // The result is premultiplied, and includes the seed's shadow.
-fn Grain.color_at(self, at: Vec2, look: Look) -> Rgba {
+fn Grain.color_at(self, at: Vec2, shot: Shot) -> Rgba {
   shadow = smoothstep(1.3, 0.7, @within(at - light.shadow_offset * @height).length())
   within = @within(at)
   normal = light.dome(within.rotate(@lengthwise) * 0.92)
   lit = light.shade(coat(@seed, within), normal) + white * (light.glint(normal) * 0.25)
   under = light.over(shading.transparent, light.shadow_color, shadow * 0.5)
-  light.over(under, lit, look.coverage((within.length() - 1) * radii(@seed).y)) * (1 - @depth)
+  light.over(under, lit, shot.coverage((within.length() - 1) * radii(@seed).y)) * (1 - @depth)
 }

@@ -3,7 +3,7 @@ import gpu
 import graphics as g
 import shading { Camera2d, Quad, Rgb, Rgba, Vec2, Vec3, exp, noise, smoothstep, srgb, vec2 }
 import ../meadow/map { Path, meadow_size }
-import ./light { Look }
+import ./light { Shot }
 
 const pale_sand = srgb(0xf0d9ad)
 const warm_sand = srgb(0xdfb583)
@@ -32,8 +32,8 @@ pub fn paint(paths: [Path]) -> g.Texture {
   }, format: :rgba16_float)
 }
 
-pub fn draw(edit pass: g.RenderPass, painted: g.Texture, look: Look) {
-  pass.fill(pixel => color_at(pixel, painted, look))
+pub fn draw(edit pass: g.RenderPass, painted: g.Texture, shot: Shot) {
+  pass.fill(pixel => color_at(pixel, painted, shot))
   pass.draw_quads(
     gpu.Buffer.of(nests()),
     :alpha,
@@ -90,11 +90,11 @@ fn broad_color(at: Vec2, depth: F32) -> Rgb {
 }
 
 // Single grains show once they're larger than a pixel.
-fn color_at(pixel: g.Fragment, painted: g.Texture, look: Look) -> Rgb {
+fn color_at(pixel: g.Fragment, painted: g.Texture, shot: Shot) -> Rgb {
   at = pixel.position_2d()
   (coarse, fine) = (at.rotate(vec2(0.4, 0.3)), at.rotate(vec2(0.9, 1.4)))
-  relief = (noise(coarse) - noise(coarse - vec2(0.1, 0.4))) * 0.13 * smoothstep(3, 0.8, look.pixel)
-  grains = (noise(fine) - noise(fine + vec2(0.1, -0.45))) * 0.26 * smoothstep(0.8, 0.15, look.pixel)
+  relief = (noise(coarse) - noise(coarse - vec2(0.1, 0.4))) * 0.13 * smoothstep(3, 0.8, shot.pixel)
+  grains = (noise(fine) - noise(fine + vec2(0.1, -0.45))) * 0.26 * smoothstep(0.8, 0.15, shot.pixel)
 
   // A phone sees beyond what's painted, where the undergrowth goes on.
   uv = (at / meadow_size + vec2(0.5, 0.5)).max(Vec2.zero()).min(vec2(1, 1))

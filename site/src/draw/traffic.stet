@@ -6,21 +6,21 @@ import ../meadow/meadow { Meadow }
 import ../meadow/pose { Pose }
 import ../rules/trail { Trail }
 import ./ants { Figure }
-import ./light { Look }
+import ./light { Shot }
 import ./palette
 import ./seeds { Grain }
 
 data Traffic { figures: List<Figure> = [], grains: List<Grain> }
 
-pub fn draw(edit pass: RenderPass, meadow: Meadow, look: Look) {
-  var traffic = Traffic { grains: meadow.deliveries.map(each => Grain.rolling(each, look.time)) }
+pub fn draw(edit pass: RenderPass, meadow: Meadow, shot: Shot) {
+  var traffic = Traffic { grains: meadow.deliveries.map(each => Grain.rolling(each, shot.time)) }
   for on, trail in meadow.colony.trails {
     traffic.add_loose_seeds(trail, meadow.paths[on])
     traffic.add_ants(trail, meadow.paths[on])
   }
 
-  ants.draw(edit pass, traffic.figures, look)
-  seeds.draw(edit pass, traffic.grains, look)
+  ants.draw(edit pass, traffic.figures, shot)
+  seeds.draw(edit pass, traffic.grains, shot)
 }
 
 // The ripe seed hangs from the plant, where an ant at the end of the trail can reach it.
