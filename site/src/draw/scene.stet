@@ -21,7 +21,7 @@ pub type Scene {
   blades: gpu.Buffer<grass.Blade>,
   grass_size: Vec2,
   rough: gpu.Buffer<rubble.Piece>,
-  groundworks_seen: Size,
+  ground_changes_seen: Size,
 }
 
 pub fn Scene.new(meadow: Meadow, camera: Camera) -> Scene {
@@ -31,14 +31,14 @@ pub fn Scene.new(meadow: Meadow, camera: Camera) -> Scene {
     blades: gpu.Buffer.of(grass.all_blades(meadow.paths, grass_size)),
     grass_size,
     rough: gpu.Buffer.of(rubble.all_pieces(meadow)),
-    groundworks_seen: meadow.groundworks,
+    ground_changes_seen: meadow.ground_changes,
   }
 }
 
 pub fn Scene.draw(edit self, canvas: HTMLCanvasElement, meadow: Meadow, camera: Camera) {
-  if @groundworks_seen != meadow.groundworks {
+  if @ground_changes_seen != meadow.ground_changes {
     @rough = gpu.Buffer.of(rubble.all_pieces(meadow))
-    @groundworks_seen = meadow.groundworks
+    @ground_changes_seen = meadow.ground_changes
   }
 
   needed = grass.size_for(camera.window)

@@ -30,8 +30,8 @@ fn Subject.has_trail(self, on: Size, path: Path) -> Bool {
 }
 
 // `paths`, `plots` and `relays` have an item for each of the colony's trails, in the same order,
-// and `intakes` has one for each nest. `groundworks` counts the changes to the ground. A
-// `comparison` is always of the trail that's `watched`.
+// and `intakes` has one for each nest. `ground_changes` counts each time that a stretch got
+// another ground. A `comparison` is always of the trail that's `watched`.
 pub type Meadow {
   pub readonly paths: List<Path>,
   pub readonly plots: List<Plot>,
@@ -40,7 +40,7 @@ pub type Meadow {
   pub readonly tick: Size = 0,
   pub readonly husks: List<Husk> = [],
   pub readonly deliveries: List<Delivery> = [],
-  pub readonly groundworks: Size = 0,
+  pub readonly ground_changes: Size = 0,
   pub readonly watched: Subject? = none,
   pub readonly comparison: Comparison? = none,
   pub ladybird: Ladybird? = none,
@@ -220,13 +220,12 @@ fn Meadow.cover(edit self, brush: Brush, ground: Ground) {
   for on in 0..@paths.size {
     for stretch in brush.stretches_of(@paths[on]) { @cover_stretch(on, stretch, ground) }
   }
-
-  @groundworks += 1
 }
 
 fn Meadow.cover_stretch(edit self, on: Size, stretch: Stretch, ground: Ground) {
   if @colony.trails[on].ground[stretch] == ground { return }
   @colony.cover(on, stretch, ground)
+  @ground_changes += 1
   @note_change(on)
 }
 

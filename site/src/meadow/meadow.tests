@@ -140,6 +140,15 @@ test "a stroke covers the ground along its whole length, and nowhere else" {
   }
 }
 
+test "only a stroke that changes some ground counts as a change to it" {
+  var meadow = Meadow(1)
+  one_stretch = Brush.dab(meadow.paths[0].spot_at(meadow.paths[0].middle_of(30)).at, 0.5)
+  for (ground, changes) in [(Ground.bare, 0), (:straw, 1), (:straw, 1), (:bare, 2)] {
+    meadow.meddle(:cover(one_stretch, ground))
+    expect meadow.ground_changes == changes
+  }
+}
+
 const whole_great_nest = Brush.dab(vec2(0, 0), 100)
 
 test "sunflower seeds are too heavy for the two smallest castes, so their bands go" {
