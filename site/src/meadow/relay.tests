@@ -18,10 +18,12 @@ test "swinging between two places isn't settling" {
 }
 
 test "a verdict doesn't outlast the crew or the handovers" {
-  steady = after([50_000, 50_000, 50_000, 50_000, 50_000])
-  expect steady.verdict(3, 9) == :shifting
+  var steady = after([50_000, 50_000, 50_000, 50_000, 50_000])
   expect steady.verdict(1, 9) == :absent
   expect steady.verdict(2, 31 * 60) == :absent
+
+  steady.start_afresh()
+  expect steady.verdict(3, 9) == :shifting and steady.verdict(2, 9) == :shifting
 }
 
 fn is_stopped(habits: [Habit]) -> Bool {
