@@ -147,7 +147,9 @@ test "a card doesn't move the view on a desktop or a tablet, or close up on a ph
   expect (camera.view().size - before.size).length() < 0.01
 }
 
-test "on a phone, the zoom buttons close in on the card's nest" (choice: Choice) {
+test "at 390 by 800, one press of Zoom in keeps the card's nest in the room beside the card" (
+  choice: Choice,
+) {
   var camera = camera_in(390, 800)
   camera.card = choice.card()
   target = camera.zoom_target().to_f64()
