@@ -1,8 +1,10 @@
-import shading { vec2 }
 import ../rules/ant { Ant }
 import ../rules/pace { Caste, Ground, Seed }
 import ./brush { Brush }
 import ./meadow { Meadow, Meddling, Subject }
+import ./samples {
+  dab_on, delivered_after_lesson, great_nest, lone_trail, poppy_nest, whole_meadow,
+}
 
 fn trail_at_dawn(millimeters: Int, seed: Seed, crew: [Caste]) -> Trail {
   var trail = Trail(millimeters * 1000, seed)
@@ -63,10 +65,6 @@ test percent_gain {
 
 // ## In the meadow
 
-fn dab_on(meadow: Meadow, on: Size, stretch: Int) -> Brush {
-  Brush.dab(meadow.paths[on].spots[stretch].at, 1)
-}
-
 fn finish_comparing(edit meadow: Meadow) -> List<Score> {
   loop {
     if (meadow.comparison else panic("no comparison")).progress() is :done(found) { return found }
@@ -74,32 +72,14 @@ fn finish_comparing(edit meadow: Meadow) -> List<Score> {
   }
 }
 
-// Only the first trail has ants, and they come from all over.
-fn lone_trail(crew_size: Int) -> Meadow {
-  var meadow = Meadow(1)
-  meadow.meddle(:pluck_all(Brush.dab(vec2(0, 0), 2000)))
-  for k in 0..crew_size { meadow.meddle(:release(dab_on(meadow, 0, 39 - k % 30))) }
-  meadow.meddle(:watch(dab_on(meadow, 0, 30)))
-  meadow
-}
-
-fn delivered_after_lesson(take meadow: Meadow, on: Size, habit: Habit) -> Int {
-  before = meadow.colony.trails[on].delivered.sum()
-  meadow.meddle(:teach(:of(:trail(on)), habit))
-  meadow.run_for(300)
-  meadow.colony.trails[on].delivered.sum() - before
-}
-
 test "the figures come true, for a mixed crop on rough ground with seeds lying about" {
   set_time_limit(4m)
   var meadow = Meadow(1)
-  meadow.meddle(:sow(dab_on(meadow, 7, 30), :mixed))
-  for stretch in 30..38 { meadow.meddle(:cover(dab_on(meadow, 7, stretch), :straw)) }
-  meadow.meddle(:cover(dab_on(meadow, 7, 12), :gravel))
+  meadow.meddle(:sow(dab_on(7), :mixed))
+  for stretch in 30..38 { meadow.meddle(:cover(dab_on(7, spot: stretch), :straw)) }
+  meadow.meddle(:cover(dab_on(7, spot: 12), :gravel))
   for _ in 0..1777 { meadow.step() }
-  for meddling in [Meddling.stamp, :watch(dab_on(meadow, 7, 30)), :compare] {
-    meadow.meddle(meddling)
-  }
+  for meddling in [Meddling.stamp, :watch(dab_on(7)), :compare] { meadow.meddle(meddling) }
 
   at_the_start = copy meadow
 
@@ -131,9 +111,9 @@ test "a figure comes true for any crop and ground, whenever it's asked for" (
 ) {
   set_time_limit(8m)
   var meadow = lone_trail(crew_size)
-  meadow.meddle(:sow(dab_on(meadow, 0, 30), crop))
+  meadow.meddle(:sow(dab_on(0), crop))
   for stretch in 0..40 {
-    meadow.meddle(:cover(dab_on(meadow, 0, stretch), ground[stretch / 10]))
+    meadow.meddle(:cover(dab_on(0, spot: stretch), ground[stretch / 10]))
   }
 
   for _ in 0..Int(ticks) * 7 { meadow.step() }
@@ -160,8 +140,8 @@ test "results, finished or not, go just when another trail is chosen or this one
   is_finished = each(false, true)
   var meadow = Meadow(1)
   meadow.run_for(20)
-  (here, next_door) = (dab_on(meadow, 3, 35), dab_on(meadow, 4, 35))
-  meadow.meddle(:pluck_nearest(Brush.dab(meadow.paths[100].spots[30].at, 40)))
+  (here, next_door) = (dab_on(3, spot: 35), dab_on(4, spot: 35))
+  meadow.meddle(:pluck_nearest(dab_on(100, radius: 40)))
   meadow.meddle(:watch(here))
   meadow.meddle(:compare)
   if is_finished { _ = finish_comparing(edit meadow) }
@@ -171,18 +151,18 @@ test "results, finished or not, go just when another trail is chosen or this one
     :watch(here),
     :cover(here, :bare),
     :sow(here, :only(:millet)),
-    :teach(:of(:nest(0)), :helper),
+    :teach(:of(:nest(great_nest)), :helper),
     :cover(next_door, :straw),
     :sow(next_door, :mixed),
     :release(next_door),
     :teach(:of(:trail(4)), :loner),
     :reverse_order(:trail(4)),
-    :reverse_order(:nest(1)),
+    :reverse_order(:nest(poppy_nest)),
     :send_home,
   ]
   changes: List<Meddling> = [
     :watch(next_door),
-    :watch_nest(0),
+    :watch_nest(great_nest),
     :stop_watching,
     :cover(here, :gravel),
     :sow(here, :mixed),
@@ -191,9 +171,9 @@ test "results, finished or not, go just when another trail is chosen or this one
     :release(here),
     :stamp,
     :teach(:under(here), :planner),
-    :teach(:of(:nest(0)), :loner),
+    :teach(:of(:nest(great_nest)), :loner),
     :reverse_order(:trail(3)),
-    :reverse_order(:nest(0)),
+    :reverse_order(:nest(great_nest)),
   ]
   for meddling in harmless + changes {
     var after = copy meadow
@@ -204,14 +184,13 @@ test "results, finished or not, go just when another trail is chosen or this one
 }
 
 test "reversing crews that all stand at the nest changes nothing, so the results stay" {
-  subject = each(Subject.trail(3), Subject.nest(0))
+  subject = each(Subject.trail(3), Subject.nest(great_nest))
   var meadow = Meadow(1)
   meadow.run_for(20)
-  everywhere = Brush.dab(vec2(0, 0), 2000)
   for meddling in [
-    Meddling.pluck_all(everywhere),
+    Meddling.pluck_all(whole_meadow),
     :send_home,
-    :watch(dab_on(meadow, 3, 35)),
+    :watch(dab_on(3, spot: 35)),
     :compare,
   ] {
     meadow.meddle(meddling)

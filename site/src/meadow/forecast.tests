@@ -1,12 +1,11 @@
-import shading { vec2 }
 import ../rules/ant { Margin, Habit, are_meeting, turn_ticks }
 import ../rules/pace { Ground, Seed }
-import ./brush { Brush }
 import ./meadow { Meadow }
+import ./samples { whole_great_nest }
 
 test "a forecast comes true, even for a mixed crop" {
   var meadow = Meadow(1)
-  meadow.meddle(:sow(Brush.dab(vec2(0, 0), 100), :mixed))
+  meadow.meddle(:sow(whole_great_nest, :mixed))
   meadow.run_for(20)
   outlooks = forecast(meadow.colony.trails[5], :mixed, 5, meadow.tick)
   meadow.run_for(forecast_seconds)

@@ -3,6 +3,9 @@ import ./brush { Brush }
 import ./ladybird { Ladybird }
 import ./map
 import ./meadow { Meadow, Meddling }
+import ./samples {
+  dab_on, great_nest, last_minutes, poppy_nest, wheat_nest, wheat_trail, whole_meadow,
+}
 
 test "the readings cover five minutes or as much as has passed, and old marks go with them" {
   var intake = Intake()
@@ -24,19 +27,17 @@ test "the readings cover five minutes or as much as has passed, and old marks go
   }
 }
 
-fn figures(meadow: Meadow) -> List<Int> { meadow.intakes.map(intake => intake.last_minute()) }
-
 test "at each whole second the nests add up to the last minute's deliveries, and hold until the next" {
   var meadow = Meadow(1), delivered: List<Int> = [0]
   meadow.ladybird = Ladybird()
   for second in 1..=400 {
-    held = figures(meadow)
+    held = last_minutes(meadow)
     for _ in 0..59 { meadow.step() }
-    expect figures(meadow) == held
+    expect last_minutes(meadow) == held
 
     meadow.step()
     delivered.push(meadow.colony.ledger().delivered)
-    expect figures(meadow).sum() == delivered[second] - delivered[max(second - 60, 0)]
+    expect last_minutes(meadow).sum() == delivered[second] - delivered[max(second - 60, 0)]
   }
 }
 
@@ -44,12 +45,12 @@ test "a nest whose ants are all in the jar comes down to 0, and the others go on
   var meadow = Meadow(1)
   meadow.run_for(70)
   for _ in 0..30 { meadow.step() }
-  meadow.meddle(:pluck_all(Brush.dab(map.clearings[1].center, 235)))
+  meadow.meddle(:pluck_all(Brush.dab(map.clearings[poppy_nest].center, 235)))
   expect meadow.colony.jar.size == 46 * 4
   meadow.run_for(59)
-  expect figures(meadow)[1] > 0
+  expect last_minutes(meadow)[poppy_nest] > 0
   meadow.run_for(2)
-  expect figures(meadow).map(seeds => seeds > 0) == [true, false, true, true, true]
+  expect last_minutes(meadow).map(seeds => seeds > 0) == [true, false, true, true, true]
 }
 
 // The nests whose charts get a mark.
@@ -68,9 +69,9 @@ test "a nest's chart is marked just when the viewer really changes one of its tr
   meadow.run_for(20)
   expect meadow.intakes.all(intake => not intake.readings().any(reading => reading.is_marked))
 
-  meadow.meddle(:pluck_nearest(Brush.dab(meadow.paths[100].spots[30].at, 40)))
+  meadow.meddle(:pluck_nearest(dab_on(100, radius: 40)))
   meadow.run_for(1)
-  (wheat, grass) = (Brush.dab(meadow.paths[170].spots[20].at, 40), Brush.dab(vec2(0, 700), 30))
+  (wheat, grass) = (dab_on(wheat_trail, spot: 20, radius: 40), Brush.dab(vec2(0, 700), 30))
   changes: List<Meddling> = [
     :cover(wheat, :straw),
     :sow(wheat, :mixed),
@@ -78,11 +79,12 @@ test "a nest's chart is marked just when the viewer really changes one of its tr
     :pluck_all(wheat),
     :release(wheat),
     :teach(:under(wheat), :planner),
-    :reverse_order(:trail(170)),
-    :reverse_order(:nest(3)),
+    :reverse_order(:trail(wheat_trail)),
+    :reverse_order(:nest(wheat_nest)),
   ]
-  for meddling in changes { expect marked_by(meddling, meadow) == [3] }
-  expect marked_by(:send_home, meadow) == [1] and marked_by(:stamp, meadow) == [0, 1, 2, 3, 4]
+  for meddling in changes { expect marked_by(meddling, meadow) == [wheat_nest] }
+  expect marked_by(:send_home, meadow) == [poppy_nest]
+    and marked_by(:stamp, meadow) == [0, 1, 2, 3, 4]
 
   harmless: List<Meddling> = [
     :cover(wheat, :bare),
@@ -98,17 +100,15 @@ test "a nest's chart is marked just when the viewer really changes one of its tr
 
 test "reversing crews that are waiting at their plants leaves no mark" {
   var meadow = Meadow(1)
-  meadow.meddle(:pluck_all(Brush.dab(vec2(0, 0), 2000)))
-  meadow.meddle(:sow(Brush.dab(vec2(0, 0), 2000), :only(:sunflower)))
-  place = Brush.dab(meadow.paths[0].spots[20].at, 1)
+  meadow.meddle(:pluck_all(whole_meadow))
+  meadow.meddle(:sow(whole_meadow, :only(:sunflower)))
+  place = dab_on(0, spot: 20)
   while meadow.colony.trails[0].ants.size < 2 {
     is_weak = meadow.colony.jar.last()?.worker.caste is some(:tiny | :small)
-    meadow.meddle(
-      :release(if is_weak { place } else { Brush.dab(meadow.paths[100].spots[20].at, 1) })
-    )
+    meadow.meddle(:release(if is_weak { place } else { dab_on(100, spot: 20) }))
   }
 
   meadow.run_for(20)
   expect meadow.colony.trails[0].ants.all(worker => worker.at == meadow.colony.trails[0].length)
-  expect marked_by(:reverse_order(:nest(0)), meadow).is_empty()
+  expect marked_by(:reverse_order(:nest(great_nest)), meadow).is_empty()
 }

@@ -2,6 +2,10 @@ import shading { Vec2, vec2 }
 import ../rules/pace { Caste }
 import ./pose { Pose }
 import ./report { Report }
+import ./samples {
+  dab_on, first_trails, great_nest, great_trail_count, lone_trail, nest_of_equals, of_nest, paths,
+  place_on, poppy_nest, sunflower_nest, verdicts, whole_great_nest, whole_meadow,
+}
 
 // The share of a clearing's radius that nine in ten of one caste's husks lie within.
 fn husk_spread(meadow: Meadow, nest: Int, taker: Caste) -> F32 {
@@ -19,11 +23,11 @@ fn husk_spread(meadow: Meadow, nest: Int, taker: Caste) -> F32 {
 test "husks start out scattered and gather into bands, except among equals" {
   var meadow = Meadow(1)
   meadow.run_for(20)
-  expect husk_spread(meadow, 0, :giant) > 0.3
+  expect husk_spread(meadow, great_nest, :giant) > 0.3
 
   meadow.run_for(130)
-  for taker in Caste.all[1..] { expect husk_spread(meadow, 0, taker) < 0.04 }
-  expect husk_spread(meadow, 4, :medium) > 0.3
+  for taker in Caste.all[1..] { expect husk_spread(meadow, great_nest, taker) < 0.04 }
+  expect husk_spread(meadow, nest_of_equals, :medium) > 0.3
 }
 
 fn newly_laden(before: Trail, after: Trail) -> List<Ant> {
@@ -68,9 +72,7 @@ test "each handover leaves one husk, between the two ants and in the taker's col
 }
 
 test "on a crowded trail, each of a tick's handovers leaves its own husk" {
-  var meadow = Meadow(1), most_at_once = 0
-  meadow.meddle(:pluck_all(Brush.dab(vec2(0, 0), 2000)))
-  for k in 0..60 { meadow.meddle(:release(dab_on(meadow, 0, u8(k * 4), 1))) }
+  var meadow = lone_trail(60), most_at_once = 0
   for _ in 0..20 * ticks_per_second {
     (before, husks_before) = (copy meadow.colony.trails[0].ants, meadow.husks.size)
     meadow.step()
@@ -99,7 +101,7 @@ test "the seeds that roll into each nest are the ones that were delivered there"
   var meadow = Meadow(1)
   meadow.run_for(20)
   before = copy meadow.colony.trails
-  meadow.meddle(:sow(Brush.dab(vec2(0, 0), 2000), :mixed))
+  meadow.meddle(:sow(whole_meadow, :mixed))
   meadow.run_for(4)
   for nest in 0..map.clearings.size {
     for seed in Seed.all {
@@ -149,17 +151,15 @@ test "only a stroke that changes some ground counts as a change to it" {
   }
 }
 
-const whole_great_nest = Brush.dab(vec2(0, 0), 100)
-
 test "sunflower seeds are too heavy for the two smallest castes, so their bands go" {
   var meadow = Meadow(1)
   meadow.meddle(:sow(whole_great_nest, :only(:sunflower)))
   meadow.run_for(120)
   takers = meadow.husks
-    .filter(pinch => map.clearings[0].depth_of(pinch.spot.at) > 0)
+    .filter(pinch => map.clearings[great_nest].depth_of(pinch.spot.at) > 0)
     .map(pinch => pinch.taker)
   expect Caste.all.filter(caste => takers.has(caste)) == [Caste.large, Caste.giant]
-  expect meadow.plots[84].crop == :only(:poppy)
+  expect meadow.plots[first_trails[poppy_nest]].crop == :only(:poppy)
 }
 
 test "a plant offers the new seed as soon as it's sown, and carried seeds stay as they are" {
@@ -168,7 +168,7 @@ test "a plant offers the new seed as soon as it's sown, and carried seeds stay a
   before = copy meadow.colony.trails
   meadow.meddle(:sow(whole_great_nest, :only(:wheat)))
   for on, trail in meadow.colony.trails {
-    expect trail.ripe == if on < 84 { Seed.wheat } else { before[on].ripe }
+    expect trail.ripe == if paths[on].nest == great_nest { Seed.wheat } else { before[on].ripe }
     expect trail.ants == before[on].ants
   }
 }
@@ -190,10 +190,11 @@ test "a mixed crop yields every kind of seed, and blurs the bands" {
   meadow.meddle(:sow(whole_great_nest, :mixed))
   meadow.run_for(150)
   for seed in Seed.all {
-    expect meadow.colony.trails[..84].sum(trail => trail.delivered[Int(seed)]) > 2 * 84
+    expect of_nest(great_nest, meadow.colony.trails).sum(trail => trail.delivered[Int(seed)])
+      > 2 * great_trail_count
   }
 
-  expect husk_spread(meadow, 0, :giant) > 0.2
+  expect husk_spread(meadow, great_nest, :giant) > 0.2
 }
 
 fn crews(meadow: Meadow) -> List<List<Int>> {
@@ -218,7 +219,7 @@ test "with every ant plucked, the seeds lie still, and they're gathered once the
   var meadow = Meadow(1)
   meadow.run_for(20)
   (crews_before, before) = (crews(meadow), meadow.colony.ledger())
-  meadow.meddle(:pluck_all(Brush.dab(vec2(0, 0), 2000)))
+  meadow.meddle(:pluck_all(whole_meadow))
   meadow.run_for(5)
   expect meadow.colony.jar.size == 1010
   expect meadow.colony.ledger().on_ground == before.carried
@@ -275,8 +276,9 @@ type Act =
 
 type Acts = List<Act> where it.size <= 12
 
-fn dab_on(meadow: Meadow, lane: Lane, out: u8, radius: F32) -> Brush {
-  Brush.dab(meadow.paths[lane].spot_at(20_000 + Int(out) * 900).at, radius)
+// `out` runs from 20 mm to 250 mm from the nest.
+fn dab_along(lane: Lane, out: u8, radius: F32) -> Brush {
+  Brush.dab(paths[lane].spot_at(20_000 + Int(out) * 900).at, radius)
 }
 
 test "in any order, the tools move just the ants that they should" (acts: Acts) {
@@ -288,15 +290,15 @@ test "in any order, the tools move just the ants that they should" (acts: Acts) 
     var expected = households(meadow)
     match act {
       :wait(ticks) => for _ in 0..Int(ticks) { meadow.step() }
-      :sow(lane, crop) => meadow.meddle(:sow(dab_on(meadow, lane, 200, 5), crop))
+      :sow(lane, crop) => meadow.meddle(:sow(dab_along(lane, 200, 5), crop))
       :pluck(lane, out) => {
-        brush = dab_on(meadow, lane, out, 70)
+        brush = dab_along(lane, out, 70)
         spared = spared_by(brush, meadow)
         meadow.meddle(:pluck_all(brush))
         expect meadow.colony.trails.map(trail => copy trail.ants) == spared
       }
       :release(lane, out) => {
-        meadow.meddle(:release(dab_on(meadow, lane, out, 4)))
+        meadow.meddle(:release(dab_along(lane, out, 4)))
         expect meadow.colony.jar == jar[..max(jar.size - 1, 0)]
         if jar.last() is some(captive) {
           [name] = names_of([captive.worker]) else panic("one ant")
@@ -306,7 +308,7 @@ test "in any order, the tools move just the ants that they should" (acts: Acts) 
       }
       :teach(lane, habit) => {
         var trails = copy meadow.colony.trails
-        meadow.meddle(:teach(:under(dab_on(meadow, lane, 200, 5)), habit))
+        meadow.meddle(:teach(:under(dab_along(lane, 200, 5)), habit))
         trails[lane].teach(habit)
         expect meadow.colony.trails == trails and meadow.colony.jar == jar
         expected = households(meadow)
@@ -338,7 +340,7 @@ test "in any order, the tools move just the ants that they should" (acts: Acts) 
 // A giant on trail 80 is a hundredth of a millimeter outside this brush.
 test "a brush spares an ant on a bend that's only just beyond it" {
   var meadow = Meadow(1)
-  brush = dab_on(meadow, 0, 178, 70)
+  brush = dab_along(0, 178, 70)
   spared = spared_by(brush, meadow)
   meadow.meddle(:pluck_all(brush))
   expect meadow.colony.trails.map(trail => copy trail.ants) == spared
@@ -347,21 +349,17 @@ test "a brush spares an ant on a bend that's only just beyond it" {
 test "every relay of mixed sizes settles, and few of those among equals do" {
   var meadow = Meadow(1)
   meadow.run_for(180)
-  for on in 0..214 { expect meadow.verdict(on) == :settled }
-  expect List.filled_by(36, lane => meadow.verdict(214 + lane)).count(seen => seen == :settled) < 6
+  for on in 0..first_trails[nest_of_equals] { expect meadow.verdict(on) == :settled }
+  expect of_nest(nest_of_equals, verdicts(meadow)).count(seen => seen == :settled) < 6
 }
 
 test "a relay whose ants were all plucked and sent home isn't called settled" {
   var meadow = Meadow(1)
   meadow.run_for(120)
   expect meadow.verdict(3) == :settled
-  meadow.meddle(:pluck_all(Brush.dab(vec2(0, 0), 2000)))
+  meadow.meddle(:pluck_all(whole_meadow))
   meadow.meddle(:send_home)
   expect meadow.verdict(3) == :shifting
-}
-
-fn verdicts(meadow: Meadow) -> List<Verdict> {
-  List.filled_by(meadow.paths.size, on => meadow.verdict(on))
 }
 
 fn places(trail: Trail) -> List<(Caste, Int)> {
@@ -372,12 +370,11 @@ test "any tools that move a trail's ants unsettle its relay, and no other" {
   var meadow = Meadow(1)
   meadow.run_for(100)
   brush = Brush.dab(meadow.paths[3].spot_at(meadow.colony.trails[3].ants[2].at).at, 40)
-  (plucks, next_door) =
-    ([Meddling.pluck_nearest(brush), :pluck_all(brush)], dab_on(meadow, 0, 9, 1))
+  (plucks, next_door) = ([Meddling.pluck_nearest(brush), :pluck_all(brush)], dab_on(0, spot: 4))
   var turns: List<List<Meddling>> = [
     [:stamp],
     [:reverse_order(:trail(3))],
-    [:reverse_order(:nest(1))],
+    [:reverse_order(:nest(poppy_nest))],
   ]
   for pluck in plucks {
     turns.extend([
@@ -406,10 +403,10 @@ test "all ants start as Helpers, and a lesson reaches just the crews that it's f
   var meadow = Meadow(1)
   expect meadow.colony.trails.all(trail => trail.ants.all(worker => worker.habit == :helper))
 
-  (from, to) = (meadow.paths[10].spots[30].at, meadow.paths[13].spots[30].at)
+  (from, to) = (place_on(10), place_on(13))
   meadow.meddle(:teach(:under(Brush { from, to, radius: 2 }), :loner))
   meadow.meddle(:teach(:of(:trail(200)), :loner))
-  meadow.meddle(:teach(:of(:nest(1)), :planner))
+  meadow.meddle(:teach(:of(:nest(poppy_nest)), :planner))
   for on in 0..250 {
     expected: Habit = match on {
       10..=13 | 200 => :loner
@@ -425,7 +422,7 @@ test "teaching starts a relay's judgment afresh only where a habit really change
   var meadow = Meadow(1)
   meadow.run_for(120)
   var expected = verdicts(meadow)
-  meadow.meddle(:teach(:of(:nest(0)), :helper))
+  meadow.meddle(:teach(:of(:nest(great_nest)), :helper))
   expect expected[3] == :settled and verdicts(meadow) == expected
 
   meadow.meddle(:teach(:of(:trail(3)), :planner))
@@ -446,25 +443,23 @@ test "a giant that was in the jar during a lesson comes home to a mixed crew, as
   expect places(after) == places(before) and after.fallen == before.fallen
   expect after.ants.map(worker => worker.load) == before.ants.map(worker => worker.load)
 
-  for meddling in [Meddling.send_home, :stamp, :watch(Brush.dab(meadow.paths[3].spots[30].at, 1))] {
-    meadow.meddle(meddling)
-  }
+  for meddling in [Meddling.send_home, :stamp, :watch(dab_on(3))] { meadow.meddle(meddling) }
 
   some(:trail(trail_card)) = Report.of(meadow).card else panic("no card")
   crew = trail_card.outlooks else panic("no forecast")
   expect crew.map(outlook => "{outlook.caste.name} {outlook.habit.name}")
     == ["tiny loner", "small loner", "medium loner", "large loner", "giant helper"]
 
-  meadow.meddle(:watch_nest(0))
+  meadow.meddle(:watch_nest(great_nest))
   expect Report.of(meadow).card is some(:nest(card)) and card.headcounts == [4, 416, 0]
 }
 
 test "straw all over the Sunflower Nest breaks its rings up" {
   var meadow = Meadow(1)
   meadow.run_for(60)
-  meadow.meddle(:cover(Brush.dab(map.clearings[2].center, 200), :straw))
+  meadow.meddle(:cover(Brush.dab(map.clearings[sunflower_nest].center, 200), :straw))
   meadow.run_for(400)
-  expect List.filled_by(38, lane => meadow.verdict(130 + lane)).count(seen => seen == :settled) == 0
+  expect of_nest(sunflower_nest, verdicts(meadow)).count(seen => seen == :settled) == 0
 }
 
 test "a stamp scatters the bands, and they form again" {
@@ -475,9 +470,9 @@ test "a stamp scatters the bands, and they form again" {
   expect meadow.colony.ledger().on_ground == carried and crews(meadow) == crews_before
 
   meadow.run_for(30)
-  expect husk_spread(meadow, 0, :giant) > 0.2
+  expect husk_spread(meadow, great_nest, :giant) > 0.2
   meadow.run_for(150)
-  expect husk_spread(meadow, 0, :giant) < 0.04
+  expect husk_spread(meadow, great_nest, :giant) < 0.04
 }
 
 fn is_marked(meadow: Meadow, nest: Size) -> Bool {
@@ -488,21 +483,22 @@ test "reversing the Great Nest unsettles and marks it alone, and it settles agai
   var meadow = Meadow(1)
   meadow.run_for(180)
   before = copy meadow
-  expect verdicts(before)[..84].all(seen => seen == :settled)
+  expect of_nest(great_nest, verdicts(before)).all(seen => seen == :settled)
 
-  meadow.meddle(:reverse_order(:nest(0)))
-  expect verdicts(meadow) == List.filled(84, Verdict.shifting) + verdicts(before)[84..]
-  expect [0, 1, 2, 3, 4].filter(nest => is_marked(meadow, nest)) == [0]
+  meadow.meddle(:reverse_order(:nest(great_nest)))
+  expect verdicts(meadow)
+    == List.filled(great_trail_count, Verdict.shifting) + verdicts(before)[great_trail_count..]
+  expect [0, 1, 2, 3, 4].filter(nest => is_marked(meadow, nest)) == [great_nest]
 
   // Each crew is listed from the smallest up, and now that's the order from the nest.
-  for on, trail in meadow.colony.trails[..84] {
+  for on, trail in of_nest(great_nest, meadow.colony.trails) {
     expect trail.ants.map(worker => worker.at)
       == before.colony.trails[on].ants.map(worker => worker.at).sorted()
   }
 
   // A tick later, each seed is in the jaws of the ant that arrived at its place.
   meadow.step()
-  for on, trail in meadow.colony.trails[..84] {
+  for on, trail in of_nest(great_nest, meadow.colony.trails) {
     for index in [0, 1, 3, 4] {
       if before.colony.trails[on].ants[4 - index].load is not none {
         expect trail.ants[index].load == some(:millet)
@@ -511,7 +507,7 @@ test "reversing the Great Nest unsettles and marks it alone, and it settles agai
   }
 
   meadow.run_for(180)
-  expect verdicts(meadow)[..84].all(seen => seen == :settled)
+  expect of_nest(great_nest, verdicts(meadow)).all(seen => seen == :settled)
 }
 
 test "the ladybird makes carriers drop seeds where it walks, and they're all picked up again" {
@@ -541,12 +537,13 @@ test "the ladybird makes carriers drop seeds where it walks, and they're all pic
 fn settled_meadow() -> Meadow {
   var meadow = Meadow(1)
   meadow.run_for(150)
-  expect verdicts(meadow)[..84].all(seen => seen == :settled) and Report.of(meadow).settled == 214
+  expect of_nest(great_nest, verdicts(meadow)).all(seen => seen == :settled)
+    and Report.of(meadow).settled == 214
   meadow
 }
 
 fn cover_great_nest(edit meadow: Meadow, ground: Ground) {
-  for on in 0..84 {
+  for on in 0..great_trail_count {
     for stretch in 0..meadow.colony.trails[on].ground.size {
       middle = meadow.paths[on].spot_at(meadow.paths[on].middle_of(stretch)).at
       if meadow.colony.trails[on].ground[stretch] == ground { continue }
@@ -560,22 +557,23 @@ test "straw or gravel all over the Great Nest unsettles it at once, and on grave
   ground = each(Ground.straw, Ground.gravel)
   var meadow = settled_meadow()
   cover_great_nest(edit meadow, ground)
-  expect verdicts(meadow)[..84].all(seen => seen == :shifting) and Report.of(meadow).settled == 130
+  expect of_nest(great_nest, verdicts(meadow)).all(seen => seen == :shifting)
+    and Report.of(meadow).settled == 130
 
   if ground == :gravel {
     meadow.run_for(180)
-    expect verdicts(meadow)[..84].all(seen => seen == :settled)
+    expect of_nest(great_nest, verdicts(meadow)).all(seen => seen == :settled)
   }
 }
 
 test "sweeping bare trails or sowing their own crop unsettles none, and a new crop just its own" {
   var meadow = settled_meadow()
   var expected = verdicts(meadow)
-  meadow.meddle(:cover(Brush.dab(vec2(0, 0), 2000), :bare))
+  meadow.meddle(:cover(whole_meadow, :bare))
   meadow.meddle(:sow(whole_great_nest, :only(:millet)))
   expect verdicts(meadow) == expected
 
-  meadow.meddle(:sow(dab_on(meadow, 2, 200, 1), :only(:sunflower)))
+  meadow.meddle(:sow(dab_on(2), :only(:sunflower)))
   expected[2] = :shifting
   expect verdicts(meadow) == expected
 }

@@ -3,22 +3,11 @@ import ../rules/pace { ticks_per_second }
 import ./brush { Brush }
 import ./crop { Crop }
 import ./ladybird { Ladybird }
-
-// A meadow whose first trail is watched, and has this many ants. The rest are in the jar.
-fn crowded(ant_count: Int) -> Meadow {
-  var meadow = Meadow(1)
-  meadow.meddle(:pluck_all(Brush.dab(vec2(0, 0), 2000)))
-  for k in 0..ant_count {
-    meadow.meddle(:release(Brush.dab(meadow.paths[0].spots[k % 40].at, 1)))
-  }
-
-  meadow.meddle(:watch(Brush.dab(meadow.paths[0].spots[20].at, 1)))
-  meadow
-}
+import ./samples { great_nest, lone_trail, poppy_nest, sunflower_nest }
 
 // The page makes five reports a second. This fails by running out of steps.
 test "ten seconds of reports take little work, even with every ant on the watched trail" {
-  meadow = crowded(1010)
+  meadow = lone_trail(1010)
   for _ in 0..50 {
     expect Report.of(meadow).card is some(:trail(card)) and card.number == 1
   }
@@ -26,8 +15,8 @@ test "ten seconds of reports take little work, even with every ant on the watche
 
 // This also fails by running out of steps.
 test "reversing takes little work, even with every ant on one trail" {
-  var meadow = crowded(1010)
-  for _ in 0..50 { meadow.meddle(:reverse_order(:nest(0))) }
+  var meadow = lone_trail(1010)
+  for _ in 0..50 { meadow.meddle(:reverse_order(:nest(great_nest))) }
   expect Report.of(meadow).card is some(:trail(card)) and card.crew_size == 1010
 }
 
@@ -45,9 +34,9 @@ test "a crew's ants are grouped by size, habit and margin" {
 test "two lessons and a reversal lead to the same figures each time" {
   var meadow = Meadow(1)
   meadow.run_for(60)
-  meadow.meddle(:teach(:of(:nest(1)), :loner))
-  meadow.meddle(:teach(:of(:nest(2)), :planner))
-  meadow.meddle(:reverse_order(:nest(0)))
+  meadow.meddle(:teach(:of(:nest(poppy_nest)), :loner))
+  meadow.meddle(:teach(:of(:nest(sunflower_nest)), :planner))
+  meadow.meddle(:reverse_order(:nest(great_nest)))
   expect Report.of(meadow).settled == 37
 
   meadow.run_for(120)
