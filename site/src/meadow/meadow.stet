@@ -35,6 +35,7 @@ fn Subject.has_trail(self, on: Size, path: Path) -> Bool {
 pub type Meadow {
   pub readonly paths: List<Path>,
   pub readonly plots: List<Plot>,
+  pub readonly relays: List<Relay>,
   pub readonly intakes: List<Intake> = List.filled(map.clearings.size, Intake()),
   pub readonly colony: Colony,
   pub readonly tick: Size = 0,
@@ -44,7 +45,6 @@ pub type Meadow {
   pub readonly watched: Subject? = none,
   pub readonly comparison: Comparison? = none,
   pub ladybird: Ladybird? = none,
-  relays: List<Relay>,
   dice: random.Rng,
 }
   claim @paths.size == @plots.size == @relays.size == @colony.trails.size

@@ -1,6 +1,8 @@
 // The nests, trails, brushes and meadows that many tests share.
 import shading { Vec2, vec2 }
 import ../rules/ant { Habit }
+import ../rules/pace { Caste }
+import ../rules/trail { Trail }
 import ./brush { Brush }
 import ./map { Path }
 import ./meadow { Meadow }
@@ -53,6 +55,15 @@ pub fn lone_trail(crew_size: Int) -> Meadow {
   for k in 0..crew_size { meadow.meddle(:release(dab_on(0, spot: 39 - k % 40))) }
   meadow.meddle(:watch(dab_on(0)))
   meadow
+}
+
+// Each trail's ants, by size.
+pub fn crews(meadow: Meadow) -> List<List<Int>> {
+  meadow.colony.trails.map(trail => trail.ants.map(worker => Int(worker.caste)).sorted())
+}
+
+pub fn places_on(trail: Trail) -> List<(Caste, Int)> {
+  trail.ants.map(worker => (worker.caste, worker.at))
 }
 
 pub fn verdicts(meadow: Meadow) -> List<Verdict> {
