@@ -4,13 +4,19 @@ import ./draw/bars { Area }
 import ./draw/camera { Camera }
 import ./draw/dodging { OpenCard }
 import ./draw/seeds { Grain }
+import ./driving {
+  areas_of, catch_up, click_tool, drag_tool, label_of, open_meadow, overview, redraw,
+  wait_for_comparison, zoom_in,
+}
 import ./looking {
-  is_millet, is_shown, zoom_in, color_of, drag_tool, has_plant, is_dark, is_green, is_sand,
-  open_meadow, tint_of, areas_of, overview, redraw,
+  color_of, colors_around, has_plant, is_dark, is_green, is_millet, is_sand, is_shown, tint_of,
 }
 import ./meadow/brush { Brush }
 import ./meadow/map
 import ./meadow/pose { Pose }
+import ./meadow/samples {
+  great_nest, great_trail_count, of_nest, paths, place_on, poppy_nest, wheat_trail,
+}
 import ./page/player { opening_meadow }
 import ./page/tools
 import ./rules/ant { Ant, Habit }
@@ -23,8 +29,7 @@ test "each nest is a dark hole in a sandy clearing, with green all around, and a
   tab = open_meadow()
   for clearing in map.clearings {
     expect is_dark(color_of(tab, clearing.center))
-    around = List.filled_by(12, k => clearing.center + direction(F32(k)) * (clearing.radius * 0.6))
-    expect around.count(at => is_sand(color_of(tab, at))) >= 8
+    expect colors_around(tab, clearing).count(is_sand) >= 8
   }
 
   ladybird = color_of(tab, vec2(-250, -400) + vec2(-0.6, -0.8) * 12 + vec2(0.8, -0.6) * 4)
@@ -53,7 +58,7 @@ test "each band is in the color of the ants that take seeds there, with bare san
   bands: List<(F32, Caste?)> = [(0.34, :giant), (0.48, none), (0.625, :medium), (0.85, :small)]
   for (out, taker) in bands {
     places = meadow.paths
-      .filter(path => path.nest == 1)
+      .filter(path => path.nest == poppy_nest)
       .map(path => path.spot_at(map.micrometers(path.length * out)))
     expect places.count(spot => tint_of(color_of(tab, spot.at + spot.across)) == taker) > 30
   }
@@ -80,13 +85,16 @@ test "close up, ants have their colors and their seeds, and delivered seeds are 
 
   for caste in [Caste.medium, Caste.large, Caste.giant] {
     gasters = List
-      .filled_by(84, on => Pose.of(meadow.colony.trails[on], meadow.paths[on], Int(caste)))
+      .filled_by(
+        great_trail_count,
+        on => Pose.of(meadow.colony.trails[on], meadow.paths[on], Int(caste)),
+      )
       .map(pose => pose.at - pose.forward * (pose.reach * 0.63))
       .filter(at => is_shown(at, camera))
     expect gasters.count(at => tint_of(color_of(tab, at, camera)) == caste) > gasters.size / 2
   }
 
-  for delivery in meadow.deliveries.filter(each => each.nest == 0).reversed()[20..30] {
+  for delivery in meadow.deliveries.filter(each => each.nest == great_nest).reversed()[20..30] {
     at = Grain.rolling(delivery, meadow.seconds()).at
     expect at.length() < 45 and is_millet(color_of(tab, at, camera))
   }
@@ -109,7 +117,7 @@ test "close up, each habit has its own mark, and an ant's color still gives its 
 
   redraw(tab)
   var crowd = List<(Ant, Pose)>()
-  for on, trail in meadow.colony.trails[..84] {
+  for on, trail in of_nest(great_nest, meadow.colony.trails) {
     for index, worker in trail.ants {
       crowd.push((worker, Pose.of(trail, meadow.paths[on], index)))
     }
@@ -138,7 +146,7 @@ test "the plant at the end of each trail is of its crop" {
   set_time_limit(8m)
   tab = open_meadow()
   for nest, clearing in map.clearings {
-    ends = map.all_paths().filter(path => path.nest == nest).map(path => path.plant())
+    ends = paths.filter(path => path.nest == nest).map(path => path.plant())
     matching = ends.count(end => has_plant(tab, end, clearing.crop))
     expect matching > ends.size * 3 / 4
     expect ends.count(end => has_plant(tab, end, :poppy)) < 4 or clearing.crop == :poppy
@@ -148,10 +156,10 @@ test "the plant at the end of each trail is of its crop" {
 test "on a phone, every panel is in the window and clear of the others" {
   set_time_limit(8m)
   tab = open_meadow()
-  drag_tool(tab, "Look", vec2(200, 0), vec2(200, 0))
+  click_tool(tab, "Look", vec2(200, 0))
   tab.click("Sow")
   tab.resize(390, 800)
-  wait(34ms)
+  catch_up()
   panels = tab.bounding_boxes(css("h1, .panel, .hint, .zoom button"))
   expect panels.size == 10
   for index, panel in panels {
@@ -166,15 +174,14 @@ test "on a phone, Show all shows all five nests, and no control covers one" {
 
   // The smallest holes are two CSS pixels wide, so it takes a phone's fine screen to show them.
   tab.resize(390, 800, pixel_ratio: 2.0)
-  wait(34ms)
+  catch_up()
   for button in ["Teach", "Zoom in", "Zoom in", "Show all"] { tab.click(button) }
   redraw(tab)
   controls = areas_of(tab, "h1, .panel, .hint, .zoom button, footer button")
   expect controls.all(control => control.from.x >= 0 and control.to.x <= 390)
   for clearing in map.clearings {
     expect is_dark(color_of(tab, clearing.center, camera))
-    around = List.filled_by(12, k => clearing.center + direction(F32(k)) * (clearing.radius * 0.6))
-    expect around.count(at => color_of(tab, at, camera).r > 150) >= 8
+    expect colors_around(tab, clearing, camera).count(color => color.r > 150) >= 8
 
     half = vec2(1.1, 1.1) * clearing.radius
     nest = Area {
@@ -188,7 +195,7 @@ test "on a phone, Show all shows all five nests, and no control covers one" {
   }
 
   // The jar keeps below the nests and their labels.
-  drag_tool(tab, "Pluck", vec2(200, 0), vec2(200, 0), camera: camera)
+  click_tool(tab, "Pluck", vec2(200, 0), camera: camera)
   redraw(tab)
   middle = bars.jar(camera.window).center.to_f64()
   labels = areas_of(tab, ".nest-label")
@@ -212,9 +219,8 @@ fn is_in_sight(tab: BrowserTab, nest: Size, camera: Camera) -> Bool {
     to: camera.to_window(clearing.center + half),
   }
 
-  around = List.filled_by(12, k => clearing.center + direction(F32(k)) * (clearing.radius * 0.6))
   is_dark(color_of(tab, clearing.center, camera))
-    and around.count(at => color_of(tab, at, camera).r > 150) >= 8
+    and colors_around(tab, clearing, camera).count(color => color.r > 150) >= 8
     and not areas_of(tab, "h1, .panel, .hint, .zoom button").any(cover => cover.overlaps(area))
 }
 
@@ -223,30 +229,31 @@ test "on a phone, the nest that a card is about stays in sight, and closing it b
   tab = open_meadow()
   var camera = overview(size: vec2(390, 800))
   tab.resize(390, 800, pixel_ratio: 2.0)
-  wait(34ms)
+  catch_up()
   labels_before = areas_of(tab, ".nest-label")
 
-  tab.click(css(".nest-label", showing: "Poppy Nest"))
-  wait(34ms)
+  tab.click(label_of(poppy_nest))
+  catch_up()
   redraw(tab)
-  camera.card = OpenCard { nest: 1, about: map.clearings[1].center }
-  expect tab.texts(css("aside h2")) == ["Poppy Nest"] and is_in_sight(tab, 1, camera)
+  camera.card = OpenCard { nest: poppy_nest, about: map.clearings[poppy_nest].center }
+  expect tab.texts(css("aside h2")) == ["Poppy Nest"] and is_in_sight(tab, poppy_nest, camera)
 
   // Its buttons all show without scrolling.
   card = areas_of(tab, "aside")[0]
   expect areas_of(tab, "aside button").count(button => button.to.y < card.to.y) == 5
 
   // The tools follow the picture.
-  at = map.all_paths()[31].spots[30].at
-  drag_tool(tab, "Look", at, at, camera: camera)
+  at = place_on(31)
+  click_tool(tab, "Look", at, camera: camera)
   tab.click("Compare habits")
-  expect becomes_true(5s, () => tab.count(css(".tile")) == 3)
+  wait_for_comparison(tab)
   redraw(tab)
-  camera.card = OpenCard { nest: 0, about: at }
-  expect tab.texts(css("aside h2")) == ["Great Nest, trail 32"] and is_in_sight(tab, 0, camera)
+  camera.card = OpenCard { nest: great_nest, about: at }
+  expect tab.texts(css("aside h2")) == ["Great Nest, trail 32"]
+    and is_in_sight(tab, great_nest, camera)
 
   tab.click("Close")
-  wait(34ms)
+  catch_up()
   redraw(tab)
   camera.card = none
   expect areas_of(tab, ".nest-label") == labels_before
@@ -256,14 +263,14 @@ test "on a phone, the nest that a card is about stays in sight, and closing it b
 test "the controls are where the camera and the labels take them to be" {
   set_time_limit(8m)
   tab = open_meadow()
-  at = map.all_paths()[170].spots[30].at
-  drag_tool(tab, "Look", at, at)
+  at = place_on(wheat_trail)
+  click_tool(tab, "Look", at)
   for (width, height) in [
     (320, 568), (390, 800), (600, 900), (844, 390), (960, 600), (961, 600), (1120, 700),
     (1440, 900), (320, 550), (540, 624), (540, 625), (568, 320), (568, 360), (1100, 480),
   ] {
     tab.resize(width, height)
-    wait(34ms)
+    catch_up()
     window = vec2(F32(width), F32(height))
     for (found, expected) in [
       (areas_of(tab, "h1, header .panel"), bars.masthead(window)),

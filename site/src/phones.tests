@@ -2,16 +2,13 @@
 import shading { Vec2, vec2 }
 import test_tabs { BrowserTab, becomes_true, css, wait }
 import ./draw/bars { Area }
-import ./looking { areas_of, drag_tool, open_phone, overview }
+import ./driving {
+  areas_of, catch_up, click_tool, label_of, open_phone, overview, resize, wait_for_comparison,
+}
 import ./meadow/map
+import ./meadow/samples { great_nest, place_on, wheat_trail }
 
 with test_tabs
-
-fn resize(tab: BrowserTab, width: Int, height: Int) -> Vec2 {
-  tab.resize(width, height)
-  wait(34ms)
-  vec2(F32(width), F32(height))
-}
 
 fn is_within(inner: Area, outer: Area) -> Bool {
   inner.from.min(outer.from) == outer.from and inner.to.max(outer.to) == outer.to
@@ -33,7 +30,7 @@ test "on a short phone the zoom buttons are in sight and work, with the Great Ne
   set_time_limit(8m)
   tab = open_phone(390, 800)
   for has_card in [true, false] {
-    if has_card { tab.tap(css(".nest-label", showing: "Great Nest")) } else { tab.tap("Close") }
+    if has_card { tab.tap(label_of(great_nest)) } else { tab.tap("Close") }
     for (width, height) in [(844, 390), (640, 360), (568, 320), (375, 553), (320, 568)] {
       expect_controls_apart(tab, resize(tab, width, height))
       expect (tab.count(css("aside")) == 1) == has_card and tab.count(css(".zoom button")) == 3
@@ -48,11 +45,11 @@ test "on a short phone the zoom buttons are in sight and work, with the Great Ne
 // Plucks an ant of the Wheat Nest, and opens a trail's card with its comparison.
 fn fill_jar_and_card(tab: BrowserTab, window: Vec2, on: Size) {
   camera = overview(size: window)
-  (wheat, at) = (map.all_paths()[170].spots[30].at, map.all_paths()[on].spots[30].at)
-  drag_tool(tab, "Pluck", wheat, wheat, camera: camera)
-  drag_tool(tab, "Look", at, at, camera: camera)
+  (wheat, at) = (place_on(wheat_trail), place_on(on))
+  click_tool(tab, "Pluck", wheat, camera: camera)
+  click_tool(tab, "Look", at, camera: camera)
   tab.press_in("Compare habits", "enter")
-  expect becomes_true(5s, () => tab.count(css(".tile")) == 3)
+  wait_for_comparison(tab)
 }
 
 test "at 800 by 390 nothing lies over a comparison, and scrolling shows each habit whole" {
@@ -123,8 +120,8 @@ test "the hint is left out just where a phone has no room for it" {
   }
 
   _ = resize(tab, 844, 390)
-  tab.tap(css(".nest-label", showing: "Great Nest"))
-  wait(34ms)
+  tab.tap(label_of(great_nest))
+  catch_up()
   expect tab.count(css("aside")) == 1 and tab.is_visible(css(".hint"))
   tab.tap("Sow")
   expect not tab.is_visible(css(".hint"))
@@ -154,10 +151,10 @@ test "on a sideways phone, Show all has every nest and label clear, and each lab
 
     for clearing in map.clearings {
       tab.tap(css(".nest-label", showing: clearing.name))
-      wait(34ms)
+      catch_up()
       expect tab.texts(css("aside h2")) == [clearing.name]
       tab.tap("Close")
-      wait(34ms)
+      catch_up()
     }
   }
 }

@@ -1,4 +1,5 @@
 import shading { direction }
+import ../driving { overview }
 import ../meadow/map { meadow_size }
 import ./grass
 
@@ -45,14 +46,8 @@ test "no window or gesture shows the edge of the meadow" (
   }
 }
 
-fn camera_in(width: F32, height: F32) -> Camera {
-  var camera = Camera()
-  camera.window = vec2(width, height)
-  camera
-}
-
 test "a desktop's window fits the overview, and needs no grass beyond the meadow" {
-  camera = camera_in(1760, 1100)
+  camera = overview(size: vec2(1760, 1100))
   expect camera.view() == Camera2d { top_left: vec2(-880, -510), size: vec2(1760, 1100) }
   expect grass.size_for(camera.window) == meadow_size and camera.closest_zoom() == 10
 }
@@ -65,7 +60,7 @@ test "on a phone, zooming all the way out shows every clearing clear of the cont
   height: PhoneHeight,
   drag: (i8, i8),
 ) {
-  var camera = camera_in(F32(width), F32(height))
+  var camera = overview(size: vec2(F32(width), F32(height)))
   for scale in [4.0, 0.25, 1.0] {
     camera.follow(gestures.Motion { x: 0.0, y: 0.0, dx: F64(drag.0), dy: F64(drag.1), scale })
   }
@@ -80,7 +75,7 @@ test "on a phone, zooming all the way out shows every clearing clear of the cont
 }
 
 test "a phone can zoom in until a millimeter is over five pixels" {
-  var camera = camera_in(390, 800)
+  var camera = overview(size: vec2(390, 800))
   camera.follow(gestures.Motion { x: 195.0, y: 400.0, scale: 1000.0 })
   expect (camera.scale() - 5.333).abs() < 0.001
 }
@@ -107,7 +102,7 @@ test "on an upright phone, the widest view has a card's nest in sight, and is as
   choice: Choice,
   drag: (i8, i8),
 ) {
-  var camera = camera_in(F32(width), F32(height))
+  var camera = overview(size: vec2(F32(width), F32(height)))
   before = copy camera
   camera.card = choice.card()
   expect not is_hidden(choice.nest, camera)
@@ -129,7 +124,7 @@ test "on a phone that's held sideways, it's in sight too" (
   height: SidewaysHeight,
   choice: Choice,
 ) {
-  var camera = camera_in(F32(width), F32(height))
+  var camera = overview(size: vec2(F32(width), F32(height)))
   camera.card = choice.card()
   expect not is_hidden(choice.nest, camera)
 }
@@ -139,7 +134,7 @@ test "a card doesn't move the view on a desktop or a tablet, or close up on a ph
 ) {
   (width, height, scale) =
     each((1280, 720, 1.0), (768, 1024, 1.0), (390, 800, 2.0), (320, 568, 9.0))
-  var camera = camera_in(F32(width), F32(height))
+  var camera = overview(size: vec2(F32(width), F32(height)))
   camera.follow(gestures.Motion { x: 20.0, y: 300.0, scale })
   before = camera.view()
   camera.card = choice.card()
@@ -150,7 +145,7 @@ test "a card doesn't move the view on a desktop or a tablet, or close up on a ph
 test "at 390 by 800, one press of Zoom in keeps the card's nest in the room beside the card" (
   choice: Choice,
 ) {
-  var camera = camera_in(390, 800)
+  var camera = overview(size: vec2(390, 800))
   camera.card = choice.card()
   target = camera.zoom_target().to_f64()
   camera.follow(gestures.Motion { x: target.x, y: target.y, scale: 2.0 })

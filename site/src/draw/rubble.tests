@@ -1,4 +1,5 @@
 import ../meadow/brush { Brush }
+import ../meadow/samples { first_trails, poppy_nest }
 
 // How far from the nest a trail is level with a place beside it, to a tenth of a millimeter.
 fn level_with(at: Vec2, path: Path, length: Int) -> Int {
@@ -35,7 +36,8 @@ test "rough ground is drawn where it's spread, and ants feel it just there" {
 
 test "gravel shows on a narrow stretch beside a small nest" {
   var meadow = Meadow(1)
-  middle = meadow.paths[84].spot_at(meadow.paths[84].middle_of(1)).at
+  on = first_trails[poppy_nest]
+  middle = meadow.paths[on].spot_at(meadow.paths[on].middle_of(1)).at
   meadow.meddle(:cover(Brush.dab(middle, 0.5), :gravel))
-  expect meadow.colony.trails[84].ground[1] == :gravel and not all_pieces(meadow).is_empty()
+  expect meadow.colony.trails[on].ground[1] == :gravel and not all_pieces(meadow).is_empty()
 }

@@ -1,9 +1,14 @@
 import shading { vec2 }
 import test_tabs { BrowserTab, becomes_true, css, wait }
-import ../looking { areas_of, color_of, drag_tool, open_meadow, open_phone, redraw }
-import ../meadow/brush { Brush }
-import ../meadow/map
+import ../driving {
+  areas_of, catch_up, click_tool, drag_mouse, drag_tool, figures, label_of, open_meadow,
+  open_undrawn, redraw, wait_for_comparison,
+}
+import ../looking { color_of }
 import ../meadow/report { Report }
+import ../meadow/samples {
+  dab_on, great_nest, of_nest, paths, place_on, poppy_nest, verdicts, wheat_nest, wheat_trail,
+}
 
 with test_tabs
 
@@ -11,17 +16,16 @@ test "a tapped trail is lit up and described, and the card follows what's done t
   set_time_limit(8m)
   tab = open_meadow()
 
-  // This is the third trail of the Wheat Nest, whose crew has four sizes.
-  path = map.all_paths()[84 + 46 + 38 + 2]
+  path = paths[wheat_trail]
   places = List.filled_by(8, k => path.spot_at(80_000 + k * 12_000).at)
   expect not places.any(at => color_of(tab, at).b > 215)
-  drag_tool(tab, "Look", places[6], places[6])
+  click_tool(tab, "Look", places[6])
   redraw(tab)
   expect places.count(at => color_of(tab, at).b > 215) >= 3
   expect tab.texts(css("aside h2")) == ["Wheat Nest, trail 3"]
   expect tab.texts(css(".verdict")) == ["Settled: each handover happens where it did last time."]
 
-  expect player.opening_meadow().colony.trails[170].ants.map(worker => Int(worker.margin))
+  expect player.opening_meadow().colony.trails[wheat_trail].ants.map(worker => Int(worker.margin))
     == [6, 0, 0, 0]
 
   // A round takes a little over three seconds, so each ant has six or seven in twenty.
@@ -46,23 +50,21 @@ test "a tapped trail is lit up and described, and the card follows what's done t
   expect tab.texts(css(".verdict")) == ["No relay: no seed has changed hands lately."]
 
   tab.click("Close")
-  wait(34ms)
+  catch_up()
   expect tab.count(css("aside")) == 0
 }
 
 test "a card opens across the window from its nest, and a click on the grass closes it" {
   set_time_limit(8m)
-  tab = open_phone(1280, 720)
-  for name in ["Wheat Nest", "Poppy Nest"] {
-    tab.click(css(".nest-label", showing: name))
-    wait(34ms)
+  tab = open_undrawn(1280, 720)
+  for nest in [wheat_nest, poppy_nest] {
+    tab.click(label_of(nest))
+    catch_up()
     card = areas_of(tab, "aside")[0]
-    expect if name == "Wheat Nest" { card.from.x == 16 } else { card.to.x == 1280 - 16 }
+    expect if nest == wheat_nest { card.from.x == 16 } else { card.to.x == 1280 - 16 }
 
-    tab.point_at(css("canvas"), 860.0, 570.0)
-    tab.pointer_down()
-    tab.pointer_up()
-    wait(34ms)
+    drag_mouse(tab, vec2(860, 570), vec2(860, 570))
+    catch_up()
     expect tab.count(css("aside")) == 0
   }
 }
@@ -71,19 +73,19 @@ test "the card charts a crew of fifty, and says so when there are too many" {
   set_time_limit(32m)
   tab = open_meadow()
   for x in [F32(-200), -100] { drag_tool(tab, "Pluck", vec2(x, -200), vec2(x, 200)) }
-  at = map.all_paths()[170].spot_at(130_000).at
-  drag_tool(tab, "Look", at, at)
-  drag_tool(tab, "Release", at, at)
+  at = paths[wheat_trail].spot_at(130_000).at
+  click_tool(tab, "Look", at)
+  click_tool(tab, "Release", at)
   for _ in 0..45 {
     tab.pointer_down()
     tab.pointer_up()
   }
 
-  wait(34ms)
+  catch_up()
   expect tab.count(css("aside li")) == 50 and tab.count(css("path.laden")) == 50
   expect tab.is_visible("Compare habits")
 
-  drag_tool(tab, "Release", at, at)
+  click_tool(tab, "Release", at)
   expect tab.is_visible("This trail has 51 ants, which is too many to chart.")
   expect tab.count(css("path.laden")) == 0 and not tab.is_visible("Compare habits")
 
@@ -99,7 +101,7 @@ test "the card charts a crew of fifty, and says so when there are too many" {
     tab.pointer_up()
   }
 
-  wait(34ms)
+  catch_up()
   expect tab.is_visible("This trail has 60 ants, which is too many to chart.")
   expect tab.is_visible("Reverse order")
 }
@@ -109,13 +111,13 @@ test "the card gives each ant's habit and margin, and its forecast follows what'
   (tab, meadow) = (open_meadow(), player.opening_meadow())
   on = meadow.colony.trails.find_where(trail => trail.ants[4].margin > 0)
     else panic("no giant has a margin")
-  (at, margin) = (meadow.paths[on].spots[30].at, meadow.colony.trails[on].ants[4].margin)
-  drag_tool(tab, "Look", at, at)
+  (at, margin) = (place_on(on), meadow.colony.trails[on].ants[4].margin)
+  click_tool(tab, "Look", at)
   expect tab.texts(css("aside li"))[4].starts_with("giant Helper, {margin}% margin: takes over")
 
   tab.click("Teach")
   tab.click("Loner")
-  drag_tool(tab, "Teach", at, at)
+  click_tool(tab, "Teach", at)
   crew = tab.texts(css("aside li"))
   expect crew[4].starts_with("giant Loner, {margin}% margin: picks up")
   expect crew.all(
@@ -126,38 +128,34 @@ test "the card gives each ant's habit and margin, and its forecast follows what'
 test "a crew that learns Loner has no relay at once, until two other ants have joined it" {
   set_time_limit(8m)
   tab = open_meadow()
-  at = map.all_paths()[170].spots[30].at
+  at = place_on(wheat_trail)
   drag_tool(tab, "Pluck", vec2(200, -50), vec2(200, 50))
-  drag_tool(tab, "Look", at, at)
+  click_tool(tab, "Look", at)
   expect tab.has_text(css(".verdict"), "Settled:")
 
   tab.click("Teach")
   tab.click("Loner")
   for tool in ["Teach", "Release"] {
-    drag_tool(tab, tool, at, at)
+    click_tool(tab, tool, at)
     expect tab.texts(css(".verdict")) == ["No relay: Loners don't pass seeds."]
   }
 
-  drag_tool(tab, "Release", at, at)
+  click_tool(tab, "Release", at)
   expect tab.texts(css("aside li")).count(line => line.contains(" Helper")) == 2
   expect tab.texts(css(".verdict")) == ["Not settled: the handovers are still moving."]
-}
-
-fn settled_count(tab: BrowserTab) -> Int {
-  tab.texts(css("header dd"))[4].cut(' ').0.to_int() else panic("not a number")
 }
 
 test "while paused, straw or a new crop takes Settled off a trail's card and out of the count" {
   set_time_limit(8m)
   tab = open_meadow()
-  for (tool, on) in [("Straw", 170), ("Sow", 200)] {
-    at = map.all_paths()[on].spots[30].at
-    drag_tool(tab, "Look", at, at)
+  for (tool, on) in [("Straw", wheat_trail), ("Sow", 200)] {
+    at = place_on(on)
+    click_tool(tab, "Look", at)
     expect tab.has_text(css(".verdict"), "Settled:")
-    count = settled_count(tab)
-    drag_tool(tab, tool, at, at)
+    count = figures(tab).settled
+    click_tool(tab, tool, at)
     expect tab.texts(css(".verdict")) == ["Not settled: the handovers are still moving."]
-    expect settled_count(tab) < count
+    expect figures(tab).settled < count
   }
 }
 
@@ -176,11 +174,11 @@ test "while paused, a mouse, a finger and the keys each reverse the card's trail
   set_time_limit(8m)
   tab = open_meadow(has_touch: true)
   var meadow = player.opening_meadow()
-  at = meadow.paths[170].spots[30].at
-  drag_tool(tab, "Look", at, at)
-  meadow.meddle(:watch(Brush.dab(at, 1)))
+  at = place_on(wheat_trail)
+  click_tool(tab, "Look", at)
+  meadow.meddle(:watch(dab_on(wheat_trail)))
   tab.click("Compare habits")
-  expect becomes_true(5s, () => tab.count(css(".tile")) == 3)
+  wait_for_comparison(tab)
 
   for way in ["mouse", "finger", "enter", "space"] {
     before = tab.texts(css("aside li"))
@@ -190,8 +188,8 @@ test "while paused, a mouse, a finger and the keys each reverse the card's trail
       else => tab.press_in("Reverse order", way)
     }
 
-    wait(34ms)
-    meadow.meddle(:reverse_order(:trail(170)))
+    catch_up()
+    meadow.meddle(:reverse_order(:trail(wheat_trail)))
     some(:trail(card)) = Report.of(meadow).card else panic("no card")
     outlooks = card.outlooks else panic("no forecast")
     crew = tab.texts(css("aside li"))
@@ -207,21 +205,21 @@ test "while paused, a mouse, a finger and the keys each reverse the card's trail
 test "it takes two ants to have the button, and it does nothing to a crew that's all at the nest" {
   set_time_limit(8m)
   tab = open_meadow()
-  path = map.all_paths()[170]
-  at = path.spots[30].at
-  drag_tool(tab, "Look", at, at)
+  path = paths[wheat_trail]
+  at = place_on(wheat_trail)
+  click_tool(tab, "Look", at)
   drag_tool(tab, "Pluck", path.spots[0].at, path.plant().at)
   for crew_size in 0..=2 {
     expect tab.count(css("aside li")) == crew_size
     expect tab.is_visible("Reverse order") == (crew_size == 2)
-    drag_tool(tab, "Release", at, at)
+    click_tool(tab, "Release", at)
   }
 
   drag_tool(tab, "Pluck", path.spots[0].at, path.plant().at)
   tab.click("Send them home")
-  wait(34ms)
+  catch_up()
   tab.click("Compare habits")
-  expect becomes_true(5s, () => tab.count(css(".tile")) == 3)
+  wait_for_comparison(tab)
   tab.click("Reverse order")
   wait(300ms)
   expect tab.count(css(".tile")) == 3
@@ -230,19 +228,17 @@ test "it takes two ants to have the button, and it does nothing to a crew that's
 test "a nest's button unsettles each of its trails, and marks its chart alone" {
   set_time_limit(8m)
   (tab, meadow) = (open_meadow(), player.opening_meadow())
-  settled = List.filled_by(250, on => meadow.verdict(on) == :settled)
-  elsewhere = (settled[..168] + settled[214..]).count(is_settled => is_settled)
-  tab.click(css(".nest-label", showing: "Wheat Nest"))
-  wait(34ms)
-  expect tab.count(css("path.change")) == 0
-    and tab.texts(css("header dd"))[4] != "{elsewhere} of 250"
+  elsewhere = verdicts(meadow).count(seen => seen == :settled)
+    - of_nest(wheat_nest, verdicts(meadow)).count(seen => seen == :settled)
+  tab.click(label_of(wheat_nest))
+  catch_up()
+  expect tab.count(css("path.change")) == 0 and figures(tab).settled != elsewhere
 
   tab.click("Reverse order")
-  wait(34ms)
-  expect tab.count(css("path.change")) == 1
-    and tab.texts(css("header dd"))[4] == "{elsewhere} of 250"
+  catch_up()
+  expect tab.count(css("path.change")) == 1 and figures(tab).settled == elsewhere
 
-  tab.press_in(css(".nest-label", showing: "Great Nest"), "enter")
-  wait(34ms)
+  tab.press_in(label_of(great_nest), "enter")
+  catch_up()
   expect tab.texts(css("aside h2")) == ["Great Nest"] and tab.count(css("path.change")) == 0
 }

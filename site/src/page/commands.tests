@@ -1,17 +1,13 @@
 import test_tabs { BrowserTab, css, open_tab, wait }
-import ../looking { open_meadow }
+import ../driving { figures, open_meadow }
 
 with test_tabs
 
-fn figure(tab: BrowserTab, index: Int) -> Int {
-  tab.texts(css("header dd"))[index].replace(",", "").to_int() else panic("not a number")
-}
-
 fn delivered_in_two_seconds(tab: BrowserTab) -> Int {
   wait(300ms)
-  before = figure(tab, 3)
+  before = figures(tab).ledger.delivered
   wait(2s)
-  figure(tab, 3) - before
+  figures(tab).ledger.delivered - before
 }
 
 fn usually_in_two_seconds() -> Int {
@@ -36,10 +32,11 @@ test "time stands still, runs and hurries, and a stamp makes every ant drop its 
 
   tab.press("p")
   wait(300ms)
-  (carried, on_ground) = (figure(tab, 1), figure(tab, 2))
+  before = figures(tab).ledger
   tab.click("Stamp")
   wait(100ms)
-  expect figure(tab, 1) == 0 and figure(tab, 2) == carried + on_ground
+  after = figures(tab).ledger
+  expect after.carried == 0 and after.on_ground == before.carried + before.on_ground
 }
 
 test "each tool has a key and a hint" {

@@ -1,6 +1,7 @@
 import extra/gestures
 import ../draw/dodging { OpenCard }
-import ../looking { overview }
+import ../driving { overview }
+import ../meadow/samples { paths }
 
 type Width = Int where 320 <= it <= 2560
 type Height = Int where 360 <= it <= 1440
@@ -16,7 +17,7 @@ test "in any window and at any zoom, no label lies over a trail or another label
   var camera = overview(size: vec2(F32(width), F32(height)))
   scale = 1.0 + F64(zoom) / 25.0
   camera.follow(gestures.Motion { x: F64(width * x / 255), y: F64(height * y / 255), scale })
-  spots = map.all_paths().flat_map(path => path.spots.map(spot => camera.to_window(spot.at)))
+  spots = paths.flat_map(path => path.spots.map(spot => camera.to_window(spot.at)))
   shown = label_places(camera).filter_map(place => place)
   for index, area in shown {
     expect not spots.any(at => area.from.x < at.x < area.to.x and area.from.y < at.y < area.to.y)

@@ -1,13 +1,12 @@
 import shading { Vec2, vec2 }
 import test_tabs { BrowserTab, css, wait }
 import extra/gestures
-import ../looking { areas_of, open_meadow, open_phone }
+import ../driving {
+  areas_of, catch_up, drag_mouse, figures, label_of, numbers_in, open_meadow, open_phone, overview,
+}
+import ../meadow/samples { great_nest, last_minutes, of_nest, wheat_nest }
 
 with test_tabs
-
-fn figures(tab: BrowserTab, selector: Literal) -> List<Int> {
-  tab.texts(css(selector)).map(text => text.replace(",", "").to_int() else panic("not a number"))
-}
 
 test "each nest's label has its name and its last minute's seeds, which follow Hurry and hold in a pause" {
   set_time_limit(8m)
@@ -17,14 +16,11 @@ test "each nest's label has its name and its last minute's seeds, which follow H
     == ["Great Nest", "Poppy Nest", "Sunflower Nest", "Wheat Nest", "Nest of Equals"]
 
   // The page opens a minute in, so that's all the seeds so far.
-  firsts = [0, 84, 130, 168, 214, 250]
-  expect figures(tab, ".nest-label b") == List.filled_by(
+  expect numbers_in(tab, ".nest-label b") == List.filled_by(
     5,
-    nest => meadow.colony.trails[firsts[nest]..firsts[nest + 1]].sum(
-      trail => trail.delivered.sum()
-    ),
+    nest => of_nest(nest, meadow.colony.trails).sum(trail => trail.delivered.sum()),
   )
-  expect figures(tab, ".nest-label b").sum() == figures(tab, "header dd:not(:last-child > *)")[3]
+  expect numbers_in(tab, ".nest-label b").sum() == figures(tab).ledger.delivered
 
   // In a hurry, a second takes 200 ms. These readings are a third of the way into each.
   tab.click("Hurry")
@@ -32,30 +28,29 @@ test "each nest's label has its name and its last minute's seeds, which follow H
   for _ in 0..8 {
     wait(200ms)
     meadow.run_for(1)
-    expect figures(tab, ".nest-label b") == meadow.intakes.map(intake => intake.last_minute())
+    expect numbers_in(tab, ".nest-label b") == last_minutes(meadow)
   }
 
   tab.click("Pause")
   wait(2s)
-  expect figures(tab, ".nest-label b") == meadow.intakes.map(intake => intake.last_minute())
+  expect numbers_in(tab, ".nest-label b") == last_minutes(meadow)
 }
 
 test "a brush works through a label, and so does the wheel" {
   set_time_limit(8m)
   tab = open_meadow()
-  label = areas_of(tab, ".nest-label")[3]
-  middle = ((label.from + label.to) / 2).to_f64()
-  nest = looking.overview().to_window(map.clearings[3].center).to_f64()
+  label = areas_of(tab, ".nest-label")[wheat_nest]
   tab.click("Pluck")
-  tab.point_at(css("canvas"), middle.x, middle.y)
-  tab.pointer_down()
-  tab.point_at(css("canvas"), nest.x, nest.y)
-  tab.pointer_up()
-  wait(34ms)
+  drag_mouse(
+    tab,
+    (label.from + label.to) / 2,
+    overview().to_window(map.clearings[wheat_nest].center),
+  )
+  catch_up()
   expect tab.count(css(".count")) == 1 and tab.count(css("aside")) == 0
 
   tab.click("Look")
-  tab.scroll_by(css(".nest-label", showing: "Wheat Nest"), 0.0, -200.0)
+  tab.scroll_by(label_of(wheat_nest), 0.0, -200.0)
   expect tab.is_enabled("Zoom out")
 }
 
@@ -68,23 +63,23 @@ fn middles_of_labels(tab: BrowserTab) -> List<Vec2> {
 test "a finger that slides from a label drags the view, and opens no card" {
   set_time_limit(8m)
   tab = open_phone(1280, 720)
-  before = areas_of(tab, ".nest-label")[0]
-  at = middles_of_labels(tab)[0].to_f64()
+  before = areas_of(tab, ".nest-label")[great_nest]
+  at = middles_of_labels(tab)[great_nest].to_f64()
   tab.finger_down(css("main"), at.x, at.y)
   tab.finger_move(css("main"), at.x + 60.0, at.y)
   tab.finger_up()
-  wait(34ms)
-  expect (areas_of(tab, ".nest-label")[0].from - before.from - vec2(60, 0)).length() < 0.1
+  catch_up()
+  expect (areas_of(tab, ".nest-label")[great_nest].from - before.from - vec2(60, 0)).length() < 0.1
   expect tab.count(css("aside")) == 0
 }
 
 test "a touch on a label that's canceled opens no card" {
   set_time_limit(8m)
   tab = open_phone(390, 800)
-  at = middles_of_labels(tab)[0].to_f64()
+  at = middles_of_labels(tab)[great_nest].to_f64()
   tab.finger_down(css("main"), at.x, at.y)
   tab.cancel_touch()
-  wait(34ms)
+  catch_up()
   expect tab.count(css("aside")) == 0
 }
 
@@ -104,10 +99,10 @@ fn expect_pinch(tab: BrowserTab, first: Vec2, second: Vec2) {
   }
 
   for finger in [1, 2] { tab.finger_up(finger: finger) }
-  wait(34ms)
+  catch_up()
   expect tab.count(css("aside")) == 0 and tab.is_enabled("Zoom out")
 
-  var camera = looking.overview(size: vec2(390, 800))
+  var camera = overview(size: vec2(390, 800))
   for (still, scale) in [(second, F64(1 + share)), (first_end, F64(2 / (1 + share)))] {
     camera.follow(gestures.Motion { x: F64(still.x), y: F64(still.y), scale })
   }
@@ -120,12 +115,12 @@ fn expect_pinch(tab: BrowserTab, first: Vec2, second: Vec2) {
 test "a pinch with a finger on the Great Nest's label zooms, and a tap there opens its card" {
   set_time_limit(8m)
   tab = open_phone(390, 800)
-  label = middles_of_labels(tab)[0]
+  label = middles_of_labels(tab)[great_nest]
   expect_pinch(tab, label, label + vec2(0, 80))
 
   tab.tap("Show all")
-  tab.tap(css(".nest-label", showing: "Great Nest"))
-  wait(34ms)
+  tab.tap(label_of(great_nest))
+  catch_up()
   expect tab.texts(css("aside h2")) == ["Great Nest"]
 }
 
@@ -143,10 +138,10 @@ test "a pinch is the same with either finger on any label, or both, and each lab
       tab.tap("Show all")
     }
 
-    tab.tap(css(".nest-label", showing: map.clearings[nest].name))
-    wait(34ms)
+    tab.tap(label_of(nest))
+    catch_up()
     expect tab.texts(css("aside h2")) == [map.clearings[nest].name]
     tab.tap("Close")
-    wait(34ms)
+    catch_up()
   }
 }

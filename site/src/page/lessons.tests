@@ -1,7 +1,8 @@
 import test_tabs { BrowserTab, becomes_true, css, wait }
-import ../looking { drag_tool, open_meadow }
-import ../meadow/map
-import ../meadow/meadow { Meadow }
+import ../driving { catch_up, click_tool, label_of, open_meadow, wait_for_comparison }
+import ../meadow/samples {
+  delivered_after_lesson, first_trails, great_nest, place_on, poppy_nest, wheat_trail,
+}
 
 with test_tabs
 
@@ -11,44 +12,31 @@ test signed {
   -4 => "-4%"
 }
 
-fn compare(tab: BrowserTab) {
-  tab.click("Compare habits")
-  wait(34ms)
-  expect becomes_true(5s, () => tab.count(css(".tile")) == 3)
-}
-
-fn delivered_as(habit: Habit, take meadow: Meadow, on: Size) -> Int {
-  meadow.ladybird = none
-  meadow.meddle(:teach(:of(:trail(on)), habit))
-  before = meadow.colony.trails[on].delivered.sum()
-  meadow.run_for(300)
-  meadow.colony.trails[on].delivered.sum() - before
-}
-
 test "the card shows what each habit would bring, marks the best, and teaches the one that's chosen" {
   set_time_limit(8m)
   (tab, meadow) = (open_meadow(), player.opening_meadow())
-  at = meadow.paths[170].spots[30].at
-  drag_tool(tab, "Look", at, at)
-  compare(tab)
-  expect Habit.all.map(habit => delivered_as(habit, meadow, 170)) == [90, 96, 96]
+  at = place_on(wheat_trail)
+  click_tool(tab, "Look", at)
+  tab.click("Compare habits")
+  wait_for_comparison(tab)
+  expect Habit.all.map(habit => delivered_after_lesson(meadow, wheat_trail, habit)) == [90, 96, 96]
   expect tab.texts(css(".tile strong")) == ["90", "96 (+7%)", "96 (+7%)"]
   expect tab.texts(css(".tile .name")) == ["Loner", "Helper best", "Planner best"]
 
   tab.click("Teach Helper")
-  wait(34ms)
+  catch_up()
   expect tab.count(css(".tile")) == 3 and tab.has_text(css(".verdict"), "Settled:")
 
   tab.click("Teach Planner")
-  wait(34ms)
+  catch_up()
   expect tab.count(css(".tile")) == 0 and tab.has_text(css(".verdict"), "Not settled:")
   expect tab.texts(css("aside li")).count(line => line.contains(" Planner")) == 4
 }
 
 test "the ants go on working during a comparison, and choosing another trail ends it" {
   set_time_limit(8m)
-  (tab, paths) = (open_meadow(), map.all_paths())
-  drag_tool(tab, "Look", paths[3].spots[30].at, paths[3].spots[30].at)
+  tab = open_meadow()
+  click_tool(tab, "Look", place_on(3))
   before = tab.texts(css("header dd"))
   tab.set_frame_rate(10)
   tab.click("Pause")
@@ -56,7 +44,7 @@ test "the ants go on working during a comparison, and choosing another trail end
   wait(300ms)
   expect tab.count(css("progress")) == 1 and tab.texts(css("header dd")) != before
 
-  drag_tool(tab, "Look", paths[5].spots[30].at, paths[5].spots[30].at)
+  click_tool(tab, "Look", place_on(5))
   wait(100ms)
   expect tab.count(css("progress")) == 0
   wait(2s)
@@ -66,11 +54,11 @@ test "the ants go on working during a comparison, and choosing another trail end
 test "a nest's card takes the trail's place, charts its seeds, marks real changes and teaches all" {
   set_time_limit(8m)
   tab = open_meadow()
-  at = map.all_paths()[170].spots[30].at
-  drag_tool(tab, "Look", at, at)
+  at = place_on(wheat_trail)
+  click_tool(tab, "Look", at)
   tab.click("Compare habits")
-  tab.click(css(".nest-label", showing: "Great Nest"))
-  wait(34ms)
+  tab.click(label_of(great_nest))
+  catch_up()
   expect tab.texts(css("aside h2")) == ["Great Nest"]
   expect tab.texts(css(".verdict")) == ["1,050 seeds in the last minute"]
   expect tab.texts(css("aside text"))
@@ -82,21 +70,21 @@ test "a nest's card takes the trail's place, charts its seeds, marks real change
   expect tab.texts(css(".tile strong")) == ["0", "420", "0"]
 
   tab.click("Teach Helper")
-  wait(34ms)
+  catch_up()
   expect tab.count(css("path.change")) == 0
 
   tab.click("Teach Planner")
-  wait(34ms)
+  catch_up()
   expect tab.attribute(css("path.change"), "d") == "M280.0 0V64"
   expect tab.texts(css(".tile strong")) == ["0", "0", "420"]
 
-  tab.press_in(css(".nest-label", showing: "Poppy Nest"), "enter")
-  wait(34ms)
+  tab.press_in(label_of(poppy_nest), "enter")
+  catch_up()
   expect tab.texts(css("aside h2")) == ["Poppy Nest"] and tab.count(css("path.change")) == 0
   expect tab.texts(css(".tile strong")) == ["0", "184", "0"]
 
-  beside_card = map.all_paths()[84].spots[30].at
-  drag_tool(tab, "Look", beside_card, beside_card)
+  beside_card = place_on(first_trails[poppy_nest])
+  click_tool(tab, "Look", beside_card)
   expect tab.texts(css("aside h2")) == ["Poppy Nest, trail 1"]
   expect tab.count(css(".tile, progress")) == 0
 }

@@ -1,6 +1,7 @@
 import shading { vec2 }
 import test_tabs { css, open_tab, wait }
-import ../looking { drag_tool, open_meadow, open_phone }
+import ../driving { catch_up, drag_tool, figures, label_of, open_meadow, open_undrawn }
+import ../meadow/samples { great_nest, verdicts }
 
 with test_tabs
 
@@ -8,7 +9,7 @@ test "the figures are the colony's own, and plucking moves seeds from carried to
   set_time_limit(8m)
   (tab, meadow) = (open_meadow(), player.opening_meadow())
   ledger = meadow.colony.ledger()
-  settled = List.filled_by(250, on => meadow.verdict(on)).count(verdict => verdict == :settled)
+  settled = verdicts(meadow).count(verdict => verdict == :settled)
   expect tab.texts(css("h1")) == ["Pass the Seed Along"]
   expect tab.texts(css("header dt"))
     == ["harvested", "carried", "on the ground", "delivered", "relays settled"]
@@ -21,25 +22,24 @@ test "the figures are the colony's own, and plucking moves seeds from carried to
   ]
 
   drag_tool(tab, "Pluck", vec2(200, -200), vec2(200, 200))
-  figures = tab.texts(css("header dd"))
-  dropped = figures[2].to_int() else 0
-  expect dropped > 10 and figures[1] == "{ledger.carried - dropped}"
+  after = figures(tab).ledger
+  expect after.on_ground > 10 and after.carried == ledger.carried - after.on_ground
 }
 
 test "the page opens on the same figures each time, and reversing and stamping only drop seeds" {
   set_time_limit(8m)
-  tab = open_phone(1280, 720)
+  tab = open_undrawn(1280, 720)
   expect tab.texts(css("header dd")) == ["4,562", "643", "0", "3,919", "113 of 250"]
   expect tab.texts(css(".nest-label b")) == ["1,050", "895", "537", "766", "671"]
 
-  tab.click(css(".nest-label", showing: "Great Nest"))
-  wait(34ms)
+  tab.click(label_of(great_nest))
+  catch_up()
   tab.click("Reverse order")
-  wait(34ms)
+  catch_up()
   expect tab.texts(css("header dd")) == ["4,562", "410", "233", "3,919", "105 of 250"]
 
   tab.click("Stamp")
-  wait(34ms)
+  catch_up()
   expect tab.texts(css("header dd")) == ["4,562", "0", "643", "3,919", "0 of 250"]
 }
 

@@ -1,5 +1,6 @@
 import test_tabs { css, wait }
-import ../looking { color_of, drag_tool, is_dark, is_sand, open_meadow, redraw }
+import ../driving { catch_up, drag_tool, open_meadow, redraw }
+import ../looking { color_of, is_dark, is_sand }
 
 with test_tabs
 
@@ -15,7 +16,7 @@ test "losing the GPU loses nothing, even while the tab is hidden" {
   wait(5s)
   tab.set_gpu_drawing(true)
   tab.show()
-  wait(34ms)
+  catch_up()
   redraw(tab)
   expect in_jar.size == 1 and tab.texts(css(".count")) == in_jar
   expect is_dark(color_of(tab, vec2(0, 0))) and is_sand(color_of(tab, vec2(0, -335)))

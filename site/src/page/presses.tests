@@ -1,6 +1,7 @@
 import shading { Vec2, vec2 }
 import test_tabs { BoundingBox, BrowserTab, becomes_true, css, wait }
-import ../looking { areas_of, open_phone }
+import ../driving { areas_of, catch_up, label_of, open_phone, wait_for_comparison }
+import ../meadow/samples { great_nest }
 
 with test_tabs
 
@@ -16,9 +17,9 @@ fn tap_slowly(tab: BrowserTab, at: Vec2) {
   aim_at_a_trail(tab)
   tab.finger_down(css("canvas"), F64(at.x), F64(at.y))
   for key in ["enter", "4"] { tab.press(key) }
-  wait(34ms)
+  catch_up()
   tab.finger_up()
-  wait(34ms)
+  catch_up()
 }
 
 fn is_at(tab: BrowserTab, button: Str, at: Vec2) -> Bool {
@@ -33,19 +34,19 @@ test "a tap on a trail doesn't press the Reverse order that appears under it, an
   (tab, at) = (open_phone(390, 664), vec2(310, 170))
   aim_at_a_trail(tab)
   tab.press("enter")
-  wait(34ms)
+  catch_up()
   untouched = figures_and_crew(tab)
   tab.click("Reverse order")
-  wait(34ms)
+  catch_up()
   reversed_once = figures_and_crew(tab)
   expect reversed_once != untouched
 
   tab.reload()
-  wait(34ms)
+  catch_up()
   tap_slowly(tab, at)
   expect is_at(tab, "Reverse order", at) and figures_and_crew(tab) == untouched
   tab.tap("Reverse order")
-  wait(34ms)
+  catch_up()
   expect figures_and_crew(tab) == reversed_once
 }
 
@@ -55,7 +56,7 @@ test "nor does it press Compare habits" {
   tap_slowly(tab, at)
   expect is_at(tab, "Compare habits", at) and tab.count(css("progress, .tile")) == 0
   tab.tap("Compare habits")
-  wait(34ms)
+  catch_up()
   expect tab.count(css("progress, .tile")) > 0
 }
 
@@ -78,16 +79,16 @@ fn prepare(tab: BrowserTab, arrival: Arrival) {
     else => {}
   }
 
-  wait(34ms)
+  catch_up()
 }
 
 fn bring(tab: BrowserTab, arrival: Arrival) {
   match arrival {
     :trail_card => tab.press_in(css("canvas"), "enter")
-    :nest_card => tab.press_in(css(".nest-label", showing: "Great Nest"), "enter")
+    :nest_card => tab.press_in(label_of(great_nest), "enter")
     :results => {
       tab.press_in("Compare habits", "enter")
-      expect becomes_true(5s, () => tab.count(css(".tile")) == 3)
+      wait_for_comparison(tab)
     }
     :seeds => tab.press("5")
     :habits => tab.press("8")
@@ -95,7 +96,7 @@ fn bring(tab: BrowserTab, arrival: Arrival) {
   }
 
   if arrival is :trail_card | :nest_card { tab.press("4") }
-  wait(34ms)
+  catch_up()
 }
 
 test "a touch presses no button that came after it landed, whichever that is" {
@@ -113,7 +114,7 @@ test "a touch presses no button that came after it landed, whichever that is" {
       tab.finger_down(top, middle.x - corner.x, middle.y - corner.y)
       bring(tab, arrival)
       tab.finger_up()
-      wait(34ms)
+      catch_up()
       expect (arrival, tab.screen()) == (arrival, untouched)
     }
   }

@@ -1,13 +1,12 @@
 import shading
 import test_tabs { BrowserTab, TestColor, css, open_blank_tab, wait }
-import ../looking {
-  color_of, open_meadow, redraw, drag_tool, has_plant, is_millet, is_sand, overview, zoom_in,
-}
 import ../draw/bars
 import ../draw/jar
+import ../driving { catch_up, click_tool, drag_tool, open_meadow, overview, redraw, zoom_in }
+import ../looking { color_of, has_plant, is_millet, is_sand }
 import ../meadow/pose { Pose }
+import ../meadow/samples { great_nest, of_nest, paths, wheat_trail }
 import ../rules/colony { Captive }
-import ../meadow/map
 
 with test_tabs
 
@@ -48,7 +47,7 @@ test "sowing changes the plants of the trails that it touches" {
   drag_tool(tab, "Sow", vec2(200, -150), vec2(200, 150))
   redraw(tab)
 
-  ends = map.all_paths()[..84].map(path => path.plant())
+  ends = of_nest(great_nest, paths).map(path => path.plant())
   east = ends.filter(end => end.at.x > 300)
   expect east.count(end => has_plant(tab, end, :poppy)) > east.size * 3 / 4
   expect not ends.any(end => end.at.x < 0 and has_plant(tab, end, :poppy))
@@ -67,7 +66,7 @@ test "a plucked carrier leaves its seed behind and shows in the jar, until it's 
   expect not is_millet(color_of(tab, pose.at, camera))
     and not is_sand(color_of(tab, gaster, camera))
 
-  drag_tool(tab, "Pluck", pose.at, pose.at, camera: camera)
+  click_tool(tab, "Pluck", pose.at, camera: camera)
   redraw(tab)
   expect tab.texts(css(".count")) == ["1 ant in the jar"]
   expect is_millet(color_of(tab, pose.at, camera)) and is_sand(color_of(tab, gaster, camera))
@@ -87,15 +86,15 @@ test "an ant can be moved to another trail, one for each tap" {
   (tab, meadow) = (open_meadow(), player.opening_meadow())
   for on in [0, 20] {
     tiny = Pose.of(meadow.colony.trails[on], meadow.paths[on], 0).at
-    drag_tool(tab, "Pluck", tiny, tiny)
+    click_tool(tab, "Pluck", tiny)
   }
 
   expect tab.texts(css(".count")) == ["2 ants in the jar"]
   target = meadow.paths[140].spot_at(130_000).at
-  drag_tool(tab, "Release", target, target)
+  click_tool(tab, "Release", target)
   expect tab.texts(css(".count")) == ["1 ant in the jar"]
 
-  drag_tool(tab, "Look", target, target)
+  click_tool(tab, "Look", target)
   expect tab.texts(css("aside h2")) == ["Sunflower Nest, trail 11"]
   expect tab.texts(css("aside b")) == ["tiny", "medium", "large", "giant"]
   expect tab.texts(css("aside li"))[0]
@@ -123,12 +122,12 @@ test "two fingers zoom even with a tool in hand, and so do the keys" {
 fn pinch(tab: BrowserTab, at: Vec2) {
   (x, y) = (F64(at.x), F64(at.y))
   tab.finger_down(css("canvas"), x, y)
-  wait(34ms)
+  catch_up()
   tab.finger_down(css("canvas"), x - 60.0, y, finger: 2)
   tab.finger_move(css("canvas"), x - 120.0, y, finger: 2)
   tab.finger_up(finger: 2)
   tab.finger_up()
-  wait(34ms)
+  catch_up()
 }
 
 test "a pinch plucks no ant" {
@@ -139,11 +138,14 @@ test "a pinch plucks no ant" {
   expect tab.is_enabled("Zoom out") and tab.texts(css(".count")).is_empty()
 }
 
-// Watches a trail of the Wheat Nest, and returns where in the window one of its ants is.
+fn place_of_an_ant() -> Vec2 {
+  Pose.of(player.opening_meadow().colony.trails[wheat_trail], paths[wheat_trail], 1).at
+}
+
+// Watches that ant's trail, and returns where in the window the ant is.
 fn watch_an_ant(tab: BrowserTab) -> Vec2 {
-  (meadow, on) = (player.opening_meadow(), 170)
-  at = Pose.of(meadow.colony.trails[on], meadow.paths[on], 1).at
-  drag_tool(tab, "Look", at, at)
+  at = place_of_an_ant()
+  click_tool(tab, "Look", at)
   overview().to_window(at)
 }
 
@@ -168,13 +170,13 @@ test "a finger uses each tool by a tap or a drag, and not by a pinch or a touch 
     tab.press_in(css("canvas"), "0")
     tab.finger_down(css("canvas"), x, y)
     tab.cancel_touch()
-    wait(34ms)
+    catch_up()
     expect panels(tab) == before
 
     tab.finger_down(css("canvas"), x, y)
     tab.finger_move(css("canvas"), x + slide, y)
     tab.finger_up()
-    wait(34ms)
+    catch_up()
     expect panels(tab) != before
   }
 }
@@ -183,21 +185,20 @@ test "Enter opens the card of a trail in the middle of the window" {
   set_time_limit(8m)
   tab = open_meadow()
   tab.press_in(css("canvas"), "enter")
-  wait(34ms)
+  catch_up()
   expect tab.has_text(css("aside h2"), "Great Nest")
 }
 
 test "the keys alone can aim at an ant, and use each tool on it" {
   set_time_limit(8m)
-  (tab, meadow) = (open_meadow(), player.opening_meadow())
-  ant = overview().to_window(Pose.of(meadow.colony.trails[170], meadow.paths[170], 1).at)
+  (tab, ant) = (open_meadow(), overview().to_window(place_of_an_ant()))
   presses = ((ant - overview().window / 2) / 8).map(shading.round)
   tab.focus(css("canvas"))
   for _ in 0..presses.x.to_int_clamped() + 1 { tab.press("shift+right") }
   for _ in 0..presses.y.to_int_clamped() + 1 { tab.press("shift+down") }
   for back in ["shift+left", "shift+up"] { tab.press(back) }
   tab.press("space")
-  wait(34ms)
+  catch_up()
   expect tab.texts(css("aside h2")) == ["Wheat Nest, trail 3"]
 
   ring = tab.bounding_box(css(".aim"))
@@ -208,7 +209,7 @@ test "the keys alone can aim at an ant, and use each tool on it" {
     before = panels(tab)
     tab.press("{index + 2}")
     tab.press("enter")
-    wait(34ms)
+    catch_up()
     expect panels(tab) != before
   }
 }
@@ -225,6 +226,6 @@ test "Enter ends a mouse's stroke, and doesn't join it up with the aim" {
   tab.press("enter")
   tab.point_at(css("canvas"), 440.0, 150.0)
   tab.pointer_up()
-  wait(34ms)
+  catch_up()
   expect tab.texts(css(".count")) == ["1 ant in the jar"]
 }
