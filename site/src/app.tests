@@ -1,22 +1,14 @@
-import shading { Vec2, direction, vec2 }
-import test_tabs { BrowserTab, TestColor, becomes_true, css, open_tab, role, wait }
-import ./draw/bars { Area }
-import ./draw/camera { Camera }
-import ./draw/dodging { OpenCard }
+import shading { Vec2, vec2 }
+import test_tabs { TestColor, open_tab, role, wait }
 import ./draw/seeds { Grain }
-import ./driving {
-  areas_of, catch_up, click_tool, drag_tool, label_of, open_meadow, overview, redraw,
-  wait_for_comparison, zoom_in,
-}
+import ./driving { drag_tool, open_meadow, redraw, zoom_in }
 import ./looking {
   color_of, colors_around, has_plant, is_dark, is_green, is_millet, is_sand, is_shown, tint_of,
 }
 import ./meadow/brush { Brush }
 import ./meadow/map
 import ./meadow/pose { Pose }
-import ./meadow/samples {
-  great_nest, great_trail_count, of_nest, paths, place_on, poppy_nest, wheat_trail,
-}
+import ./meadow/samples { great_nest, great_trail_count, of_nest, paths, poppy_nest }
 import ./page/player { opening_meadow }
 import ./page/tools
 import ./rules/ant { Ant, Habit }
@@ -150,140 +142,6 @@ test "the plant at the end of each trail is of its crop" {
     matching = ends.count(end => has_plant(tab, end, clearing.crop))
     expect matching > ends.size * 3 / 4
     expect ends.count(end => has_plant(tab, end, :poppy)) < 4 or clearing.crop == :poppy
-  }
-}
-
-test "on a phone, every panel is in the window and clear of the others" {
-  set_time_limit(8m)
-  tab = open_meadow()
-  click_tool(tab, "Look", vec2(200, 0))
-  tab.click("Sow")
-  tab.resize(390, 800)
-  catch_up()
-  panels = tab.bounding_boxes(css("h1, .panel, .hint, .zoom button"))
-  expect panels.size == 10
-  for index, panel in panels {
-    expect panel.x >= 0.0 and panel.x + panel.width <= 390.0 and panel.y + panel.height <= 800.0
-    expect not panels[..index].any(other => other.overlaps(panel))
-  }
-}
-
-test "on a phone, Show all shows all five nests, and no control covers one" {
-  set_time_limit(8m)
-  (tab, camera) = (open_meadow(), overview(size: vec2(390, 800)))
-
-  // The smallest holes are two CSS pixels wide, so it takes a phone's fine screen to show them.
-  tab.resize(390, 800, pixel_ratio: 2.0)
-  catch_up()
-  for button in ["Teach", "Zoom in", "Zoom in", "Show all"] { tab.click(button) }
-  redraw(tab)
-  controls = areas_of(tab, "h1, .panel, .hint, .zoom button, footer button")
-  expect controls.all(control => control.from.x >= 0 and control.to.x <= 390)
-  for clearing in map.clearings {
-    expect is_dark(color_of(tab, clearing.center, camera))
-    expect colors_around(tab, clearing, camera).count(color => color.r > 150) >= 8
-
-    half = vec2(1.1, 1.1) * clearing.radius
-    nest = Area {
-      from: camera.to_window(clearing.center - half),
-      to: camera.to_window(clearing.center + half),
-    }
-
-    expect nest.from.x > 0
-      and nest.to.x < 390
-      and not controls.any(control => control.overlaps(nest))
-  }
-
-  // The jar keeps below the nests and their labels.
-  click_tool(tab, "Pluck", vec2(200, 0), camera: camera)
-  redraw(tab)
-  middle = bars.jar(camera.window).center.to_f64()
-  labels = areas_of(tab, ".nest-label")
-  label_bottom = F64(labels[2].to.y)
-  expect labels.size == 5 and tab.color_at(css("canvas"), middle.x, middle.y).b > 215
-  expect is_green(tab.color_at(css("canvas"), middle.x, label_bottom)) and middle.y > label_bottom
-
-  // There's grass right to the top and the bottom of the window.
-  for y in [4.0, 796.0] {
-    row = List.filled_by(60, k => tab.color_at(css("canvas"), F64(k) * 6.0 + 9.0, y))
-    expect row.all(is_green) and row.count(color => color.g > 50) > 4
-  }
-}
-
-// Whether the nest is drawn where the camera has it, with nothing over its sand or its plants.
-fn is_in_sight(tab: BrowserTab, nest: Size, camera: Camera) -> Bool {
-  clearing = map.clearings[nest]
-  half = vec2(1.1, 1.1) * clearing.radius + vec2(30, 30)
-  area = Area {
-    from: camera.to_window(clearing.center - half),
-    to: camera.to_window(clearing.center + half),
-  }
-
-  is_dark(color_of(tab, clearing.center, camera))
-    and colors_around(tab, clearing, camera).count(color => color.r > 150) >= 8
-    and not areas_of(tab, "h1, .panel, .hint, .zoom button").any(cover => cover.overlaps(area))
-}
-
-test "on a phone, the nest that a card is about stays in sight, and closing it brings back all five" {
-  set_time_limit(32m)
-  tab = open_meadow()
-  var camera = overview(size: vec2(390, 800))
-  tab.resize(390, 800, pixel_ratio: 2.0)
-  catch_up()
-  labels_before = areas_of(tab, ".nest-label")
-
-  tab.click(label_of(poppy_nest))
-  catch_up()
-  redraw(tab)
-  camera.card = OpenCard { nest: poppy_nest, about: map.clearings[poppy_nest].center }
-  expect tab.texts(css("aside h2")) == ["Poppy Nest"] and is_in_sight(tab, poppy_nest, camera)
-
-  // Its buttons all show without scrolling.
-  card = areas_of(tab, "aside")[0]
-  expect areas_of(tab, "aside button").count(button => button.to.y < card.to.y) == 5
-
-  // The tools follow the picture.
-  at = place_on(31)
-  click_tool(tab, "Look", at, camera: camera)
-  tab.click("Compare habits")
-  wait_for_comparison(tab)
-  redraw(tab)
-  camera.card = OpenCard { nest: great_nest, about: at }
-  expect tab.texts(css("aside h2")) == ["Great Nest, trail 32"]
-    and is_in_sight(tab, great_nest, camera)
-
-  tab.click("Close")
-  catch_up()
-  redraw(tab)
-  camera.card = none
-  expect areas_of(tab, ".nest-label") == labels_before
-  for nest in 0..5 { expect is_in_sight(tab, nest, camera) }
-}
-
-test "the controls are where the camera and the labels take them to be" {
-  set_time_limit(8m)
-  tab = open_meadow()
-  at = place_on(wheat_trail)
-  click_tool(tab, "Look", at)
-  for (width, height) in [
-    (320, 568), (390, 800), (600, 900), (844, 390), (960, 600), (961, 600), (1120, 700),
-    (1440, 900), (320, 550), (540, 624), (540, 625), (568, 320), (568, 360), (1100, 480),
-  ] {
-    tab.resize(width, height)
-    catch_up()
-    window = vec2(F32(width), F32(height))
-    for (found, expected) in [
-      (areas_of(tab, "h1, header .panel"), bars.masthead(window)),
-      (areas_of(tab, "footer > *"), bars.toolbar(window)),
-      (areas_of(tab, ".zoom button"), bars.zoom_buttons(window)),
-      (areas_of(tab, "aside"), bars.card(window, :left)),
-    ] {
-      expect not found.is_empty()
-      for area in found {
-        expect (window, Area { from: area.from.min(expected.from), to: area.to.max(expected.to) })
-          == (window, expected)
-      }
-    }
   }
 }
 

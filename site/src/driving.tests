@@ -57,7 +57,7 @@ pub fn open_phone(width: Int, height: Int) -> BrowserTab {
   open_undrawn(width, height, has_touch: true)
 }
 
-pub fn resize(tab: BrowserTab, width: Int, height: Int, pixel_ratio: F64 = 1.0) -> Vec2 {
+pub fn resize(tab: BrowserTab, width: Int, height: Int, pixel_ratio: F64 = 1.0) -> ignorable Vec2 {
   tab.resize(width, height, pixel_ratio: pixel_ratio)
   catch_up()
   vec2(F32(width), F32(height))

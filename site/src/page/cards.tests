@@ -1,5 +1,5 @@
 import shading { vec2 }
-import test_tabs { BrowserTab, becomes_true, css, wait }
+import test_tabs { css, wait }
 import ../driving {
   areas_of, catch_up, click_tool, drag_mouse, drag_tool, figures, label_of, open_meadow,
   open_undrawn, redraw, wait_for_comparison,

@@ -1,4 +1,4 @@
-import test_tabs { BrowserTab, becomes_true, css, wait }
+import test_tabs { css, wait }
 import ../driving { catch_up, click_tool, label_of, open_meadow, wait_for_comparison }
 import ../meadow/samples {
   delivered_after_lesson, first_trails, great_nest, place_on, poppy_nest, wheat_trail,

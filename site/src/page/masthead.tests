@@ -1,5 +1,5 @@
 import shading { vec2 }
-import test_tabs { css, open_tab, wait }
+import test_tabs { css, open_tab }
 import ../driving { catch_up, drag_tool, figures, label_of, open_meadow, open_undrawn }
 import ../meadow/samples { great_nest, verdicts }
 

@@ -1,5 +1,5 @@
 import shading { Vec2, vec2 }
-import test_tabs { BoundingBox, BrowserTab, becomes_true, css, wait }
+import test_tabs { BoundingBox, BrowserTab, css }
 import ../driving { areas_of, catch_up, label_of, open_phone, wait_for_comparison }
 import ../meadow/samples { great_nest }
 

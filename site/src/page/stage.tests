@@ -1,5 +1,5 @@
 import shading
-import test_tabs { BrowserTab, TestColor, css, open_blank_tab, wait }
+import test_tabs { BrowserTab, TestColor, css, open_blank_tab }
 import ../draw/bars
 import ../draw/jar
 import ../driving { catch_up, click_tool, drag_tool, open_meadow, overview, redraw, zoom_in }

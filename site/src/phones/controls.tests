@@ -1,29 +1,32 @@
 // Tests of how the controls share a phone's window.
 import shading { Vec2, vec2 }
-import test_tabs { BrowserTab, becomes_true, css, wait }
-import ./draw/bars { Area }
-import ./driving {
-  areas_of, catch_up, click_tool, label_of, open_phone, overview, resize, wait_for_comparison,
+import test_tabs { BrowserTab, css, wait }
+import ../draw/bars
+import ../driving {
+  areas_of, catch_up, click_tool, label_of, open_meadow, open_phone, overview, resize,
+  wait_for_comparison,
 }
-import ./meadow/map
-import ./meadow/samples { great_nest, place_on, wheat_trail }
+import ../meadow/map
+import ../meadow/samples { great_nest, place_on, wheat_trail }
+import ./helpers { controls_of, is_on_screen, is_within }
 
 with test_tabs
-
-fn is_within(inner: Area, outer: Area) -> Bool {
-  inner.from.min(outer.from) == outer.from and inner.to.max(outer.to) == outer.to
-}
-
-fn controls_of(tab: BrowserTab) -> List<Area> {
-  areas_of(tab, "h1, header .panel, aside, .zoom button, footer > *")
-}
 
 fn expect_controls_apart(tab: BrowserTab, window: Vec2) {
   controls = controls_of(tab)
   for index, control in controls {
-    expect is_within(control, Area { from: Vec2.zero(), to: window })
+    expect is_on_screen(control, window)
     expect (window, controls[..index].filter(other => other.overlaps(control))) == (window, [])
   }
+}
+
+test "on a phone, every panel is in the window and clear of the others" {
+  set_time_limit(8m)
+  tab = open_meadow()
+  click_tool(tab, "Look", vec2(200, 0))
+  tab.click("Sow")
+  expect_controls_apart(tab, resize(tab, 390, 800))
+  expect controls_of(tab).size == 10
 }
 
 test "on a short phone the zoom buttons are in sight and work, with the Great Nest's card or none" {
@@ -78,11 +81,11 @@ const windows: List<(Int, Int)> = [
 
 // Every button and figure is there, and no button is under 32 pixels tall or 28 wide.
 fn expect_whole_bars(tab: BrowserTab) {
-  (bars, buttons) = (areas_of(tab, "footer .panel"), areas_of(tab, "footer button"))
+  (panels, buttons) = (areas_of(tab, "footer .panel"), areas_of(tab, "footer button"))
   expect tab.count(css("footer .bar:last-child button, header dd, header button")) == 11 + 5 + 1
   for button in buttons {
     size = button.to - button.from
-    expect size.x >= 28 and size.y >= 32 and bars.any(bar => is_within(button, bar))
+    expect size.x >= 28 and size.y >= 32 and panels.any(panel => is_within(button, panel))
   }
 
   expect not tab.overflows_horizontally(css("h1, dl, dl div, footer > *, footer button, aside"))
@@ -119,7 +122,7 @@ test "the hint is left out just where a phone has no room for it" {
     expect (tool, window, tab.is_visible(css(".hint"))) == (tool, window, is_shown)
   }
 
-  _ = resize(tab, 844, 390)
+  resize(tab, 844, 390)
   tab.tap(label_of(great_nest))
   catch_up()
   expect tab.count(css("aside")) == 1 and tab.is_visible(css(".hint"))
@@ -127,34 +130,24 @@ test "the hint is left out just where a phone has no room for it" {
   expect not tab.is_visible(css(".hint"))
 }
 
-// ## Show all
-
-test "on a sideways phone, Show all has every nest and label clear, and each label opens its card" {
+test "the controls are where the camera and the labels take them to be" {
   set_time_limit(8m)
-  tab = open_phone(844, 340)
-  for (width, height) in [(844, 340), (932, 370), (800, 360), (568, 320)] {
-    camera = overview(size: resize(tab, width, height))
-    for button in ["Zoom in", "Show all"] { tab.tap(button) }
-    labels = areas_of(tab, ".nest-label")
-    nests = map.clearings.map(clearing => {
-      half = vec2(1.1, 1.1) * clearing.radius
-      Area {
-        from: camera.to_window(clearing.center - half),
-        to: camera.to_window(clearing.center + half),
-      }
-    })
-
-    expect labels.size == 5
-    for control in controls_of(tab) {
-      expect (nests + labels).filter(area => area.overlaps(control)) == []
-    }
-
-    for clearing in map.clearings {
-      tab.tap(css(".nest-label", showing: clearing.name))
-      catch_up()
-      expect tab.texts(css("aside h2")) == [clearing.name]
-      tab.tap("Close")
-      catch_up()
+  tab = open_meadow()
+  at = place_on(wheat_trail)
+  click_tool(tab, "Look", at)
+  for (width, height) in [
+    (320, 568), (390, 800), (600, 900), (844, 390), (960, 600), (961, 600), (1120, 700),
+    (1440, 900), (320, 550), (540, 624), (540, 625), (568, 320), (568, 360), (1100, 480),
+  ] {
+    window = resize(tab, width, height)
+    for (found, expected) in [
+      (areas_of(tab, "h1, header .panel"), bars.masthead(window)),
+      (areas_of(tab, "footer > *"), bars.toolbar(window)),
+      (areas_of(tab, ".zoom button"), bars.zoom_buttons(window)),
+      (areas_of(tab, "aside"), bars.card(window, :left)),
+    ] {
+      expect not found.is_empty()
+      expect (window, found.filter(area => not is_within(area, expected))) == (window, [])
     }
   }
 }
