@@ -1,10 +1,12 @@
+import ../page/player { opening_meadow }
 import ../rules/ant { Ant }
 import ../rules/pace { ticks_per_second }
 import ./map
 import ./meadow { Meadow }
+import ./report { Report }
 import ./samples {
   crews, first_trails, great_nest, great_trail_count, lone_trail, nest_of_equals, of_nest,
-  poppy_nest, whole_great_nest, whole_meadow,
+  poppy_nest, wheat_nest, whole_great_nest, whole_meadow,
 }
 
 // ## Handovers and deliveries
@@ -154,4 +156,22 @@ test "a stamp scatters the bands, and they form again" {
   expect husk_spread(meadow, great_nest, :giant) > 0.2
   meadow.run_for(150)
   expect husk_spread(meadow, great_nest, :giant) < 0.04
+}
+
+// In a hurry, each of the README's seconds is five of the meadow's. A reader may be slow to start.
+test "the first experiment in README.md goes as it says" {
+  set_time_limit(2m)
+  var meadow = opening_meadow()
+  meadow.run_for(each(50, 100, 300))
+  expect husk_spread(meadow, great_nest, :giant) < 0.04 and 185 <= Report.of(meadow).settled <= 215
+
+  meadow.meddle(:reverse_order(:nest(great_nest)))
+  expect 125 <= Report.of(meadow).settled <= 135
+
+  meadow.run_for(25)
+  expect husk_spread(meadow, great_nest, :giant) > 0.4
+  expect husk_spread(meadow, wheat_nest, :giant) < 0.1
+
+  meadow.run_for(125)
+  expect husk_spread(meadow, great_nest, :giant) < 0.04 and 185 <= Report.of(meadow).settled <= 215
 }
