@@ -5,7 +5,7 @@ import extra/gestures
 import ../meadow/map
 import ./bars { Area, Side }
 import ./dodging { OpenCard, view_beside }
-import ./framing { home }
+import ./framing { Framing, home }
 import ./layout { is_phone }
 
 // `window` is in CSS pixels, and a `zoom` of 1.0 is the widest view.
@@ -35,44 +35,55 @@ pub fn Camera.card_area(self) -> Area? {
   bars.card(@window, try @card_side())
 }
 
-// All that can be seen by panning. A card moves the view less and less on the way in, so that close
-// up it can be panned as usual.
-fn Camera.bounds(self) -> Camera2d {
-  usual = framing.bounds(@window)
-  card = @phone_card() else return usual
+// The scale at a zoom of 1.0, and all that can be seen by panning. A card moves the view less and
+// less on the way in, so that close up it can be panned as usual.
+fn Camera.limits(self) -> (F32, Camera2d) {
+  usual = Framing.of(@window)
+  card = @phone_card() else return (usual.scale, usual.bounds)
   (beside, closeness) = (view_beside(card, @window), saturate(@zoom - 1))
-  Camera2d {
-    top_left: beside.top_left.mix(usual.top_left, closeness),
-    size: beside.size.mix(usual.size, closeness),
+  bounds = Camera2d {
+    top_left: beside.top_left.mix(usual.bounds.top_left, closeness),
+    size: beside.size.mix(usual.bounds.size, closeness),
   }
+
+  (@window.x / bounds.size.x, bounds)
 }
 
 // The place in the window that the zoom buttons close in on, which is never under a phone's card.
 pub fn Camera.zoom_target(self) -> Vec2 {
-  card = @phone_card() else return framing.focus(@window)
+  card = @phone_card() else return Framing.of(@window).focus
   beside = view_beside(card, @window)
   (map.clearings[card.nest].center - beside.top_left) / beside.size * @window
 }
 
 // However far out a window starts, it can come as close.
 pub fn Camera.closest_zoom(self) -> F32 {
-  10 * (framing.usual_scale(@window) / framing.widest_scale(@window))
+  10 * (framing.usual_scale(@window) / Framing.of(@window).scale)
 }
 
 // Pixels to a millimeter.
-pub fn Camera.scale(self) -> F32 {
-  if @phone_card() is none { return @zoom * framing.widest_scale(@window) }
-  @zoom * (@window.x / @bounds().size.x)
-}
+pub fn Camera.scale(self) -> F32 { @zoom * @limits().0 }
 
-pub fn Camera.view(self) -> Camera2d {
-  (size, bounds) = (@window / @scale(), @bounds())
+pub fn Camera.view(self) -> Camera2d { @view_and_scale().0 }
+
+// Placing the labels converts hundreds of places, so each conversion asks for the limits just once.
+fn Camera.view_and_scale(self) -> (Camera2d, F32) {
+  (widest_scale, bounds) = @limits()
+  scale = @zoom * widest_scale
+  size = @window / scale
   last = bounds.top_left + bounds.size - size
-  Camera2d { top_left: (@center - size / 2).min(last).max(bounds.top_left), size }
+  (Camera2d { top_left: (@center - size / 2).min(last).max(bounds.top_left), size }, scale)
 }
 
-pub fn Camera.to_window(self, at: Vec2) -> Vec2 { (at - @view().top_left) * @scale() }
-pub fn Camera.to_meadow(self, pixel: Vec2) -> Vec2 { @view().top_left + pixel / @scale() }
+pub fn Camera.to_window(self, at: Vec2) -> Vec2 {
+  (shown, scale) = @view_and_scale()
+  (at - shown.top_left) * scale
+}
+
+pub fn Camera.to_meadow(self, pixel: Vec2) -> Vec2 {
+  (shown, scale) = @view_and_scale()
+  shown.top_left + pixel / scale
+}
 
 // What was under the gesture stays under it. A scale of 0 goes back to the opening view.
 pub fn Camera.follow(edit self, motion: gestures.Motion) {

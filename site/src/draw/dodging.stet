@@ -3,7 +3,7 @@
 import shading { Camera2d, Vec2, clamp, vec2 }
 import ../meadow/map
 import ./bars { Area, Side }
-import ./framing { home }
+import ./framing { Framing, home }
 import ./layout { layout_of }
 
 // An open card is `about` a place on the map, which is in the clearing of this `nest`.
@@ -31,16 +31,17 @@ pub fn room_beside(card: OpenCard, window: Vec2) -> Area {
 // The widest view, moved and shrunk just enough to have the card's nest and its plants in that
 // room.
 pub fn view_beside(card: OpenCard, window: Vec2) -> Camera2d {
-  (clearing, room) = (map.clearings[card.nest], room_beside(card, window))
+  (clearing, widest, room) =
+    (map.clearings[card.nest], Framing.of(window), room_beside(card, window))
   half_room = (room.to - room.from) / 2
-  if min(half_room.x, half_room.y) <= 0 { return framing.bounds(window) }
+  if min(half_room.x, half_room.y) <= 0 { return widest.bounds }
 
   // A clearing's lobes add up to a tenth, and its plants up to 40 mm.
   reach = clearing.radius * 1.1 + 40
   fitted = min(half_room.x, half_room.y) / reach
-  scale = clamp(fitted, framing.smallest_scale(window), framing.widest_scale(window))
+  scale = clamp(fitted, framing.smallest_scale(window), widest.scale)
   half = half_room.min(vec2(reach, reach) * scale)
-  usual_place = framing.focus(window) + (clearing.center - home) * scale
+  usual_place = widest.focus + (clearing.center - home) * scale
   place = usual_place.min(room.to - half).max(room.from + half)
   Camera2d { top_left: clearing.center - place / scale, size: window / scale }
 }

@@ -32,41 +32,43 @@ fn is_cramped(window: Vec2) -> Bool {
   is_phone(window) or window.x / overview_size.x < window.y / meadow_size.y
 }
 
-// The top and the bottom of the part of a cramped window that the clearings have to themselves. In
-// a wide one, the zoom buttons and the upper nests' labels are beside them.
-fn room(window: Vec2) -> (F32, F32) {
-  (top, bottom) = (bars.masthead(window).to.y, bars.toolbar(window).from.y)
-  if shape_of(window) == :wide { return (top + plant_room, bottom - label_room) }
-  (top + label_room, min(bottom, bars.zoom_buttons(window).from.y) - label_room)
-}
-
-pub fn widest_scale(window: Vec2) -> F32 {
-  if not is_cramped(window) { return usual_scale(window) }
-  (top, bottom) = room(window)
-  width = if shape_of(window) == :wide { window.x - 2 * side_room } else { window.x }
-  fitted = min(width / overview_size.x, (bottom - top) / clearings_height)
-  max(fitted, smallest_scale(window))
-}
-
 pub fn smallest_scale(window: Vec2) -> F32 { window.max_abs_component() / longest_view }
 
-// Where in the window the widest view has the clearings. It's the middle, unless they need to be
-// higher.
-pub fn focus(window: Vec2) -> Vec2 {
-  if not is_cramped(window) { return window / 2 }
-  (top, bottom) = room(window)
-  half_height = clearings_height / 2 * widest_scale(window)
-  lowest = max(bottom - half_height, top + half_height)
-  vec2(window.x / 2, clamp(lowest, 0, window.y / 2))
-}
+// The widest view has this `scale`, and has the clearings at `focus` in the window. `bounds` is all
+// that can be seen by panning.
+pub data Framing { scale: F32, focus: Vec2, bounds: Camera2d }
 
-// All that can be seen by panning. In a cramped window that's just the widest view, so that zooming
-// out always shows every nest.
-pub fn bounds(window: Vec2) -> Camera2d {
+const whole_meadow = Camera2d { top_left: meadow_size / -2, size: meadow_size }
+
+pub fn Framing.of(window: Vec2) -> Framing {
   if not is_cramped(window) {
-    return Camera2d { top_left: meadow_size / -2, size: meadow_size }
+    return Framing { scale: usual_scale(window), focus: window / 2, bounds: whole_meadow }
   }
 
-  scale = widest_scale(window)
-  Camera2d { top_left: home - focus(window) / scale, size: window / scale }
+  (width, top, bottom) = room(window)
+  fitted = min(width / overview_size.x, (bottom - top) / clearings_height)
+  scale = max(fitted, smallest_scale(window))
+
+  // The clearings are in the middle, unless they need to be higher.
+  half_height = clearings_height / 2 * scale
+  lowest = max(bottom - half_height, top + half_height)
+  focus = vec2(window.x / 2, clamp(lowest, 0, window.y / 2))
+
+  // There's nothing to pan to beyond this view, so that zooming out always shows every nest.
+  Framing {
+    scale,
+    focus,
+    bounds: Camera2d { top_left: home - focus / scale, size: window / scale },
+  }
+}
+
+// The width, the top and the bottom of the part of a cramped window that the clearings have to
+// themselves. In a wide one, the zoom buttons and the upper nests' labels are beside them.
+fn room(window: Vec2) -> (F32, F32, F32) {
+  (top, bottom) = (bars.masthead(window).to.y, bars.toolbar(window).from.y)
+  if shape_of(window) == :wide {
+    return (window.x - 2 * side_room, top + plant_room, bottom - label_room)
+  }
+
+  (window.x, top + label_room, min(bottom, bars.zoom_buttons(window).from.y) - label_room)
 }

@@ -7,7 +7,7 @@ import shading {
 }
 import ../meadow/map { Path, Spot, meadow_size }
 import ./dodging { OpenCard, view_beside }
-import ./framing
+import ./framing { Framing }
 import ./layout { is_phone }
 import ./light { Shot }
 
@@ -29,7 +29,7 @@ pub fn wind(at: Vec2, time: F32) -> Vec2 {
 // How much grass has to grow around the middle of the meadow for its edge not to show in a window.
 // All of it grows afresh when this changes, so it goes up in steps, and allows for any card.
 pub fn size_for(window: Vec2) -> Vec2 {
-  var farthest = farthest_in(framing.bounds(window))
+  var farthest = farthest_in(Framing.of(window).bounds)
   if is_phone(window) {
     for nest, clearing in map.clearings {
       for side in [F32(-1), 1] {

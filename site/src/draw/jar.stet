@@ -2,9 +2,7 @@
 // pixels, and doesn't move with the camera.
 import gpu
 import graphics { RenderPass }
-import shading {
-  Camera2d, Quad, Rgba, Vec2, abs, direction, random, sin, smoothstep, srgb, vec2, white,
-}
+import shading { Camera2d, Quad, Rgba, Vec2, abs, direction, random, sin, smoothstep, srgb, white }
 import ../meadow/map { millimeters }
 import ../meadow/pose { Pose }
 import ../rules/colony { Captive }
