@@ -1,5 +1,5 @@
-// Which layout a window gets, by its size in CSS pixels. The style sheets' media queries repeat
-// these limits, and no other code does.
+// Which layout a window gets, by its size in CSS pixels. The style sheets' media queries have to
+// match the limits for phones and for `stacks_controls`. No other code repeats a limit.
 import shading { Vec2 }
 
 // ## Phones
